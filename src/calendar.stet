@@ -1,0 +1,28 @@
+// The house's days and months, which begin at midnight in its own time zone.
+import settings
+import time { Date }
+import tzdata
+import zone
+
+pub type Calendar { local: zone.Zone }
+
+pub fn from_settings() -> Calendar {
+  name = Env.get("TIME_ZONE") else "UTC"
+  in_zone(name) else fail settings.invalid("TIME_ZONE", "it isn't a name such as Europe/Berlin")
+}
+
+pub fn in_zone(name: Str) -> Calendar? { Calendar { local: try tzdata.load(name) } }
+
+// The calendar that main has provided.
+pub fn of_house() -> Calendar { settings.Given<Calendar>.get() }
+
+pub fn Calendar.day_of(self, moment: Moment) -> Date { @local.to_local(moment).date }
+
+test "a day ends at the house's midnight" {
+  berlin = in_zone("Europe/Berlin") else panic("that's a zone")
+  midnight = time.parse("2027-03-31T22:00:00Z") else panic("that's a time")
+  expect "{berlin.day_of(midnight - 1ms)}" == "2027-03-31"
+  expect "{berlin.day_of(midnight)}" == "2027-04-01"
+}
+
+expect in_zone("Middle/Earth") is none

@@ -1,0 +1,30 @@
+// The stored data, and the rules that every change to it has to follow.
+import time { Date }
+import server/saved_state { Tx }
+import server/store
+
+// Someone who lives in the house, or once did.
+pub data Resident { name: Text, moved_in: Date }
+
+pub type State {
+  pub residents: store.Table<Text, Resident> = store.Table(),  // by account id
+}
+
+pub State is store.Tables
+
+pub const database = saved_state.Database<State>.new()
+
+pub State is saved_state.Stored {
+  keeps_members = true
+
+  fn rules(before: State, after: State, edit tx: Tx) {
+    State { residents } = after
+
+    // Earlier months' shares are worked out from these rows.
+    stays_on_record = residents.all_changes(before.residents, (_, was, now) => {
+      was is none or now?.moved_in == was?.moved_in
+    })
+
+    tx.guard_rule("everyone who has lived here stays on record", stays_on_record)
+  }
+}
