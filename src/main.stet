@@ -13,11 +13,13 @@ import server/members
 import server/saved_state
 import ./accounts
 import ./calendar
+import ./invitations
 import ./residents
 import ./state { database }
 
 fn add_routes(edit router: http.Router<Text>) {
   accounts.add_routes(edit router)
+  invitations.add_routes(edit router)
   residents.add_routes(edit router)
   router.health("/healthz", () => true)
 }

@@ -1,6 +1,7 @@
 // Steps that the scenes share. A scene runs the real server on a simulated network, disk and clock,
 // and starts on Monday 2027-03-01, just after 09:00 UTC.
-import server/scenarios { TestClient, anonymous, as_user }
+import json
+import server/scenarios { Reply, TestClient, anonymous, as_user }
 import ./main
 
 pub fn with_server(scene: fn()) {
@@ -13,3 +14,14 @@ pub fn log_in(name: Str) -> TestClient {
 }
 
 pub fn steward() -> TestClient { log_in("sam") }
+
+pub fn invite(by: TestClient) -> Text { by.post("/invitations", "").text_at("invitation") }
+
+pub fn join(name: Str, code: Str) -> Reply {
+  form = json.object().put("name", name).put("password", "{name} password").put("invitation", code)
+  anonymous().post("/join", form.finish())
+}
+
+pub fn housemate(name: Str) -> TestClient {
+  as_user(name).with_login(join(name, invite(steward())))
+}

@@ -8,6 +8,7 @@ pub data Resident { name: Text, moved_in: Date }
 
 pub type State {
   pub residents: store.Table<Text, Resident> = store.Table(),  // by account id
+  pub invitations: store.Table<Text, Moment> = store.Table(),  // expiry, by the hash of the code
 }
 
 pub State is store.Tables
@@ -18,7 +19,7 @@ pub State is saved_state.Stored {
   keeps_members = true
 
   fn rules(before: State, after: State, edit tx: Tx) {
-    State { residents } = after
+    State { residents, invitations: _ } = after
 
     // Earlier months' shares are worked out from these rows.
     stays_on_record = residents.all_changes(before.residents, (_, was, now) => {

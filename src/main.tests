@@ -1,0 +1,25 @@
+// Tests that find every route by themselves. Each feature's own scenes are beside its routes.
+import server/access_test { Customer }
+import server/request_search
+import server/scenarios
+import ./scenes { housemate, log_in, steward, with_server }
+
+fn set_up_member(name: Str) -> Customer {
+  (member, spare) = (housemate(name), log_in(name))
+  Customer {
+    people: [member],
+    staff: [steward()],
+    staff_only: ["/invitations"],
+    leavers: [(spare, spare.new_request("POST", "/logout", ""))],
+  }
+}
+
+// Housemates share the house's rows, so this is about strangers and the steward's routes.
+test "each route admits only those that it's for" with scenarios {
+  set_time_limit(5m)
+  access_test.run(with_server, set_up_member, [:shared("/*")])
+}
+
+test "no sequence of requests breaks a rule" (seed: request_search.Seed) with scenarios {
+  request_search.run(with_server, seed, set_up_member)
+}
