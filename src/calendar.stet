@@ -1,8 +1,9 @@
 // The house's days and months, which begin at midnight in its own time zone.
 import settings
-import time { Date }
+import time { Date, YearMonth }
 import tzdata
 import zone
+import server/http
 
 pub type Calendar { local: zone.Zone }
 
@@ -17,6 +18,15 @@ pub fn in_zone(name: Str) -> Calendar? { Calendar { local: try tzdata.load(name)
 pub fn of_house() -> Calendar { settings.Given<Calendar>.get() }
 
 pub fn Calendar.day_of(self, moment: Moment) -> Date { @local.to_local(moment).date }
+
+pub fn days_of(month: YearMonth) -> List<Date> { month.first_day().through(month.last_day()) }
+
+// The query ?month=2027-03.
+pub data WhichMonth is http.Query { month: YearMonth? }
+
+pub fn WhichMonth.or_current(self) -> YearMonth {
+  @month else of_house().day_of(Clock.now()).year_month()
+}
 
 test "a day ends at the house's midnight" {
   berlin = in_zone("Europe/Berlin") else panic("that's a zone")

@@ -11,6 +11,7 @@ import server/config
 import server/http
 import server/members
 import server/saved_state
+import ./absences
 import ./accounts
 import ./calendar
 import ./invitations
@@ -21,6 +22,7 @@ fn add_routes(edit router: http.Router<Text>) {
   accounts.add_routes(edit router)
   invitations.add_routes(edit router)
   residents.add_routes(edit router)
+  absences.add_routes(edit router)
   router.health("/healthz", () => true)
 }
 

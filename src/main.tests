@@ -6,6 +6,10 @@ import ./scenes { housemate, log_in, steward, with_server }
 
 fn set_up_member(name: Str) -> Customer {
   (member, spare) = (housemate(name), log_in(name))
+  for place in ["away", "home", "away"] {
+    _ = scenes.set_days(member, name, place, "2027-03-02", "2027-03-04")
+  }
+
   Customer {
     people: [member],
     staff: [steward()],

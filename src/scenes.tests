@@ -25,3 +25,23 @@ pub fn join(name: Str, code: Str) -> Reply {
 pub fn housemate(name: Str) -> TestClient {
   as_user(name).with_login(join(name, invite(steward())))
 }
+
+// The path in a reply to the item of `list` that has this name, such as "members.2".
+pub fn path_to(reply: Reply, list: Str, name: Str) -> Text {
+  for at in 0..reply.int_at("{list}.size") {
+    if reply.text_at("{list}.{at}.name") == name { return "{list}.{at}" }
+  }
+
+  panic("nothing in the list has that name")
+}
+
+pub fn id_of(asker: TestClient, name: Str) -> Text {
+  listed = asker.get("/members")
+  listed.text_at("{path_to(listed, "members", name)}.id")
+}
+
+// `place` is "away" or "home".
+pub fn set_days(by: TestClient, name: Str, place: Str, first_day: Str, last_day: Str) -> Reply {
+  stay = json.object().put("first_day", first_day).put("last_day", last_day)
+  by.post("/members/{id_of(by, name)}/{place}", stay.finish())
+}

@@ -7,8 +7,9 @@ import server/store
 pub data Resident { name: Text, moved_in: Date }
 
 pub type State {
-  pub residents: store.Table<Text, Resident> = store.Table(),  // by account id
-  pub invitations: store.Table<Text, Moment> = store.Table(),  // expiry, by the hash of the code
+  pub residents: store.Table<Text, Resident> = store.Table(),    // by account id
+  pub invitations: store.Table<Text, Moment> = store.Table(),    // expiry, by the hash of the code
+  pub days_away: store.Table<(Text, Date), ()> = store.Table(),  // by member and day
 }
 
 pub State is store.Tables
@@ -19,7 +20,7 @@ pub State is saved_state.Stored {
   keeps_members = true
 
   fn rules(before: State, after: State, edit tx: Tx) {
-    State { residents, invitations: _ } = after
+    State { residents, invitations: _, days_away: _ } = after
 
     // Earlier months' shares are worked out from these rows.
     stays_on_record = residents.all_changes(before.residents, (_, was, now) => {
