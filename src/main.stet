@@ -2,6 +2,7 @@
 //
 // What must never happen, and what stops it:
 // - Someone who has lived here vanishes from the record. `State.rules` refuses that.
+// - Shares miss the pool, or ignore an absence. The claims on `ledger.statement` rule that out.
 
 import cores
 import settings
@@ -13,6 +14,7 @@ import server/members
 import server/saved_state
 import ./absences
 import ./accounts
+import ./balances
 import ./calendar
 import ./invitations
 import ./residents
@@ -23,6 +25,7 @@ fn add_routes(edit router: http.Router<Text>) {
   invitations.add_routes(edit router)
   residents.add_routes(edit router)
   absences.add_routes(edit router)
+  balances.add_routes(edit router)
   router.health("/healthz", () => true)
 }
 

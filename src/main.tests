@@ -13,7 +13,7 @@ fn set_up_member(name: Str) -> Customer {
   Customer {
     people: [member],
     staff: [steward()],
-    staff_only: ["/invitations"],
+    staff_only: ["/invitations", "/pool", "/balances"],
     leavers: [(spare, spare.new_request("POST", "/logout", ""))],
   }
 }
