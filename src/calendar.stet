@@ -19,6 +19,10 @@ pub fn of_house() -> Calendar { settings.Given<Calendar>.get() }
 
 pub fn Calendar.day_of(self, moment: Moment) -> Date { @local.to_local(moment).date }
 
+pub fn days_after(day: Date, count: Int) -> Date {
+  day.plus_days(count) else panic("the clock is nowhere near the year 9999")
+}
+
 pub fn days_of(month: YearMonth) -> List<Date> { month.first_day().through(month.last_day()) }
 
 // The query ?month=2027-03.

@@ -3,6 +3,7 @@
 // What must never happen, and what stops it:
 // - Someone who has lived here vanishes from the record. `State.rules` refuses that.
 // - Shares miss the pool, or ignore an absence. The claims on `ledger.statement` rule that out.
+// - A month's starting values miss the pool. The claims on `chore.plan` rule that out.
 
 import cores
 import settings
@@ -16,6 +17,7 @@ import ./absences
 import ./accounts
 import ./balances
 import ./calendar
+import ./chore_list
 import ./invitations
 import ./residents
 import ./state { database }
@@ -26,6 +28,7 @@ fn add_routes(edit router: http.Router<Text>) {
   residents.add_routes(edit router)
   absences.add_routes(edit router)
   balances.add_routes(edit router)
+  chore_list.add_routes(edit router)
   router.health("/healthz", () => true)
 }
 

@@ -13,7 +13,7 @@ fn set_up_member(name: Str) -> Customer {
   Customer {
     people: [member],
     staff: [steward()],
-    staff_only: ["/invitations", "/pool", "/balances"],
+    staff_only: ["/invitations", "/pool", "/balances", "POST /chores"],
     leavers: [(spare, spare.new_request("POST", "/logout", ""))],
   }
 }

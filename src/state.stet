@@ -2,6 +2,7 @@
 import time { Date }
 import server/saved_state { Tx }
 import server/store
+import ./chore { Chore }
 import ./points { Pool }
 
 // Someone who lives in the house, or once did.
@@ -14,6 +15,7 @@ pub type State {
   pub invitations: store.Table<Text, Moment> = store.Table(),    // expiry, by the hash of the code
   pub days_away: store.Table<(Text, Date), ()> = store.Table(),  // by member and day
   pub pools: store.Table<Date, Pool> = store.Table(),            // by the first day of a month
+  pub chores: store.Table<Text, Chore> = store.Table(),
 }
 
 pub State is store.Tables
@@ -24,7 +26,7 @@ pub State is saved_state.Stored {
   keeps_members = true
 
   fn rules(before: State, after: State, edit tx: Tx) {
-    State { residents, invitations: _, days_away: _, pools: _ } = after
+    State { residents, invitations: _, days_away: _, pools: _, chores: _ } = after
 
     // Earlier months' shares are worked out from these rows.
     stays_on_record = residents.all_changes(before.residents, (_, was, now) => {

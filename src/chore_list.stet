@@ -1,0 +1,74 @@
+// The routes for the steward's list of chores, and the month's plan that follows from it.
+import error
+import format
+import json { Json }
+import time { Date, YearMonth }
+import server/http { Created, Reply, Request, Response, SignedIn, Staff }
+import server/verbs { Verbs }
+import ./calendar { WhichMonth }
+import ./chore { Chore, Terms, plan }
+import ./ledger
+import ./state { database }
+
+const max_chores = 200
+const max_days_ahead = 366
+
+pub fn add_routes(edit router: http.Router<Text>) {
+  router.read("GET /chores", list)
+  router.write("POST /chores", add)
+  router.read("GET /plan", show_plan)
+}
+
+data ChoreView is Json { id: Text, terms: format.Flat<Terms>, first_day: Date }
+data ChoreList is Json { chores: List<ChoreView> }
+
+fn view(id: Str, chore: Chore) -> ChoreView {
+  ChoreView { id, terms: format.Flat(chore.terms), first_day: chore.first_day }
+}
+
+fn list(_: SignedIn<Text>, request: Request) -> ChoreList {
+  database.read(request, state => ChoreList {
+    chores: state.chores.all().to_list().map(((id, chore)) => view(id, chore)),
+  })
+}
+
+data NewChore is Json { terms: format.Flat<Terms>, first_day: Date? }
+
+fn add(steward: Staff<Text>, request: Request, new: NewChore) -> Response {
+  database.write(request, steward, (state, tx) => {
+    if state.chores.size() >= max_chores {
+      fail error.conflict("the house already has {max_chores} chores", code: "too_many")
+    }
+
+    // Starting tomorrow lets the steward finish the list before anything is priced. The first chore
+    // would otherwise be posted with the pool to itself.
+    today = calendar.of_house().day_of(tx.now)
+    first_day = new.first_day else calendar.days_after(today, 1)
+    error.check(
+      0 <= time.days_between(today, first_day) <= max_days_ahead,
+      "first_day has to be today or in the next {max_days_ahead} days",
+    )
+
+    terms = new.terms.value
+    (id, chore) = (tx.new_id(), Chore { terms, first_day, value: terms.effort * 1000 })
+    state.chores.insert(id, chore)
+    Created(view(id, chore)).respond()
+  })
+}
+
+data TurnView { chore: Text, day: Date, starting_reward: Int }
+data PlanView is Json { month: YearMonth, pool: Int, turns: List<TurnView> }
+
+fn show_plan(_: SignedIn<Text>, request: Request, which: WhichMonth) -> PlanView {
+  month = which.or_current()
+  database.read(request, state => {
+    pool = ledger.pool_of(state, month)
+    turns = plan(state.chores.all().to_list(), month, pool).map(turn => TurnView {
+      chore: turn.chore,
+      day: turn.day,
+      starting_reward: turn.starting_reward,
+    })
+
+    PlanView { month, pool, turns }
+  })
+}
