@@ -1,0 +1,86 @@
+// One turn of a chore, from when it's posted. Only this module can change a job.
+import error
+import server/store
+import ./chore { Terms }
+import ./climb { Offer, StartingReward }
+
+pub data Hold { member: Text, finish_by: Moment }
+
+pub type Status = open(since: Moment) | held(Hold)
+
+pub type Job {
+  pub readonly chore: Text,
+  pub readonly terms: Terms,  // as they were when it was posted
+  pub readonly starting_reward: StartingReward,
+  pub readonly posted_at: Moment,
+  pub readonly status: Status,
+
+  // What it offered each member when they first took it. They get the same if they take it again.
+  pub readonly accepted: Map<Text, Offer> = Map(),
+
+  // Its time on the board before it was last taken. Time in someone's hands doesn't count, so
+  // nobody can sit on a job to raise its reward for a friend.
+  waited_earlier: Wait = 0s,
+}
+  claim every method { keeps_offers(old self, self) }
+
+type Wait = Duration where it >= 0s
+
+pub Job is store.Row
+pub Job is Equal
+
+spec fn keeps_offers(earlier: Job, later: Job) -> Bool {
+  every member, offer in earlier.accepted { later.accepted.get(member) == some(offer) }
+}
+
+pub fn Job.new(chore: Str, terms: Terms, starting_reward: StartingReward, now: Moment) -> Job {
+  Job { chore, terms, starting_reward, posted_at: now, status: :open(now) }
+}
+
+pub fn Job.worker(self) -> Text? {
+  match @status {
+    :open(_) => none
+    :held(hold) => hold.member
+  }
+}
+
+fn Job.waited(self, now: Moment) -> Wait {
+  // `now` is before `since` only if the machine's clock has been set back.
+  if @status is :open(since) and now > since {
+    @waited_earlier + (now - since)
+  } else {
+    @waited_earlier
+  }
+}
+
+// What this member would earn by taking the job now.
+pub fn Job.offer_to(self, member: Str, now: Moment) -> Offer {
+  @accepted.get(member)
+    else climb.offer_after(@starting_reward, @waited(now), 1h * @terms.hours_until_urgent)
+}
+
+pub fn Job.claim_for(edit self, member: Str, now: Moment) {
+  claim succeeds == (old @status is :open(_))
+  claim if succeeds {
+    @status is :held(hold)
+      and hold.member == member
+      and @accepted.get(member) == some((old self).offer_to(member, now))
+  }
+
+  if @status is not :open(_) { fail error.conflict("this job isn't open", code: "not_open") }
+  @accepted[member] = @offer_to(member, now)
+  @waited_earlier = @waited(now)
+  @status = :held(Hold { member, finish_by: now + 1h * @terms.hours_to_finish })
+}
+
+pub fn Job.drop_by(edit self, member: Str, now: Moment) {
+  @check_held_by(member)
+  @status = :open(now)
+}
+
+fn Job.check_held_by(self, member: Str) {
+  :held(hold) = @status else fail error.conflict("nobody is holding this job", code: "not_held")
+  if hold.member != member {
+    fail error.forbidden("this job is someone else's", code: "not_yours")
+  }
+}
