@@ -19,6 +19,8 @@ pub fn of_house() -> Calendar { settings.Given<Calendar>.get() }
 
 pub fn Calendar.day_of(self, moment: Moment) -> Date { @local.to_local(moment).date }
 
+pub fn Calendar.start_of(self, day: Date) -> Moment { @local.start_of_day(day) }
+
 pub fn days_after(day: Date, count: Int) -> Date {
   day.plus_days(count) else panic("the clock is nowhere near the year 9999")
 }

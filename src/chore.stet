@@ -25,7 +25,12 @@ pub data Terms is Json {
 // rewards.
 pub type Value = Int where 100 <= it <= 10_000_000
 
-pub data Chore { terms: Terms, first_day: Date, value: Value }
+pub data Turn { day: Date, posts_at: Moment }
+
+pub fn Turn.new(day: Date) -> Turn { Turn { day, posts_at: calendar.of_house().start_of(day) } }
+
+// A chore has one job at a time, so it has no next turn while its last job is unfinished.
+pub data Chore { terms: Terms, first_day: Date, value: Value, next_turn: Turn? = none }
 
 fn Chore.has_turn_on(self, day: Date) -> Bool {
   day >= @first_day and time.days_between(@first_day, day) % @terms.every_days == 0

@@ -6,7 +6,7 @@ import time { Date, YearMonth }
 import server/http { Created, Reply, Request, Response, SignedIn, Staff }
 import server/verbs { Verbs }
 import ./calendar { WhichMonth }
-import ./chore { Chore, Terms, plan }
+import ./chore { Chore, Terms, Turn, plan }
 import ./ledger
 import ./state { database }
 
@@ -50,7 +50,8 @@ fn add(steward: Staff<Text>, request: Request, new: NewChore) -> Response {
     )
 
     terms = new.terms.value
-    (id, chore) = (tx.new_id(), Chore { terms, first_day, value: terms.effort * 1000 })
+    id = tx.new_id()
+    chore = Chore { terms, first_day, value: terms.effort * 1000, next_turn: Turn(first_day) }
     state.chores.insert(id, chore)
     Created(view(id, chore)).respond()
   })

@@ -8,6 +8,13 @@ pub data Hold { member: Text, finish_by: Moment }
 
 pub type Status = open(since: Moment) | held(Hold)
 
+pub fn Status.word(self) -> Str {
+  match self {
+    :open(_) => "open"
+    :held(_) => "held"
+  }
+}
+
 pub type Job {
   pub readonly chore: Text,
   pub readonly terms: Terms,  // as they were when it was posted

@@ -1,6 +1,8 @@
 // A cooperative house's job board. One server serves one house.
 //
 // What must never happen, and what stops it:
+// - A reward changes after it's claimed, even by a drop and a second claim. The claims on `Job` and
+//   `State.rules` rule that out.
 // - Someone who has lived here vanishes from the record. `State.rules` refuses that.
 // - Shares miss the pool, or ignore an absence. The claims on `ledger.statement` rule that out.
 // - A month's starting values miss the pool. The claims on `chore.plan` rule that out.
@@ -16,10 +18,12 @@ import server/saved_state
 import ./absences
 import ./accounts
 import ./balances
+import ./board
 import ./calendar
 import ./chore_list
 import ./invitations
 import ./residents
+import ./schedule
 import ./state { database }
 
 fn add_routes(edit router: http.Router<Text>) {
@@ -29,6 +33,8 @@ fn add_routes(edit router: http.Router<Text>) {
   absences.add_routes(edit router)
   balances.add_routes(edit router)
   chore_list.add_routes(edit router)
+  board.add_routes(edit router)
+  schedule.add_work(edit router)
   router.health("/healthz", () => true)
 }
 

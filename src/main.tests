@@ -1,4 +1,5 @@
 // Tests that find every route by themselves. Each feature's own scenes are beside its routes.
+import json
 import server/access_test { Customer }
 import server/request_search
 import server/scenarios
@@ -9,6 +10,16 @@ fn set_up_member(name: Str) -> Customer {
   for place in ["away", "home", "away"] {
     _ = scenes.set_days(member, name, place, "2027-03-02", "2027-03-04")
   }
+
+  chore = json.object()
+    .put("name", name)
+    .put("effort", 1)
+    .put("every_days", 1)
+    .put("first_day", "2027-03-01")
+  _ = steward().post("/chores", chore.finish())
+  scenes.pass(0s)
+  job = scenes.job_for(member, name)
+  for action in ["claim", "drop"] { _ = scenes.act(member, job, action) }
 
   Customer {
     people: [member],

@@ -1,7 +1,7 @@
 // Steps that the scenes share. A scene runs the real server on a simulated network, disk and clock,
 // and starts on Monday 2027-03-01, just after 09:00 UTC.
 import json
-import server/scenarios { Reply, TestClient, anonymous, as_user }
+import server/scenarios { Reply, TestClient, anonymous, as_user, move_clock, wait }
 import ./main
 
 pub fn with_server(scene: fn()) {
@@ -44,4 +44,32 @@ pub fn id_of(asker: TestClient, name: Str) -> Text {
 pub fn set_days(by: TestClient, name: Str, place: Str, first_day: Str, last_day: Str) -> Reply {
   stay = json.object().put("first_day", first_day).put("last_day", last_day)
   by.post("/members/{id_of(by, name)}/{place}", stay.finish())
+}
+
+// Moves the clock on, and gives the server a moment to do what has come due.
+pub fn pass(time: Duration) {
+  move_clock(time)
+  wait(3s)
+}
+
+// Posts the month's only job, and returns its id. It starts at 100 points, and climbs by 10 an
+// hour.
+pub fn post_drains() -> Text {
+  sam = steward()
+  expect sam.put("/pool", `{"points":100}`).status() == 204
+  drains =
+    `{"name":"drains","effort":5,"every_days":31,"hours_until_urgent":20,"first_day":"2027-03-01"}`
+  expect sam.post("/chores", drains).status() == 201
+  pass(0s)
+  job_for(sam, "drains")
+}
+
+// The id of this chore's job on the board.
+pub fn job_for(asker: TestClient, name: Str) -> Text {
+  board = asker.get("/board")
+  board.text_at("{path_to(board, "jobs", name)}.id")
+}
+
+pub fn act(member: TestClient, job: Str, action: Str) -> Reply {
+  member.post("/jobs/{job}/{action}", "")
 }

@@ -3,6 +3,7 @@ import time { Date }
 import server/saved_state { Tx }
 import server/store
 import ./chore { Chore }
+import ./job { Job }
 import ./points { Pool }
 
 // Someone who lives in the house, or once did.
@@ -10,23 +11,32 @@ pub data Resident { name: Text, moved_in: Date }
 
 pub fn Resident.lives_here_on(self, day: Date) -> Bool { @moved_in <= day }
 
+pub data ChoreIndexes { posts: store.Due }
+
+pub ChoreIndexes is store.Indexes<Text, Chore> {
+  fn add_keys(edit self, _id: Text, chore: Chore) { @posts.add(chore.next_turn?.posts_at) }
+}
+
 pub type State {
   pub residents: store.Table<Text, Resident> = store.Table(),    // by account id
   pub invitations: store.Table<Text, Moment> = store.Table(),    // expiry, by the hash of the code
   pub days_away: store.Table<(Text, Date), ()> = store.Table(),  // by member and day
   pub pools: store.Table<Date, Pool> = store.Table(),            // by the first day of a month
-  pub chores: store.Table<Text, Chore> = store.Table(),
+  pub chores: store.Table<Text, Chore, store.InMemory, ChoreIndexes> = store.Table(),
+  pub jobs: store.Table<Text, Job> = store.Table(),
 }
 
 pub State is store.Tables
 
 pub const database = saved_state.Database<State>.new()
 
+pub fn State.live_jobs(self) -> List<(Text, Job)> { @jobs.all().to_list() }
+
 pub State is saved_state.Stored {
   keeps_members = true
 
   fn rules(before: State, after: State, edit tx: Tx) {
-    State { residents, invitations: _, days_away: _, pools: _, chores: _ } = after
+    State { residents, invitations: _, days_away: _, pools: _, chores: _, jobs } = after
 
     // Earlier months' shares are worked out from these rows.
     stays_on_record = residents.all_changes(before.residents, (_, was, now) => {
@@ -34,5 +44,15 @@ pub State is saved_state.Stored {
     })
 
     tx.guard_rule("everyone who has lived here stays on record", stays_on_record)
+
+    offers_are_fixed = jobs.all_changes(before.jobs, (_, was, now) => {
+      earlier = was else return true
+      later = now else return false
+      earlier.accepted.all((member, offer) => later.accepted.get(member) == some(offer))
+    })
+
+    kept_offers =
+      tx.keeps_rule("the reward that a member took a job at never changes", offers_are_fixed)
+    proved require kept_offers
   }
 }

@@ -1,5 +1,6 @@
 // These tests break each rule in `State.rules` on purpose. The routes never do, so nothing else
 // would notice if a rule were weakened or removed.
+import ./chore { Terms }
 
 const first_day = Date { year: 2027, month: 3, day: 1 }
 
@@ -25,4 +26,20 @@ test "everyone who has lived here stays on record" {
   expect is_allowed(house(), "cy", state => state.residents.put("cy", newcomer))
   expect not is_allowed(house(), "ann", state => state.residents.put("bo", newcomer))
   expect not is_allowed(house(), "ann", state => state.residents.remove("bo"))
+}
+
+fn claimed_by_ann(after: Duration) -> Job {
+  var job = Job("drains", Terms { name: "drains", effort: 1, every_days: 7 }, 100, Moment.epoch())
+  job.claim_for("ann", Moment.epoch() + after)
+  job
+}
+
+test "the reward that a member took a job at never changes" {
+  var before = house(), dropped = claimed_by_ann(1h)
+  before.jobs.put("job", dropped)
+  dropped.drop_by("ann", Moment.epoch() + 2h)
+  dearer = claimed_by_ann(9h)
+  expect is_allowed(before, "ann", state => state.jobs.put("job", dropped))
+  expect not is_allowed(before, "ann", state => state.jobs.put("job", dearer))
+  expect not is_allowed(before, "ann", state => state.jobs.remove("job"))
 }

@@ -1,0 +1,49 @@
+import tasks
+import server/scenarios { day, kill, start }
+import ./scenes { act, housemate, pass, post_drains, steward, with_server }
+
+test "a chore is posted once, at midnight on its first day" with scenarios {
+  with_server(() => {
+    sam = steward()
+    expect sam.post("/chores", `{"name":"bins","effort":1,"every_days":7}`).status() == 201
+    pass(14h + 58m)
+    expect sam.get("/board").int_at("jobs.size") == 0
+    pass(2m)
+    expect sam.get("/board").int_at("jobs.0.reward") == 2000
+
+    kill()
+    start([])
+    pass(day * 8)
+    expect sam.get("/board").int_at("jobs.size") == 1
+  })
+}
+
+test "a claim fixes the reward, and whoever drops the job is offered no more" with scenarios {
+  with_server(() => {
+    (ann, bo, job) = (housemate("ann"), housemate("bo"), post_drains())
+    pass(3h)
+    expect act(ann, job, "claim").int_at("reward") == 130
+    pass(5h)
+    expect steward().put("/pool", `{"points":9999}`).status() == 204
+    expect bo.get("/jobs/{job}").int_at("reward") == 130
+    expect act(bo, job, "drop").status() == 403
+    expect act(ann, job, "drop").text_at("status") == "open"
+
+    kill()
+    start([])
+    pass(4h)
+    expect bo.get("/board").int_at("jobs.0.reward") == 170
+    expect ann.get("/board").int_at("jobs.0.reward") == 130
+    expect act(ann, job, "claim").int_at("reward") == 130
+    expect act(ann, "unknown", "claim").status() == 404
+  })
+}
+
+test "when three members claim a job at once, one gets it" with scenarios {
+  with_server(() => {
+    (members, job) = ([steward(), housemate("ann"), housemate("bo")], post_drains())
+    statuses =
+      simulate(only: [], () => tasks.map_index(3, i => act(members[i], job, "claim").status()))
+    expect statuses.sorted() == [200, 409, 409]
+  })
+}

@@ -1,0 +1,27 @@
+// What the house does by itself as time passes.
+import server/http
+import server/jobs
+import server/saved_state { Tx }
+import ./chore { plan }
+import ./job { Job }
+import ./ledger
+import ./state { State, database }
+
+pub fn add_work(edit router: http.Router<Text>) {
+  router.background(
+    () => jobs.when_due(database, state => state.chores.times(it => it.posts), post)
+  )
+}
+
+// Puts a chore's turn on the board, at what the month's plan now gives it.
+fn post(edit state: State, edit tx: Tx, id: Str) {
+  var chore = state.chores.get(id) else panic("a row that's due is there")
+  turn = chore.next_turn.take() else panic("only a chore with a next turn is due")
+  month = turn.day.year_month()
+  turns = plan(state.chores.all().to_list(), month, ledger.pool_of(state, month))
+  planned = turns.first_where(each => each.chore == id and each.day == turn.day)
+    else panic("a chore's next turn is on one of its days")
+
+  state.jobs.insert(tx.new_id(), Job(id, chore.terms, planned.starting_reward, tx.now))
+  state.chores.put(id, chore)
+}
