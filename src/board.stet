@@ -1,17 +1,23 @@
 // The routes for the job board.
 import error
 import json { Json }
+import time { Date }
 import server/http { Request, Response, SignedIn }
 import server/saved_state { Tx }
 import server/verbs { Verbs }
-import ./job { Job }
+import ./calendar
+import ./job { HoldReason, Job }
 import ./state { database }
 
 pub fn add_routes(edit router: http.Router<Text>) {
   router.read("GET /board", show_board)
+  router.read("GET /jobs", show_history)
   router.read("GET /jobs/:id", show_job)
   router.write("POST /jobs/:id/claim", claim_job)
   router.write("POST /jobs/:id/drop", drop_job)
+  router.write("POST /jobs/:id/done", report_done)
+  router.write("POST /jobs/:id/confirm", confirm)
+  router.write("POST /jobs/:id/send-back", send_back)
 }
 
 data JobView is Json {
@@ -24,10 +30,13 @@ data JobView is Json {
   posted_at: Moment,
   worker: Text?,
   finish_by: Moment? = none,
+  held_because: HoldReason? = none,
+  done_on: Date? = none,
+  confirmed_by: Text? = none,
 }
 
 fn view(id: Str, job: Job, viewer: Str, now: Moment) -> JobView {
-  var shown = JobView {
+  shown = JobView {
     id,
     chore: job.chore,
     name: job.terms.name,
@@ -38,8 +47,12 @@ fn view(id: Str, job: Job, viewer: Str, now: Moment) -> JobView {
     worker: job.worker(),
   }
 
-  if job.status is :held(hold) { shown.finish_by = hold.finish_by }
-  shown
+  match job.status {
+    :open(_) => shown
+    :held(hold) => JobView { ..shown, finish_by: hold.finish_by, held_because: hold.reason }
+    :reported(report) => JobView { ..shown, done_on: report.done_on }
+    :confirmed(paid) => JobView { ..shown, done_on: paid.done_on, confirmed_by: paid.confirmed_by }
+  }
 }
 
 data JobList is Json { jobs: List<JobView> }
@@ -48,6 +61,19 @@ fn show_board(caller: SignedIn<Text>, request: Request) -> JobList {
   now = Clock.now()
   database.read(request, state => JobList {
     jobs: state.live_jobs().map(((id, job)) => view(id, job, caller.id, now)),
+  })
+}
+
+type PageSize = Int where 1 <= it <= 200
+data WhichPage is http.Query { from: Text = "", limit: PageSize = 50 }
+data JobPage is Json { jobs: List<JobView>, next: Text? }
+
+fn show_history(caller: SignedIn<Text>, request: Request, which: WhichPage) -> JobPage {
+  now = Clock.now()
+  database.read(request, state => {
+    newest_first = state.jobs.all().reversed()
+    page = newest_first.page(which.from, which.limit, (id, job) => view(id, job, caller.id, now))
+    JobPage { jobs: page.items, next: page.next }
   })
 }
 
@@ -62,6 +88,20 @@ fn claim_job(caller: SignedIn<Text>, request: Request, id: Str) -> Response {
 
 fn drop_job(caller: SignedIn<Text>, request: Request, id: Str) -> Response {
   change_job(caller, request, id, (job, tx) => job.drop_by(tx.user_id, tx.now))
+}
+
+fn report_done(caller: SignedIn<Text>, request: Request, id: Str) -> Response {
+  change_job(caller, request, id, (job, tx) => {
+    job.report_done(tx.user_id, calendar.of_house().day_of(tx.now))
+  })
+}
+
+fn send_back(caller: SignedIn<Text>, request: Request, id: Str) -> Response {
+  change_job(caller, request, id, (job, tx) => job.send_back(tx.user_id, tx.now))
+}
+
+fn confirm(caller: SignedIn<Text>, request: Request, id: Str) -> Response {
+  change_job(caller, request, id, (job, tx) => { _ = job.confirm(tx.user_id) })
 }
 
 fn change_job(

@@ -47,3 +47,24 @@ test "when three members claim a job at once, one gets it" with scenarios {
     expect statuses.sorted() == [200, 409, 409]
   })
 }
+
+test "a housemate confirms the work or sends it back, and the reward stays" with scenarios {
+  with_server(() => {
+    (ann, bo, job) = (housemate("ann"), housemate("bo"), post_drains())
+    pass(3h)
+    expect act(ann, job, "claim").status() == 200
+    expect act(bo, job, "confirm").text_at("error") == "not_reported"
+    expect act(bo, job, "done").text_at("error") == "not_yours"
+    expect act(ann, job, "done").text_at("status") == "reported"
+    expect act(ann, job, "confirm").text_at("error") == "own_work"
+    expect act(bo, job, "send-back").text_at("held_because") == "sent_back"
+    expect act(bo, job, "claim").text_at("error") == "not_open"
+
+    pass(5h)
+    expect act(ann, job, "done").status() == 200
+    expect act(bo, job, "confirm").int_at("reward") == 130
+    expect act(bo, job, "confirm").status() == 409
+    expect bo.get("/board").int_at("jobs.size") == 0
+    expect bo.get("/jobs").text_at("jobs.0.confirmed_by") == scenes.id_of(bo, "bo")
+  })
+}

@@ -1,17 +1,23 @@
 // One turn of a chore, from when it's posted. Only this module can change a job.
 import error
+import time { Date }
 import server/store
 import ./chore { Terms }
-import ./climb { Offer, StartingReward }
+import ./climb { Offer, Reward, StartingReward }
 
-pub data Hold { member: Text, finish_by: Moment }
+pub type HoldReason = claimed | sent_back
+pub data Hold { member: Text, finish_by: Moment, reason: HoldReason }
+pub data Report { member: Text, done_on: Date }
+pub data Payment { member: Text, done_on: Date, reward: Reward, confirmed_by: Text }
 
-pub type Status = open(since: Moment) | held(Hold)
+pub type Status = open(since: Moment) | held(Hold) | reported(Report) | confirmed(Payment)
 
 pub fn Status.word(self) -> Str {
   match self {
     :open(_) => "open"
     :held(_) => "held"
+    :reported(_) => "reported"
+    :confirmed(_) => "confirmed"
   }
 }
 
@@ -29,6 +35,12 @@ pub type Job {
   // nobody can sit on a job to raise its reward for a friend.
   waited_earlier: Wait = 0s,
 }
+  claim if @status is :held(hold) { @accepted.has(hold.member) }
+  claim if @status is :reported(report) { @accepted.has(report.member) }
+  claim if @status is :confirmed(payment) {
+    @accepted.get(payment.member)?.reward == some(payment.reward)
+      and payment.confirmed_by != payment.member
+  }
   claim every method { keeps_offers(old self, self) }
 
 type Wait = Duration where it >= 0s
@@ -48,8 +60,12 @@ pub fn Job.worker(self) -> Text? {
   match @status {
     :open(_) => none
     :held(hold) => hold.member
+    :reported(report) => report.member
+    :confirmed(payment) => payment.member
   }
 }
+
+pub fn Job.is_live(self) -> Bool { @status is :open(_) | :held(_) | :reported(_) }
 
 fn Job.waited(self, now: Moment) -> Wait {
   // `now` is before `since` only if the machine's clock has been set back.
@@ -77,7 +93,11 @@ pub fn Job.claim_for(edit self, member: Str, now: Moment) {
   if @status is not :open(_) { fail error.conflict("this job isn't open", code: "not_open") }
   @accepted[member] = @offer_to(member, now)
   @waited_earlier = @waited(now)
-  @status = :held(Hold { member, finish_by: now + 1h * @terms.hours_to_finish })
+  @status = :held(@new_hold(member, :claimed, now))
+}
+
+fn Job.new_hold(self, member: Str, reason: HoldReason, now: Moment) -> Hold {
+  Hold { member, finish_by: now + 1h * @terms.hours_to_finish, reason }
 }
 
 pub fn Job.drop_by(edit self, member: Str, now: Moment) {
@@ -90,4 +110,33 @@ fn Job.check_held_by(self, member: Str) {
   if hold.member != member {
     fail error.forbidden("this job is someone else's", code: "not_yours")
   }
+}
+
+pub fn Job.report_done(edit self, member: Str, today: Date) {
+  @check_held_by(member)
+  @status = :reported(Report { member, done_on: today })
+}
+
+pub fn Job.confirm(edit self, housemate: Str) -> Payment {
+  Report { member, done_on } = @report_to_judge(housemate)
+  offer = @accepted.get(member) else panic("whoever reports a job has accepted an offer for it")
+  payment = Payment { member, done_on, reward: offer.reward, confirmed_by: housemate }
+  @status = :confirmed(payment)
+  payment
+}
+
+// It goes back to its worker and not to the board, where the housemate could claim finished work.
+pub fn Job.send_back(edit self, housemate: Str, now: Moment) {
+  report = @report_to_judge(housemate)
+  @status = :held(@new_hold(report.member, :sent_back, now))
+}
+
+fn Job.report_to_judge(self, housemate: Str) -> Report {
+  :reported(report) =
+    @status else fail error.conflict("this job isn't waiting to be confirmed", code: "not_reported")
+  if report.member == housemate {
+    fail error.forbidden("a housemate has to judge your work", code: "own_work")
+  }
+
+  report
 }

@@ -42,3 +42,41 @@ test "only its holder can drop a job" {
 test "a clock that's set back doesn't take a reward below its start" {
   expect drains().offer_to("ann", hour(-5)).reward == 100
 }
+
+const today = Date { year: 2027, month: 3, day: 1 }
+
+type Member = ann | bo | cy
+type Action = claims | drops | reports | confirms | sends_back
+type HoursLater = Int where -3 <= it <= 12
+data Step { member: Member, action: Action, hours_later: HoursLater }
+
+// This keeps its own account of what each member was told, and doesn't look at the job's.
+test "whatever happens, the pay is what its worker was last told, and no more than at any drop" (
+  steps: List<Step>,
+) {
+  var job = drains(), now = hour(0), told = Map<Text, List<Int>>(), payments = 0
+  for step in steps {
+    member = step.member.name
+    now += 1h * step.hours_later
+    shown = job.offer_to(member, now).reward
+    {
+      match step.action {
+        :claims => {
+          job.claim_for(member, now)
+          told.get_or_insert(member, []).push(shown)
+        }
+        :drops => job.drop_by(member, now)
+        :reports => job.report_done(member, today)
+        :sends_back => job.send_back(member, now)
+        :confirms => {
+          payment = job.confirm(member)
+          rewards = told.get(payment.member) else panic("the worker never claimed it")
+          payments += 1
+          expect payments == 1 and payment.member != member
+          expect rewards.last() == some(payment.reward)
+            and rewards.all(reward => payment.reward <= reward)
+        }
+      }
+    } catch error.Error { status: 403 | 409, .. } {}
+  }
+}

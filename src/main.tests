@@ -6,7 +6,7 @@ import server/scenarios
 import ./scenes { housemate, log_in, steward, with_server }
 
 fn set_up_member(name: Str) -> Customer {
-  (member, spare) = (housemate(name), log_in(name))
+  (member, spare, sam) = (housemate(name), log_in(name), steward())
   for place in ["away", "home", "away"] {
     _ = scenes.set_days(member, name, place, "2027-03-02", "2027-03-04")
   }
@@ -16,14 +16,17 @@ fn set_up_member(name: Str) -> Customer {
     .put("effort", 1)
     .put("every_days", 1)
     .put("first_day", "2027-03-01")
-  _ = steward().post("/chores", chore.finish())
+  _ = sam.post("/chores", chore.finish())
   scenes.pass(0s)
   job = scenes.job_for(member, name)
-  for action in ["claim", "drop"] { _ = scenes.act(member, job, action) }
+  for action in ["claim", "drop", "claim", "done"] { _ = scenes.act(member, job, action) }
+  _ = scenes.act(sam, job, "send-back")
+  _ = scenes.act(member, job, "done")
+  _ = scenes.act(sam, job, "confirm")
 
   Customer {
     people: [member],
-    staff: [steward()],
+    staff: [sam],
     staff_only: ["/invitations", "/pool", "/balances", "POST /chores"],
     leavers: [(spare, spare.new_request("POST", "/logout", ""))],
   }

@@ -17,20 +17,30 @@ pub ChoreIndexes is store.Indexes<Text, Chore> {
   fn add_keys(edit self, _id: Text, chore: Chore) { @posts.add(chore.next_turn?.posts_at) }
 }
 
+pub data JobIndexes { live_for_chore: store.Index<Text> }
+
+pub JobIndexes is store.Indexes<Text, Job> {
+  fn add_keys(edit self, _id: Text, job: Job) {
+    if job.is_live() { @live_for_chore.add_unique(job.chore) }
+  }
+}
+
 pub type State {
   pub residents: store.Table<Text, Resident> = store.Table(),    // by account id
   pub invitations: store.Table<Text, Moment> = store.Table(),    // expiry, by the hash of the code
   pub days_away: store.Table<(Text, Date), ()> = store.Table(),  // by member and day
   pub pools: store.Table<Date, Pool> = store.Table(),            // by the first day of a month
   pub chores: store.Table<Text, Chore, store.InMemory, ChoreIndexes> = store.Table(),
-  pub jobs: store.Table<Text, Job> = store.Table(),
+  pub jobs: store.Table<Text, Job, store.InMemory, JobIndexes> = store.Table(),
 }
 
 pub State is store.Tables
 
 pub const database = saved_state.Database<State>.new()
 
-pub fn State.live_jobs(self) -> List<(Text, Job)> { @jobs.all().to_list() }
+pub fn State.live_jobs(self) -> List<(Text, Job)> {
+  @jobs.all_by(it => it.live_for_chore).to_list()
+}
 
 pub State is saved_state.Stored {
   keeps_members = true
@@ -54,5 +64,21 @@ pub State is saved_state.Stored {
     kept_offers =
       tx.keeps_rule("the reward that a member took a job at never changes", offers_are_fixed)
     proved require kept_offers
+
+    housemate_confirms = jobs.all_changes(
+      before.jobs,
+      (_, was, now) => match (was?.status, now?.status) {
+        (some(:confirmed(payment)), later) => later == some(:confirmed(payment))
+        (earlier, some(:confirmed(payment))) => earlier is some(:reported(report))
+          and report.member == payment.member
+          and payment.confirmed_by == tx.user_id
+        else => true
+      },
+    )
+    kept_confirmation = tx.keeps_rule(
+      "only reported work is confirmed, by the caller and for good",
+      housemate_confirms,
+    )
+    proved require kept_confirmation
   }
 }

@@ -43,3 +43,18 @@ test "the reward that a member took a job at never changes" {
   expect not is_allowed(before, "ann", state => state.jobs.put("job", dearer))
   expect not is_allowed(before, "ann", state => state.jobs.remove("job"))
 }
+
+test "only reported work is confirmed, by the caller and for good" {
+  var job = claimed_by_ann(1h), held = house(), reported = house(), confirmed = house()
+  held.jobs.put("job", job)
+  job.report_done("ann", first_day)
+  reported.jobs.put("job", job)
+  _ = job.confirm("bo")
+  confirmed.jobs.put("job", job)
+
+  expect is_allowed(reported, "bo", state => state.jobs.put("job", job))
+  expect not is_allowed(reported, "ann", state => state.jobs.put("job", job))
+  expect not is_allowed(held, "bo", state => state.jobs.put("job", job))
+  reopened = claimed_by_ann(1h)
+  expect not is_allowed(confirmed, "bo", state => state.jobs.put("job", reopened))
+}
