@@ -14,7 +14,7 @@ pub fn add_routes(edit router: http.Router<Text>) {
 
 // The steward lives in the house, and owes a share like anyone else.
 pub fn add_steward_from_settings() {
-  moved_in = calendar.of_house().day_of(Clock.now())
+  moved_in = calendar.today()
   members.add_admin_from_env_with(
     "STEWARD_NAME",
     "STEWARD_PASSWORD",

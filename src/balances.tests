@@ -1,5 +1,6 @@
+import tasks
 import server/scenarios { TestClient, day, move_clock, send_sigterm, start }
-import ./scenes { housemate, path_to, set_days, steward, with_server }
+import ./scenes { act, housemate, pass, path_to, post_drains, set_days, steward, with_server }
 
 // A member's days at home and their share, as the steward sees them.
 fn owed(sam: TestClient, name: Str, month: Str) -> (Int, Int) {
@@ -64,5 +65,46 @@ test "the current month is the one in the house's time zone" with scenarios {
     send_sigterm()
     start(["TIME_ZONE=Pacific/Honolulu"])
     expect steward().get("/balances").text_at("month") == "2027-02"
+  })
+}
+
+// Earned, pending and balance.
+fn standing(member: TestClient, month: Str) -> (Int, Int, Int) {
+  own = member.get("/me/balance?month={month}")
+  (own.int_at("earned"), own.int_at("pending"), own.int_at("balance"))
+}
+
+test "a reward is pending until it's confirmed, and counts in the month of the work"
+    with scenarios {
+  with_server(() => {
+    (ann, job) = (housemate("ann"), post_drains())
+    pass(3h)
+    for action in ["claim", "done"] {
+      expect act(ann, job, action).status() == 200
+      expect standing(ann, "2027-03") == (0, 130, -50)
+    }
+
+    pass(day * 35)
+    in_april = scenes.log_in("ann")
+    expect standing(in_april, "2027-04") == (0, 0, -50)
+    expect act(steward(), job, "confirm").status() == 200
+    expect standing(in_april, "2027-03") == (130, 0, 80)
+    expect standing(in_april, "2027-04") == (0, 0, -50)
+  })
+}
+
+test "whatever fails while two housemates confirm a job, it's paid once" with scenarios {
+  with_server(() => {
+    (ann, judges, job) = (housemate("ann"), [steward(), housemate("bo")], post_drains())
+    for action in ["claim", "done"] { expect act(ann, job, action).status() == 200 }
+    replies = simulate(() => tasks.map_index(2, i => act(judges[i], job, "confirm")))
+
+    acknowledged = replies.count(reply => reply.end is :status(200))
+    expect acknowledged <= 1
+    if acknowledged == 1 { expect standing(ann, "2027-03").0 == 100 }
+
+    // Someone who got no reply tries again.
+    _ = act(judges[0], job, "confirm")
+    expect standing(ann, "2027-03").0 == 100
   })
 }

@@ -6,8 +6,9 @@ import server/http { Request, Response, SignedIn }
 import server/saved_state { Tx }
 import server/verbs { Verbs }
 import ./calendar
+import ./house
 import ./job { HoldReason, Job }
-import ./state { database }
+import ./state { State, database }
 
 pub fn add_routes(edit router: http.Router<Text>) {
   router.read("GET /board", show_board)
@@ -101,7 +102,10 @@ fn send_back(caller: SignedIn<Text>, request: Request, id: Str) -> Response {
 }
 
 fn confirm(caller: SignedIn<Text>, request: Request, id: Str) -> Response {
-  change_job(caller, request, id, (job, tx) => { _ = job.confirm(tx.user_id) })
+  database.write(request, caller, (state, tx) => {
+    house.confirm(edit state, id, tx.user_id)
+    changed_job(state, tx, id)
+  })
 }
 
 fn change_job(
@@ -114,6 +118,11 @@ fn change_job(
     var job = error.found(state.jobs.get(id))
     change(edit job, tx)
     state.jobs.put(id, job)
-    http.json_of(200, view(id, job, tx.user_id, tx.now))
+    changed_job(state, tx, id)
   })
+}
+
+fn changed_job(state: State, tx: Tx, id: Str) -> Response {
+  job = state.jobs.get(id) else panic("a job is never removed")
+  http.json_of(200, view(id, job, tx.user_id, tx.now))
 }

@@ -21,6 +21,8 @@ pub fn Calendar.day_of(self, moment: Moment) -> Date { @local.to_local(moment).d
 
 pub fn Calendar.start_of(self, day: Date) -> Moment { @local.start_of_day(day) }
 
+pub fn today() -> Date { of_house().day_of(Clock.now()) }
+
 pub fn days_after(day: Date, count: Int) -> Date {
   day.plus_days(count) else panic("the clock is nowhere near the year 9999")
 }
@@ -30,9 +32,7 @@ pub fn days_of(month: YearMonth) -> List<Date> { month.first_day().through(month
 // The query ?month=2027-03.
 pub data WhichMonth is http.Query { month: YearMonth? }
 
-pub fn WhichMonth.or_current(self) -> YearMonth {
-  @month else of_house().day_of(Clock.now()).year_month()
-}
+pub fn WhichMonth.or_current(self) -> YearMonth { @month else today().year_month() }
 
 test "a day ends at the house's midnight" {
   berlin = in_zone("Europe/Berlin") else panic("that's a zone")

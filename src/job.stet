@@ -65,6 +65,10 @@ pub fn Job.worker(self) -> Text? {
   }
 }
 
+pub fn Job.accepted_by(self, worker: Str) -> Offer {
+  @accepted.get(worker) else panic("a job's worker has accepted an offer for it")
+}
+
 pub fn Job.is_live(self) -> Bool { @status is :open(_) | :held(_) | :reported(_) }
 
 fn Job.waited(self, now: Moment) -> Wait {
@@ -119,8 +123,13 @@ pub fn Job.report_done(edit self, member: Str, today: Date) {
 
 pub fn Job.confirm(edit self, housemate: Str) -> Payment {
   Report { member, done_on } = @report_to_judge(housemate)
-  offer = @accepted.get(member) else panic("whoever reports a job has accepted an offer for it")
-  payment = Payment { member, done_on, reward: offer.reward, confirmed_by: housemate }
+  payment = Payment {
+    member,
+    done_on,
+    reward: @accepted_by(member).reward,
+    confirmed_by: housemate,
+  }
+
   @status = :confirmed(payment)
   payment
 }

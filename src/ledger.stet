@@ -1,5 +1,5 @@
-// What each member owes for a month. It's worked out afresh from the stored rows, so a change to
-// anyone's days at home moves everyone's shares at once.
+// What each member owes and has earned in a month. It's worked out afresh from the stored rows, so
+// a change to anyone's days at home moves everyone's shares at once.
 import json { Json }
 import time { Date, YearMonth }
 import ./calendar
@@ -17,13 +17,26 @@ pub fn is_at_home(state: State, member: Str, resident: Resident, day: Date) -> B
   resident.lives_here_on(day) and not state.days_away.has((member, day))
 }
 
-pub data Balance is Json { member: Text, name: Text, days_at_home: Size, share: Int = 0 }
+pub data Balance is Json {
+  member: Text,
+  name: Text,
+  days_at_home: Size,
+  share: Int,
+  earned: Int,
+  pending: Int,  // the rewards of jobs that they've taken and that aren't confirmed yet
+  balance: Int,
+}
+
+fn Balance.with_share(self, share: Int) -> Balance {
+  Balance { ..self, share, balance: @earned - share }
+}
+
 pub data Statement is Json { month: YearMonth, pool: Int, balances: List<Balance> }
 
 spec fn total_days(balances: [Balance]) -> Int { balances.sum(balance => balance.days_at_home) }
 
 // Has a balance for everyone who lives here for any of the month.
-pub fn statement(state: State, month: YearMonth) -> Statement {
+pub fn statement(state: State, month: YearMonth, today: Date) -> Statement {
   claim result.balances.sum(balance => balance.share) == result.pool
   claim if total_days(result.balances) > 0 {
     result.pool == pool_of(state, month) and every balance in result.balances {
@@ -36,30 +49,66 @@ pub fn statement(state: State, month: YearMonth) -> Statement {
     }
   }
 
+  claim every row in result.balances {
+    row.balance == earned_by(state, row.member, month) - row.share
+  }
+
   // Nobody owes for a month that they spent away, or is owed points just for living here.
   claim every balance in result.balances {
     balance.share >= 0 and (balance.days_at_home > 0 or balance.share == 0)
   }
 
-  unshared = balances_before_sharing(state, month)
+  unshared = balances_before_sharing(state, month, today)
   pool = pool_of(state, month)
   shares = points.divide(pool, unshared.map(balance => Int(balance.days_at_home)))
     else return Statement { month, pool: 0, balances: unshared }
 
-  balances = List.filled_by(unshared.size, at => Balance { ..unshared[at], share: shares[at] })
+  balances = List.filled_by(unshared.size, at => unshared[at].with_share(shares[at]))
   Statement { month, pool, balances }
 }
 
-fn balances_before_sharing(state: State, month: YearMonth) -> List<Balance> {
-  claim every balance in result { balance.share == 0 }
+fn balances_before_sharing(state: State, month: YearMonth, today: Date) -> List<Balance> {
+  claim every row in result {
+    row.share == 0
+      and row.balance == row.earned
+      and row.earned == earned_by(state, row.member, month)
+  }
 
   days = calendar.days_of(month)
+  pending = pending_by_member(state, month, today)
   var balances = List<Balance>()
   for (member, resident) in state.residents.all().to_list() {
     if not days.any(day => resident.lives_here_on(day)) { continue }
     days_at_home = days.count(day => is_at_home(state, member, resident, day))
-    balances.push(Balance { member, name: resident.name, days_at_home })
+    earned = earned_by(state, member, month)
+    balances.push(Balance {
+      member,
+      name: resident.name,
+      days_at_home,
+      share: 0,
+      earned,
+      pending: pending.get(member) else 0,
+      balance: earned,
+    })
   }
 
   balances
+}
+
+fn earned_by(state: State, member: Str, month: YearMonth) -> Int {
+  state.earned.get((month, member)) else 0
+}
+
+// Work counts in the month that it's done, so a job that's still held counts in the current one.
+fn pending_by_member(state: State, month: YearMonth, today: Date) -> Map<Text, Int> {
+  var pending = Map<Text, Int>()
+  for (_, job) in state.live_jobs() {
+    worker = job.worker() else continue
+    day = if job.status is :reported(report) { report.done_on } else { today }
+    if day.year_month() == month {
+      pending.get_or_insert(worker, 0) += job.accepted_by(worker).reward
+    }
+  }
+
+  pending
 }

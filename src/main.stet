@@ -3,7 +3,7 @@
 // What must never happen, and what stops it:
 // - A reward changes after it's claimed, even by a drop and a second claim. The claims on `Job` and
 //   `State.rules` rule that out.
-// - Work is confirmed twice, or by its own worker. The same two rule that out.
+// - Work is paid twice, or on its own worker's word. The same two rule that out.
 // - Someone who has lived here vanishes from the record. `State.rules` refuses that.
 // - Shares miss the pool, or ignore an absence. The claims on `ledger.statement` rule that out.
 // - A month's starting values miss the pool. The claims on `chore.plan` rule that out.

@@ -1,5 +1,5 @@
 // The stored data, and the rules that every change to it has to follow.
-import time { Date }
+import time { Date, YearMonth }
 import server/saved_state { Tx }
 import server/store
 import ./chore { Chore }
@@ -32,6 +32,7 @@ pub type State {
   pub pools: store.Table<Date, Pool> = store.Table(),            // by the first day of a month
   pub chores: store.Table<Text, Chore, store.InMemory, ChoreIndexes> = store.Table(),
   pub jobs: store.Table<Text, Job, store.InMemory, JobIndexes> = store.Table(),
+  pub earned: store.Table<(YearMonth, Text), Int> = store.Table(),  // by month and member
 }
 
 pub State is store.Tables
@@ -46,7 +47,7 @@ pub State is saved_state.Stored {
   keeps_members = true
 
   fn rules(before: State, after: State, edit tx: Tx) {
-    State { residents, invitations: _, days_away: _, pools: _, chores: _, jobs } = after
+    State { residents, invitations: _, days_away: _, pools: _, chores: _, jobs, earned } = after
 
     // Earlier months' shares are worked out from these rows.
     stays_on_record = residents.all_changes(before.residents, (_, was, now) => {
@@ -80,5 +81,23 @@ pub State is saved_state.Stored {
       housemate_confirms,
     )
     proved require kept_confirmation
+
+    earnings_add_up = jobs.totals_match(
+      before.jobs,
+      key: job => credit_for(job).0,
+      amount: job => credit_for(job).1,
+      totals: earned,
+      totals_before: before.earned,
+      total: total => total,
+    )
+    kept_earnings = tx.keeps_rule("earnings are the sum of confirmed rewards", earnings_add_up)
+    proved require kept_earnings
   }
+}
+
+// The row of `earned` that a job adds to, and how much. Until it's confirmed, it adds 0 to
+// nobody's.
+fn credit_for(job: Job) -> ((YearMonth, Text), Int) {
+  :confirmed(payment) = job.status else return ((YearMonth { year: 0, month: 1 }, ""), 0)
+  ((payment.done_on.year_month(), payment.member), payment.reward)
 }

@@ -44,17 +44,33 @@ test "the reward that a member took a job at never changes" {
   expect not is_allowed(before, "ann", state => state.jobs.remove("job"))
 }
 
+fn save(edit state: State, job: Job, member: Str, earned: Int) {
+  state.jobs.put("job", job)
+  state.earned.put((first_day.year_month(), member), earned)
+}
+
 test "only reported work is confirmed, by the caller and for good" {
   var job = claimed_by_ann(1h), held = house(), reported = house(), confirmed = house()
   held.jobs.put("job", job)
   job.report_done("ann", first_day)
   reported.jobs.put("job", job)
   _ = job.confirm("bo")
-  confirmed.jobs.put("job", job)
+  save(edit confirmed, job, "ann", 104)
 
-  expect is_allowed(reported, "bo", state => state.jobs.put("job", job))
-  expect not is_allowed(reported, "ann", state => state.jobs.put("job", job))
-  expect not is_allowed(held, "bo", state => state.jobs.put("job", job))
+  expect is_allowed(reported, "bo", state => save(edit state, job, "ann", 104))
+  expect not is_allowed(reported, "ann", state => save(edit state, job, "ann", 104))
+  expect not is_allowed(held, "bo", state => save(edit state, job, "ann", 104))
   reopened = claimed_by_ann(1h)
-  expect not is_allowed(confirmed, "bo", state => state.jobs.put("job", reopened))
+  expect not is_allowed(confirmed, "bo", state => save(edit state, reopened, "ann", 0))
+}
+
+test "earnings are the sum of confirmed rewards" {
+  var job = claimed_by_ann(1h), before = house()
+  job.report_done("ann", first_day)
+  before.jobs.put("job", job)
+  expect not is_allowed(before, "bo", state => save(edit state, job, "ann", 104))
+
+  _ = job.confirm("bo")
+  expect not is_allowed(before, "bo", state => save(edit state, job, "ann", 208))
+  expect not is_allowed(before, "bo", state => save(edit state, job, "bo", 104))
 }
