@@ -68,3 +68,27 @@ test "a housemate confirms the work or sends it back, and the reward stays" with
     expect bo.get("/jobs").text_at("jobs.0.confirmed_by") == scenes.id_of(bo, "bo")
   })
 }
+
+test "a chore comes round again once it's confirmed, and missed turns don't pile up"
+    with scenarios {
+  with_server(() => {
+    (sam, ann) = (steward(), housemate("ann"))
+    expect sam.post("/chores", `{"name":"dishes","effort":1,"every_days":1}`).status() == 201
+    pass(day)
+    scenes.finish(ann, sam, "dishes")
+    pass(1h)
+    expect sam.get("/board").int_at("jobs.size") == 0
+
+    pass(14h)
+    second = scenes.job_for(ann, "dishes")
+    for action in ["claim", "done"] { expect act(ann, second, action).status() == 200 }
+    pass(day * 4)
+    expect act(sam, second, "confirm").status() == 200
+    pass(0s)
+    expect sam.get("/board").int_at("jobs.size") == 1
+
+    newest = sam.get("/jobs?limit=2")
+    expect newest.text_at("jobs.0.status") == "open" and newest.text_at("jobs.1.id") == second
+    expect sam.get("/jobs?from={newest.text_at("next")}").int_at("jobs.size") == 1
+  })
+}

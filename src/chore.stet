@@ -25,15 +25,21 @@ pub data Terms is Json {
 // rewards.
 pub type Value = Int where 100 <= it <= 10_000_000
 
-pub data Turn { day: Date, posts_at: Moment }
-
-pub fn Turn.new(day: Date) -> Turn { Turn { day, posts_at: calendar.of_house().start_of(day) } }
-
-// A chore has one job at a time, so it has no next turn while its last job is unfinished.
-pub data Chore { terms: Terms, first_day: Date, value: Value, next_turn: Turn? = none }
+// A chore has one job at a time, so it has no `next_post` while its last job is unfinished.
+pub data Chore { terms: Terms, first_day: Date, value: Value, next_post: Moment? = none }
 
 fn Chore.has_turn_on(self, day: Date) -> Bool {
   day >= @first_day and time.days_between(@first_day, day) % @terms.every_days == 0
+}
+
+// The latest turn on or before `day`, or the first turn if that's still to come.
+pub fn Chore.current_turn(self, day: Date) -> Date {
+  elapsed = max(time.days_between(@first_day, day), 0)
+  calendar.days_after(@first_day, elapsed - elapsed % @terms.every_days)
+}
+
+pub fn Chore.turn_after(self, day: Date) -> Date {
+  calendar.days_after(@current_turn(day), @terms.every_days)
 }
 
 pub data PlannedTurn { chore: Text, day: Date, value: Value, starting_reward: Int = 0 }

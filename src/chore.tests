@@ -26,3 +26,17 @@ test "each turn's part of the pool goes by its chore's value" {
 }
 
 expect plan([("gutters", sample(7, "2027-04-01"))], march, 100).is_empty()
+
+test "the next turn is the first one after the work was done" {
+  bins = sample(7, "2027-03-02")
+  expect bins.turn_after(date(each("2027-03-02", "2027-03-08"))) == date("2027-03-09")
+  expect bins.turn_after(date("2027-03-09")) == date("2027-03-16")
+}
+
+type DaysLater = Int where -400 <= it <= 4000
+
+test "the current turn is always in its month's plan" (every_days: Days, days_later: DaysLater) {
+  chore = sample(every_days, "2027-03-31")
+  turn = chore.current_turn(calendar.days_after(chore.first_day, days_later))
+  expect plan([("a", chore)], turn.year_month(), 100).any(planned => planned.day == turn)
+}

@@ -6,7 +6,7 @@ import time { Date, YearMonth }
 import server/http { Created, Reply, Request, Response, SignedIn, Staff }
 import server/verbs { Verbs }
 import ./calendar { WhichMonth }
-import ./chore { Chore, Terms, Turn, plan }
+import ./chore { Chore, Terms, plan }
 import ./ledger
 import ./state { database }
 
@@ -51,7 +51,8 @@ fn add(steward: Staff<Text>, request: Request, new: NewChore) -> Response {
 
     terms = new.terms.value
     id = tx.new_id()
-    chore = Chore { terms, first_day, value: terms.effort * 1000, next_turn: Turn(first_day) }
+    next_post = calendar.of_house().start_of(first_day)
+    chore = Chore { terms, first_day, value: terms.effort * 1000, next_post }
     state.chores.insert(id, chore)
     Created(view(id, chore)).respond()
   })

@@ -1,8 +1,9 @@
 // The changes to a job that reach beyond its own row.
 import error
+import ./calendar
 import ./state { State }
 
-// Confirms a job, and pays its worker.
+// Confirms a job, pays its worker, and schedules its chore's next turn.
 pub fn confirm(edit state: State, id: Str, housemate: Str) {
   var job = error.found(state.jobs.get(id))
   payment = job.confirm(housemate)
@@ -10,4 +11,8 @@ pub fn confirm(edit state: State, id: Str, housemate: Str) {
 
   key = (payment.done_on.year_month(), payment.member)
   state.earned.put(key, (state.earned.get(key) else 0) + payment.reward)
+
+  var chore = state.chores.get(job.chore) else return
+  chore.next_post = calendar.of_house().start_of(chore.turn_after(payment.done_on))
+  state.chores.put(job.chore, chore)
 }

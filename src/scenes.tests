@@ -73,3 +73,10 @@ pub fn job_for(asker: TestClient, name: Str) -> Text {
 pub fn act(member: TestClient, job: Str, action: Str) -> Reply {
   member.post("/jobs/{job}/{action}", "")
 }
+
+// The worker does this chore's job, and the judge confirms it.
+pub fn finish(worker: TestClient, judge: TestClient, name: Str) {
+  job = job_for(worker, name)
+  for action in ["claim", "done"] { expect act(worker, job, action).status() == 200 }
+  expect act(judge, job, "confirm").status() == 200
+}

@@ -2,6 +2,7 @@
 import server/http
 import server/jobs
 import server/saved_state { Tx }
+import ./calendar
 import ./chore { plan }
 import ./job { Job }
 import ./ledger
@@ -16,12 +17,13 @@ pub fn add_work(edit router: http.Router<Text>) {
 // Puts a chore's turn on the board, at what the month's plan now gives it.
 fn post(edit state: State, edit tx: Tx, id: Str) {
   var chore = state.chores.get(id) else panic("a row that's due is there")
-  turn = chore.next_turn.take() else panic("only a chore with a next turn is due")
-  month = turn.day.year_month()
+  day = chore.current_turn(calendar.of_house().day_of(tx.now))
+  month = day.year_month()
   turns = plan(state.chores.all().to_list(), month, ledger.pool_of(state, month))
-  planned = turns.first_where(each => each.chore == id and each.day == turn.day)
-    else panic("a chore's next turn is on one of its days")
+  planned = turns.first_where(turn => turn.chore == id and turn.day == day)
+    else panic("a chore's current turn is in its month's plan")
 
   state.jobs.insert(tx.new_id(), Job(id, chore.terms, planned.starting_reward, tx.now))
+  chore.next_post = none
   state.chores.put(id, chore)
 }

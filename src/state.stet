@@ -14,7 +14,7 @@ pub fn Resident.lives_here_on(self, day: Date) -> Bool { @moved_in <= day }
 pub data ChoreIndexes { posts: store.Due }
 
 pub ChoreIndexes is store.Indexes<Text, Chore> {
-  fn add_keys(edit self, _id: Text, chore: Chore) { @posts.add(chore.next_turn?.posts_at) }
+  fn add_keys(edit self, _id: Text, chore: Chore) { @posts.add(chore.next_post) }
 }
 
 pub data JobIndexes { live_for_chore: store.Index<Text> }
