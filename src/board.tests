@@ -92,3 +92,26 @@ test "a chore comes round again once it's confirmed, and missed turns don't pile
     expect sam.get("/jobs?from={newest.text_at("next")}").int_at("jobs.size") == 1
   })
 }
+
+test "a chore that went slowly starts higher next time, and a quick one lower" with scenarios {
+  with_server(() => {
+    (sam, ann) = (steward(), housemate("ann"))
+    expect sam.post("/chores", `{"name":"plants","effort":3,"every_days":7}`).status() == 201
+    expect sam.post("/chores", `{"name":"drains","effort":3,"every_days":7}`).status() == 201
+    pass(15h)
+
+    // Ann's second claim of the plants is late, but her first shows what they were worth to her.
+    for action in ["claim", "drop"] {
+      expect act(ann, scenes.job_for(ann, "plants"), action).int_at("starting_reward") == 1000
+    }
+
+    pass(24h)
+    for name in ["drains", "plants"] { scenes.finish(ann, sam, name) }
+
+    // The values are now 4.5 and 2.7, and the week's 2,000 points are divided between them.
+    pass(day * 6)
+    for (name, reward) in [("drains", 1250), ("plants", 750)] {
+      expect ann.get("/jobs/{scenes.job_for(ann, name)}").int_at("starting_reward") == reward
+    }
+  })
+}

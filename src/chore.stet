@@ -23,7 +23,9 @@ pub data Terms is Json {
 
 // What one turn is worth, in thousandths of an effort. Only the ratios between values affect
 // rewards.
-pub type Value = Int where 100 <= it <= 10_000_000
+pub type Value = Int where 100 <= it <= max_value
+
+pub const max_value = 10_000_000
 
 // A chore has one job at a time, so it has no `next_post` while its last job is unfinished.
 pub data Chore { terms: Terms, first_day: Date, value: Value, next_post: Moment? = none }

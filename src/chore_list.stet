@@ -7,6 +7,7 @@ import server/http { Created, Reply, Request, Response, SignedIn, Staff }
 import server/verbs { Verbs }
 import ./calendar { WhichMonth }
 import ./chore { Chore, Terms, plan }
+import ./learning
 import ./ledger
 import ./state { database }
 
@@ -51,8 +52,9 @@ fn add(steward: Staff<Text>, request: Request, new: NewChore) -> Response {
 
     terms = new.terms.value
     id = tx.new_id()
+    value = learning.first_value(terms.effort, learning.usual_markup(state.chores.all().values()))
     next_post = calendar.of_house().start_of(first_day)
-    chore = Chore { terms, first_day, value: terms.effort * 1000, next_post }
+    chore = Chore { terms, first_day, value, next_post }
     state.chores.insert(id, chore)
     Created(view(id, chore)).respond()
   })

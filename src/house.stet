@@ -1,9 +1,10 @@
 // The changes to a job that reach beyond its own row.
 import error
 import ./calendar
+import ./learning
 import ./state { State }
 
-// Confirms a job, pays its worker, and schedules its chore's next turn.
+// Confirms a job, pays its worker, learns from their claim, and schedules its chore's next turn.
 pub fn confirm(edit state: State, id: Str, housemate: Str) {
   var job = error.found(state.jobs.get(id))
   payment = job.confirm(housemate)
@@ -12,7 +13,11 @@ pub fn confirm(edit state: State, id: Str, housemate: Str) {
   key = (payment.done_on.year_month(), payment.member)
   state.earned.put(key, (state.earned.get(key) else 0) + payment.reward)
 
+  // Only the worker's own first claim counts, so dropping a job and waiting can't raise a value.
   var chore = state.chores.get(job.chore) else return
+  claimed_at = job.accepted_by(payment.member).markup
+  usual = learning.usual_markup(state.chores.all().values())
+  chore.value = learning.learn(chore.value, chore.terms.effort, claimed_at, usual)
   chore.next_post = calendar.of_house().start_of(chore.turn_after(payment.done_on))
   state.chores.put(job.chore, chore)
 }

@@ -1,0 +1,34 @@
+// Learning what each chore is worth from how far its reward had to climb.
+//
+// A chore that needs a higher markup than is usual in the house gains value, and one that goes for
+// a lower markup loses some. The values settle when every chore goes about as quickly as the rest.
+import ./chore { Chore, Effort, Value, max_value }
+import ./climb { Markup, no_markup, top_markup }
+
+// How far the values have risen above the steward's guesses, averaged over all turns. Slow claims
+// raise this until it matches them, so a house that's slow at everything doesn't keep inflating its
+// daily chores at the cost of its monthly ones.
+pub fn usual_markup(chores: [Chore]) -> Markup {
+  if chores.is_empty() { return no_markup }
+  values = chores.sum(chore => chore.value * turns_in_a_million_days(chore))
+  guesses = chores.sum(chore => chore.terms.effort * turns_in_a_million_days(chore))
+  (values / guesses).clamp(no_markup, top_markup)
+}
+
+fn turns_in_a_million_days(chore: Chore) -> Int { 1_000_000 / chore.terms.every_days }
+
+// Puts a new guess on the same scale as the values that have been learned.
+pub fn first_value(effort: Effort, usual: Markup) -> Value { effort * usual }
+
+// Moves a value halfway to what one claim says that it should be.
+pub fn learn(value: Value, effort: Effort, claimed_at: Markup, usual: Markup) -> Value {
+  claim if claimed_at <= usual { result <= value }
+  claim if claimed_at >= usual { result >= value }
+
+  // One odd claim can't wreck a chore's value.
+  claim 2 * value / 3 <= result <= 2 * value
+
+  // Stopping at a tenth of the guess lets a chore recover soon after its one fan moves out.
+  least = min(value, effort * no_markup / 10)
+  (value * (usual + claimed_at) / (2 * usual)).clamp(least, max_value)
+}
