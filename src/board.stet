@@ -29,6 +29,7 @@ data JobView is Json {
   starting_reward: Int,
   reward: Int,  // the worker's, or if there's none, what the viewer would get by claiming it now
   posted_at: Moment,
+  urgent_at: Moment,
   worker: Text?,
   finish_by: Moment? = none,
   held_because: HoldReason? = none,
@@ -45,6 +46,7 @@ fn view(id: Str, job: Job, viewer: Str, now: Moment) -> JobView {
     starting_reward: job.starting_reward,
     reward: job.offer_to(job.worker() else viewer, now).reward,
     posted_at: job.posted_at,
+    urgent_at: job.posted_at + job.terms.time_until_urgent(),
     worker: job.worker(),
   }
 

@@ -21,6 +21,8 @@ pub data Terms is Json {
   hours_to_finish: Hours = 24,
 }
 
+pub fn Terms.time_until_urgent(self) -> Duration { 1h * @hours_until_urgent }
+
 // What one turn is worth, in thousandths of an effort. Only the ratios between values affect
 // rewards.
 pub type Value = Int where 100 <= it <= max_value

@@ -5,7 +5,7 @@ import server/store
 import ./chore { Terms }
 import ./climb { Offer, Reward, StartingReward }
 
-pub type HoldReason = claimed | sent_back
+pub type HoldReason = claimed | assigned | sent_back
 pub data Hold { member: Text, finish_by: Moment, reason: HoldReason }
 pub data Report { member: Text, done_on: Date }
 pub data Payment { member: Text, done_on: Date, reward: Reward, confirmed_by: Text }
@@ -31,6 +31,12 @@ pub type Job {
   // What it offered each member when they first took it. They get the same if they take it again.
   pub readonly accepted: Map<Text, Offer> = Map(),
 
+  // How often each member has dropped it, or run out of time.
+  pub readonly drops: Map<Text, Int> = Map(),
+
+  // When to give it to someone, if it's open then.
+  assign_at: Moment,
+
   // Its time on the board before it was last taken. Time in someone's hands doesn't count, so
   // nobody can sit on a job to raise its reward for a friend.
   waited_earlier: Wait = 0s,
@@ -53,7 +59,8 @@ spec fn keeps_offers(earlier: Job, later: Job) -> Bool {
 }
 
 pub fn Job.new(chore: Str, terms: Terms, starting_reward: StartingReward, now: Moment) -> Job {
-  Job { chore, terms, starting_reward, posted_at: now, status: :open(now) }
+  assign_at = now + terms.time_until_urgent()
+  Job { chore, terms, starting_reward, posted_at: now, status: :open(now), assign_at }
 }
 
 pub fn Job.worker(self) -> Text? {
@@ -83,7 +90,7 @@ fn Job.waited(self, now: Moment) -> Wait {
 // What this member would earn by taking the job now.
 pub fn Job.offer_to(self, member: Str, now: Moment) -> Offer {
   @accepted.get(member)
-    else climb.offer_after(@starting_reward, @waited(now), 1h * @terms.hours_until_urgent)
+    else climb.offer_after(@starting_reward, @waited(now), @terms.time_until_urgent())
 }
 
 pub fn Job.claim_for(edit self, member: Str, now: Moment) {
@@ -94,10 +101,16 @@ pub fn Job.claim_for(edit self, member: Str, now: Moment) {
       and @accepted.get(member) == some((old self).offer_to(member, now))
   }
 
+  @hand_to(member, :claimed, now)
+}
+
+pub fn Job.assign_to(edit self, member: Str, now: Moment) { @hand_to(member, :assigned, now) }
+
+fn Job.hand_to(edit self, member: Str, reason: HoldReason, now: Moment) {
   if @status is not :open(_) { fail error.conflict("this job isn't open", code: "not_open") }
   @accepted[member] = @offer_to(member, now)
   @waited_earlier = @waited(now)
-  @status = :held(@new_hold(member, :claimed, now))
+  @status = :held(@new_hold(member, reason, now))
 }
 
 fn Job.new_hold(self, member: Str, reason: HoldReason, now: Moment) -> Hold {
@@ -106,8 +119,28 @@ fn Job.new_hold(self, member: Str, reason: HoldReason, now: Moment) -> Hold {
 
 pub fn Job.drop_by(edit self, member: Str, now: Moment) {
   @check_held_by(member)
+  @release(now)
+}
+
+// Puts it back on the board, if anyone is holding it.
+pub fn Job.release(edit self, now: Moment) {
+  :held(hold) = @status else return
+  @drops.increment(hold.member)
   @status = :open(now)
 }
+
+// When the house has to step in, unless a member acts first.
+pub fn Job.deadline(self) -> Moment? {
+  match @status {
+    :open(_) => @assign_at
+    :held(hold) => hold.finish_by
+    :reported(_) | :confirmed(_) => none
+  }
+}
+
+pub fn Job.needs_assigning(self, now: Moment) -> Bool { @status is :open(_) and @assign_at <= now }
+
+pub fn Job.put_off_assigning(edit self, until: Moment) { @assign_at = until }
 
 fn Job.check_held_by(self, member: Str) {
   :held(hold) = @status else fail error.conflict("nobody is holding this job", code: "not_held")

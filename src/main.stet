@@ -7,6 +7,8 @@
 // - Someone who has lived here vanishes from the record. `State.rules` refuses that.
 // - Shares miss the pool, or ignore an absence. The claims on `ledger.statement` rule that out.
 // - A month's starting values miss the pool. The claims on `chore.plan` rule that out.
+// - An urgent job goes to someone who's away, or isn't furthest behind. See the claims in
+//   assignment.stet, and schedule.tests.
 
 import cores
 import settings

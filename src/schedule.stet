@@ -2,15 +2,21 @@
 import server/http
 import server/jobs
 import server/saved_state { Tx }
+import ./assignment
 import ./calendar
 import ./chore { plan }
 import ./job { Job }
 import ./ledger
 import ./state { State, database }
 
+const wait_for_someone_home = 1h
+
 pub fn add_work(edit router: http.Router<Text>) {
   router.background(
     () => jobs.when_due(database, state => state.chores.times(it => it.posts), post)
+  )
+  router.background(
+    () => jobs.when_due(database, state => state.jobs.times(it => it.deadlines), step_in)
   )
 }
 
@@ -26,4 +32,19 @@ fn post(edit state: State, edit tx: Tx, id: Str) {
   state.jobs.insert(tx.new_id(), Job(id, chore.terms, planned.starting_reward, tx.now))
   chore.next_post = none
   state.chores.put(id, chore)
+}
+
+// At a job's deadline, takes it from a holder who has run out of time, and assigns it if it's
+// urgent.
+fn step_in(edit state: State, edit tx: Tx, id: Str) {
+  var job = state.jobs.get(id) else panic("a row that's due is there")
+  job.release(tx.now)
+  if job.needs_assigning(tx.now) {
+    match assignment.assignee(state, job, calendar.of_house().day_of(tx.now)) {
+      some(member) => job.assign_to(member, tx.now)
+      none => job.put_off_assigning(tx.now + wait_for_someone_home)
+    }
+  }
+
+  state.jobs.put(id, job)
 }

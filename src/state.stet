@@ -17,11 +17,12 @@ pub ChoreIndexes is store.Indexes<Text, Chore> {
   fn add_keys(edit self, _id: Text, chore: Chore) { @posts.add(chore.next_post) }
 }
 
-pub data JobIndexes { live_for_chore: store.Index<Text> }
+pub data JobIndexes { live_for_chore: store.Index<Text>, deadlines: store.Due }
 
 pub JobIndexes is store.Indexes<Text, Job> {
   fn add_keys(edit self, _id: Text, job: Job) {
     if job.is_live() { @live_for_chore.add_unique(job.chore) }
+    @deadlines.add(job.deadline())
   }
 }
 

@@ -1,0 +1,96 @@
+import server/scenarios { TestClient, kill, move_clock, start }
+import ./scenes { act, housemate, id_of, pass, post_drains, set_days, steward, with_server }
+
+fn is_assigned(asker: TestClient, job: Str, name: Str) -> Bool {
+  shown = asker.get("/jobs/{job}")
+  shown.text_at("held_because") == "assigned" and shown.text_at("worker") == id_of(asker, name)
+}
+
+// Leaves Ann with the largest share, and so furthest behind, then Bo, and then Sam.
+fn uneven_house() -> (TestClient, TestClient, TestClient) {
+  (sam, bo, ann) = (steward(), housemate("bo"), housemate("ann"))
+  expect set_days(bo, "bo", "away", "2027-03-25", "2027-03-31").status() == 204
+  expect set_days(sam, "sam", "away", "2027-03-20", "2027-03-31").status() == 204
+  (ann, bo, sam)
+}
+
+test "an urgent job goes to whoever is furthest behind, even if the server was down"
+    with scenarios {
+  with_server(() => {
+    ((ann, _, _), job) = (uneven_house(), post_drains())
+    pass(19h + 59m)
+    expect ann.get("/jobs/{job}").text_at("status") == "open"
+
+    kill()
+    move_clock(3h)
+    start([])
+    pass(0s)
+    expect is_assigned(ann, job, "ann")
+    expect ann.get("/me/balance").int_at("pending") == 300
+  })
+}
+
+test "it skips anyone who's away, and waits if everyone is" with scenarios {
+  with_server(() => {
+    ((_, _, sam), job) = (uneven_house(), post_drains())
+    for (name, back_after) in [("ann", "2027-03-03"), ("bo", "2027-03-02"), ("sam", "2027-03-02")] {
+      expect set_days(sam, name, "away", "2027-03-02", back_after).status() == 204
+    }
+
+    pass(20h)
+    expect sam.get("/jobs/{job}").text_at("status") == "open"
+    pass(20h)
+    expect is_assigned(sam, job, "bo")
+  })
+}
+
+test "a job that's dropped or left undone goes round the house, and back at its old reward"
+    with scenarios {
+  with_server(() => {
+    ((ann, bo, _), job) = (uneven_house(), post_drains())
+    expect act(ann, job, "claim").int_at("reward") == 100
+    expect act(ann, job, "drop").status() == 200
+    pass(20h)
+    expect is_assigned(ann, job, "bo")
+
+    expect act(bo, job, "drop").status() == 200
+    pass(0s)
+    expect is_assigned(ann, job, "sam")
+
+    pass(24h)
+    expect is_assigned(ann, job, "ann")
+    expect ann.get("/jobs/{job}").int_at("reward") == 100
+  })
+}
+
+test "a claim that runs out counts as a drop" with scenarios {
+  with_server(() => {
+    (sam, ann) = (steward(), housemate("ann"))
+    bins = `{"name":"bins","effort":1,"every_days":7,"hours_to_finish":2}`
+    expect sam.post("/chores", bins).status() == 201
+    pass(15h)
+    expect act(ann, scenes.job_for(ann, "bins"), "claim").int_at("reward") == 2000
+    pass(2h)
+    expect sam.get("/board").text_at("jobs.0.status") == "open"
+    pass(24h)
+    expect sam.get("/board").int_at("jobs.0.reward") == 4000
+    expect ann.get("/board").int_at("jobs.0.reward") == 2000
+  })
+}
+
+test "earned and pending points both count, so leftovers are spread out" with scenarios {
+  with_server(() => {
+    (ann, _, sam) = uneven_house()
+    for name in ["bins", "hall", "oven"] {
+      chore = `{"name":"NAME","effort":1,"every_days":31}`.replace("NAME", name)
+      expect sam.post("/chores", chore).status() == 201
+    }
+
+    pass(15h)
+    scenes.finish(ann, sam, "bins")
+    pass(48h)
+    board = sam.get("/board")
+    workers = [board.text_at("jobs.0.worker"), board.text_at("jobs.1.worker")]
+    expect workers.has(id_of(sam, "bo")) and workers.has(id_of(sam, "sam"))
+  })
+}
