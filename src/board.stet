@@ -52,6 +52,7 @@ fn view(id: Str, job: Job, viewer: Str, now: Moment) -> JobView {
 
   match job.status {
     :open(_) => shown
+    :withdrawn => JobView { ..shown, reward: 0 }
     :held(hold) => JobView { ..shown, finish_by: hold.finish_by, held_because: hold.reason }
     :reported(report) => JobView { ..shown, done_on: report.done_on }
     :confirmed(paid) => JobView { ..shown, done_on: paid.done_on, confirmed_by: paid.confirmed_by }
@@ -119,6 +120,7 @@ fn change_job(
   database.write(request, caller, (state, tx) => {
     var job = error.found(state.jobs.get(id))
     change(edit job, tx)
+    house.tidy(state, edit job)
     state.jobs.put(id, job)
     changed_job(state, tx, id)
   })

@@ -43,6 +43,7 @@ pub fn Chore.current_turn(self, day: Date) -> Date {
 }
 
 pub fn Chore.turn_after(self, day: Date) -> Date {
+  if day < @first_day { return @first_day }
   calendar.days_after(@current_turn(day), @terms.every_days)
 }
 

@@ -29,6 +29,7 @@ expect plan([("gutters", sample(7, "2027-04-01"))], march, 100).is_empty()
 
 test "the next turn is the first one after the work was done" {
   bins = sample(7, "2027-03-02")
+  expect bins.turn_after(date("2027-03-01")) == date("2027-03-02")
   expect bins.turn_after(date(each("2027-03-02", "2027-03-08"))) == date("2027-03-09")
   expect bins.turn_after(date("2027-03-09")) == date("2027-03-16")
 }

@@ -6,10 +6,11 @@ import time { Date, YearMonth }
 import server/http { Created, Reply, Request, Response, SignedIn, Staff }
 import server/verbs { Verbs }
 import ./calendar { WhichMonth }
-import ./chore { Chore, Terms, plan }
+import ./chore { Chore, Terms, Value, plan }
+import ./house
 import ./learning
 import ./ledger
-import ./state { database }
+import ./state { State, database }
 
 const max_chores = 200
 const max_days_ahead = 366
@@ -17,6 +18,8 @@ const max_days_ahead = 366
 pub fn add_routes(edit router: http.Router<Text>) {
   router.read("GET /chores", list)
   router.write("POST /chores", add)
+  router.write("PATCH /chores/:id", change)
+  router.write("DELETE /chores/:id", remove)
   router.read("GET /plan", show_plan)
 }
 
@@ -52,11 +55,42 @@ fn add(steward: Staff<Text>, request: Request, new: NewChore) -> Response {
 
     terms = new.terms.value
     id = tx.new_id()
-    value = learning.first_value(terms.effort, learning.usual_markup(state.chores.all().values()))
+    value = guessed_value(state, terms)
     next_post = calendar.of_house().start_of(first_day)
     chore = Chore { terms, first_day, value, next_post }
     state.chores.insert(id, chore)
     Created(view(id, chore)).respond()
+  })
+}
+
+fn guessed_value(state: State, terms: Terms) -> Value {
+  learning.first_value(terms.effort, learning.usual_markup(state.chores.all().values()))
+}
+
+fn change(steward: Staff<Text>, request: Request, id: Str, patch: http.Patch<Terms>) -> Response {
+  database.write(request, steward, (state, tx) => {
+    earlier = error.found(state.chores.get(id))
+    terms = patch.applied_to(earlier.terms)
+    var chore = Chore { ..earlier, terms }
+    if terms.effort != earlier.terms.effort { chore.value = guessed_value(state, terms) }
+
+    is_waiting = chore.next_post is some(next_post) and next_post > tx.now
+    if is_waiting and terms.every_days != earlier.terms.every_days {
+      local = calendar.of_house()
+      chore.next_post = local.start_of(chore.turn_after(local.day_of(tx.now)))
+    }
+
+    state.chores.put(id, chore)
+    http.json_of(200, view(id, chore))
+  })
+}
+
+fn remove(steward: Staff<Text>, request: Request, id: Str) -> Response {
+  database.write(request, steward, (state, _) => {
+    if not state.chores.has(id) { fail error.not_found() }
+    state.chores.remove(id)
+    house.tidy_board(edit state)
+    http.empty(204)
   })
 }
 

@@ -1,5 +1,5 @@
 import server/scenarios
-import ./scenes { housemate, steward, with_server }
+import ./scenes { act, housemate, pass, post_drains, steward, with_server }
 
 test "the steward's chores start tomorrow, and share the pool" with scenarios {
   with_server(() => {
@@ -33,5 +33,53 @@ test "a chore with bad terms is refused" with scenarios {
       `{"name":"a","effort":1,"every_days":1,"first_day":"9999-12-31"}`,
     ]
     for body in bodies { expect sam.post("/chores", body).status() == 400 }
+  })
+}
+
+test "new terms apply from the chore's next job" with scenarios {
+  with_server(() => {
+    (sam, ann, _) = (steward(), housemate("ann"), post_drains())
+    drains = "/chores/{sam.get("/chores").text_at("chores.0.id")}"
+    expect sam.patch(drains, `{"name":"pipes","hours_until_urgent":1}`).int_at("effort") == 5
+    pass(3h)
+    expect ann.get("/board").int_at("jobs.0.reward") == 130
+    scenes.finish(ann, sam, "drains")
+
+    expect sam.patch(drains, `{"every_days":2}`).status() == 200
+    pass(24h)
+    expect ann.get("/board").int_at("jobs.size") == 0
+    pass(12h)
+    expect ann.get("/board").text_at("jobs.0.name") == "pipes"
+  })
+}
+
+test "a new effort changes a chore's part of the pool" with scenarios {
+  with_server(() => {
+    sam = steward()
+    oven = sam.post("/chores", `{"name":"oven","effort":1,"every_days":31}`).text_at("id")
+    expect sam.post("/chores", `{"name":"hall","effort":1,"every_days":31}`).status() == 201
+    expect sam.patch("/chores/{oven}", `{"effort":3}`).status() == 200
+    expect sam.get("/plan").int_at("turns.0.starting_reward") == 7500
+  })
+}
+
+test "a removed chore's job is withdrawn, unless its holder goes on to do it" with scenarios {
+  ending = each("unclaimed", "dropped", "out of time", "done")
+  with_server(() => {
+    (sam, ann, job) = (steward(), housemate("ann"), post_drains())
+    if ending != "unclaimed" { expect act(ann, job, "claim").status() == 200 }
+    expect sam.delete("/chores/{sam.get("/chores").text_at("chores.0.id")}").status() == 204
+
+    if ending == "dropped" { expect act(ann, job, "drop").status() == 200 }
+    if ending == "out of time" { pass(24h) }
+    if ending == "done" {
+      expect act(ann, job, "done").status() == 200
+      expect act(sam, job, "confirm").status() == 200
+      expect ann.get("/me/balance").int_at("earned") == 100
+    } else {
+      expect sam.get("/jobs/{job}").text_at("status") == "withdrawn"
+    }
+
+    expect sam.get("/board").int_at("jobs.size") == 0
   })
 }

@@ -1,6 +1,7 @@
-// The changes to a job that reach beyond its own row.
+// The changes that have to keep several tables in step.
 import error
 import ./calendar
+import ./job { Job }
 import ./learning
 import ./state { State }
 
@@ -20,4 +21,17 @@ pub fn confirm(edit state: State, id: Str, housemate: Str) {
   chore.value = learning.learn(chore.value, chore.terms.effort, claimed_at, usual)
   chore.next_post = calendar.of_house().start_of(chore.turn_after(payment.done_on))
   state.chores.put(job.chore, chore)
+}
+
+// Call this before saving a job that may have gone back on the board.
+pub fn tidy(state: State, edit job: Job) {
+  if not state.chores.has(job.chore) { job.withdraw_if_open() }
+}
+
+pub fn tidy_board(edit state: State) {
+  for (id, saved) in state.live_jobs() {
+    var job = copy saved
+    tidy(state, edit job)
+    if job != saved { state.jobs.put(id, job) }
+  }
 }

@@ -10,7 +10,12 @@ pub data Hold { member: Text, finish_by: Moment, reason: HoldReason }
 pub data Report { member: Text, done_on: Date }
 pub data Payment { member: Text, done_on: Date, reward: Reward, confirmed_by: Text }
 
-pub type Status = open(since: Moment) | held(Hold) | reported(Report) | confirmed(Payment)
+pub type Status =
+  | open(since: Moment)
+  | held(Hold)
+  | reported(Report)
+  | confirmed(Payment)
+  | withdrawn
 
 pub fn Status.word(self) -> Str {
   match self {
@@ -18,6 +23,7 @@ pub fn Status.word(self) -> Str {
     :held(_) => "held"
     :reported(_) => "reported"
     :confirmed(_) => "confirmed"
+    :withdrawn => "withdrawn"
   }
 }
 
@@ -65,7 +71,7 @@ pub fn Job.new(chore: Str, terms: Terms, starting_reward: StartingReward, now: M
 
 pub fn Job.worker(self) -> Text? {
   match @status {
-    :open(_) => none
+    :open(_) | :withdrawn => none
     :held(hold) => hold.member
     :reported(report) => report.member
     :confirmed(payment) => payment.member
@@ -129,12 +135,17 @@ pub fn Job.release(edit self, now: Moment) {
   @status = :open(now)
 }
 
+// A job that someone has taken stays theirs, since its reward was promised.
+pub fn Job.withdraw_if_open(edit self) {
+  if @status is :open(_) { @status = :withdrawn }
+}
+
 // When the house has to step in, unless a member acts first.
 pub fn Job.deadline(self) -> Moment? {
   match @status {
     :open(_) => @assign_at
     :held(hold) => hold.finish_by
-    :reported(_) | :confirmed(_) => none
+    :reported(_) | :confirmed(_) | :withdrawn => none
   }
 }
 

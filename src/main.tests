@@ -27,7 +27,7 @@ fn set_up_member(name: Str) -> Customer {
   Customer {
     people: [member],
     staff: [sam],
-    staff_only: ["/invitations", "/pool", "/balances", "POST /chores"],
+    staff_only: ["/invitations", "/pool", "/balances", "POST PATCH DELETE /chores/*"],
     leavers: [(spare, spare.new_request("POST", "/logout", ""))],
   }
 }
