@@ -5,6 +5,7 @@ import server/verbs { Verbs }
 import ./calendar
 import ./state { Resident, database }
 
+pub const member_role = 0
 pub const steward_role = 1
 
 pub fn add_routes(edit router: http.Router<Text>) {

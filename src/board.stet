@@ -120,7 +120,7 @@ fn change_job(
   database.write(request, caller, (state, tx) => {
     var job = error.found(state.jobs.get(id))
     change(edit job, tx)
-    house.tidy(state, edit job)
+    house.tidy(state, edit job, tx.now)
     state.jobs.put(id, job)
     changed_job(state, tx, id)
   })

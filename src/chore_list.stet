@@ -86,10 +86,10 @@ fn change(steward: Staff<Text>, request: Request, id: Str, patch: http.Patch<Ter
 }
 
 fn remove(steward: Staff<Text>, request: Request, id: Str) -> Response {
-  database.write(request, steward, (state, _) => {
+  database.write(request, steward, (state, tx) => {
     if not state.chores.has(id) { fail error.not_found() }
     state.chores.remove(id)
-    house.tidy_board(edit state)
+    house.tidy_board(edit state, tx.now)
     http.empty(204)
   })
 }

@@ -1,9 +1,10 @@
 // The changes that have to keep several tables in step.
 import error
+import time { YearMonth }
 import ./calendar
 import ./job { Job }
 import ./learning
-import ./state { State }
+import ./state { State, credit_for }
 
 // Confirms a job, pays its worker, learns from their claim, and schedules its chore's next turn.
 pub fn confirm(edit state: State, id: Str, housemate: Str) {
@@ -23,15 +24,33 @@ pub fn confirm(edit state: State, id: Str, housemate: Str) {
   state.chores.put(job.chore, chore)
 }
 
-// Call this before saving a job that may have gone back on the board.
-pub fn tidy(state: State, edit job: Job) {
+// Call this before saving a job whose holder may have moved out, or whose chore may be gone.
+pub fn tidy(state: State, edit job: Job, now: Moment) {
+  if job.status is :held(hold)
+      and state.residents.get(hold.member) is some(holder)
+      and holder.has_left() {
+    job.release(now)
+  }
+
   if not state.chores.has(job.chore) { job.withdraw_if_open() }
 }
 
-pub fn tidy_board(edit state: State) {
-  for (id, saved) in state.live_jobs() {
+pub fn tidy_board(edit state: State, now: Moment) {
+  for id in state.jobs.all_by(it => it.live_for_chore).keys() {
+    // Tidying changes nobody's pay, as the proof of `State.rules` needs to know.
+    invariant identical(state.earned, old state.earned)
+    invariant every key: (YearMonth, Text) {
+      state.jobs.sum_change(old state.jobs, each => if credit_for(each).0 == key {
+        credit_for(each).1
+      } else {
+        0
+      }) == some(0)
+    }
+
+    saved = state.jobs.get(id) else panic("a job is never removed")
     var job = copy saved
-    tidy(state, edit job)
+    tidy(state, edit job, now)
+    prove credit_for(job) == credit_for(saved)
     if job != saved { state.jobs.put(id, job) }
   }
 }

@@ -66,7 +66,7 @@ fn join(_: Anyone<NoLimit>, request: Request, form: Joining) -> Response {
   login = members.Login(form.name, form.password)
   members.sign_up_and_log_in(request, login, database, (Draft { state, tx }, member) => {
     check_code(state, form.invitation, tx.now)
-    if state.residents.size() >= max_residents {
+    if state.residents.all().values().count(resident => not resident.has_left()) >= max_residents {
       fail error.conflict("{max_residents} people already live here", code: "too_many")
     }
 

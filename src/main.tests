@@ -7,6 +7,7 @@ import ./scenes { housemate, log_in, steward, with_server }
 
 fn set_up_member(name: Str) -> Customer {
   (member, spare, sam) = (housemate(name), log_in(name), steward())
+  _ = sam.post("/members/{scenes.id_of(sam, "sam")}/make-steward", "")
   for place in ["away", "home", "away"] {
     _ = scenes.set_days(member, name, place, "2027-03-02", "2027-03-04")
   }
@@ -27,7 +28,13 @@ fn set_up_member(name: Str) -> Customer {
   Customer {
     people: [member],
     staff: [sam],
-    staff_only: ["/invitations", "/pool", "/balances", "POST PATCH DELETE /chores/*"],
+    staff_only: [
+      "/invitations",
+      "/pool",
+      "/balances",
+      "POST PATCH DELETE /chores/*",
+      "/members/:id/move-out",
+    ],
     leavers: [(spare, spare.new_request("POST", "/logout", ""))],
   }
 }
@@ -35,9 +42,16 @@ fn set_up_member(name: Str) -> Customer {
 // Housemates share the house's rows, so this is about strangers and the steward's routes.
 test "each route admits only those that it's for" with scenarios {
   set_time_limit(5m)
-  access_test.run(with_server, set_up_member, [:shared("/*")])
+
+  // A handover would change who the staff are in the middle of this test, so residents.tests checks
+  // who may make one.
+  access_test.run(with_server, set_up_member, [
+    :shared("/*"),
+    :untested("/members/:id/make-steward"),
+  ])
 }
 
 test "no sequence of requests breaks a rule" (seed: request_search.Seed) with scenarios {
+  set_time_limit(5m)
   request_search.run(with_server, seed, set_up_member)
 }

@@ -1,5 +1,5 @@
-import server/scenarios { anonymous, kill, start }
-import ./scenes { steward, with_server }
+import server/scenarios { anonymous, day, kill, start }
+import ./scenes { act, housemate, id_of, pass, path_to, post_drains, steward, with_server }
 
 test "the steward is the first member, and is added only once" with scenarios {
   with_server(() => {
@@ -10,5 +10,72 @@ test "the steward is the first member, and is added only once" with scenarios {
     expect listed.text_at("members.0.name") == "sam"
     expect listed.text_at("members.0.moved_in") == "2027-03-01"
     expect anonymous().get("/members").status() == 401
+  })
+}
+
+test "someone who moves out is locked out, and owes only for the days before" with scenarios {
+  with_server(() => {
+    (sam, ann) = (steward(), housemate("ann"))
+    pass(day * 9)
+    leave = "/members/{id_of(sam, "ann")}/move-out"
+    expect sam.post(leave, "").status() == 204
+    expect ann.get("/board").status() == 401
+    expect anonymous().post("/login", "name=ann&password=ann+password", :form).status() == 403
+    expect sam.post(leave, "").status() == 409
+
+    march = sam.get("/balances")
+    expect march.int_at("{path_to(march, "balances", "ann")}.share") == 10_000 * 9 / 40
+    expect sam.get("/balances?month=2027-04").int_at("balances.size") == 1
+  })
+}
+
+test "a leaver's job goes back on the board, unless it's done and gets confirmed" with scenarios {
+  verdict = each("none", "send-back", "confirm")
+  with_server(() => {
+    (sam, ann, job) = (steward(), housemate("ann"), post_drains())
+    expect act(ann, job, "claim").status() == 200
+    if verdict != "none" { expect act(ann, job, "done").status() == 200 }
+    expect sam.post("/members/{id_of(sam, "ann")}/move-out", "").status() == 204
+    if verdict != "none" { expect act(sam, job, verdict).status() == 200 }
+
+    expected = if verdict == "confirm" { "confirmed" } else { "open" }
+    expect sam.get("/jobs/{job}").text_at("status") == expected
+  })
+}
+
+test "only a signed-in steward can hand the office over" with scenarios {
+  with_server(() => {
+    (sam, logged_out, ann) = (steward(), steward(), housemate("ann"))
+    expect logged_out.post("/logout", "").status() == 204
+    promote = "/members/{id_of(sam, "ann")}/make-steward"
+    expect ann.post(promote, "").status() == 403
+    expect logged_out.post(promote, "").status() == 401
+    expect anonymous().post(promote, "").status() == 401
+    expect ann.get("/balances").status() == 403 and sam.get("/balances").status() == 200
+  })
+}
+
+test "the steward hands over before leaving, and their invitations end" with scenarios {
+  with_server(() => {
+    (sam, ann) = (steward(), housemate("ann"))
+    (code, leave) = (scenes.invite(sam), "/members/{id_of(sam, "sam")}/move-out")
+    expect sam.post(leave, "").status() == 403
+
+    expect sam.post("/members/{id_of(sam, "ann")}/make-steward", "").status() == 204
+    kill()
+    start([])
+    expect sam.get("/balances").status() == 403
+    expect scenes.join("bo", code).status() == 403
+    expect ann.post(leave, "").status() == 204
+  })
+}
+
+test "a lost steward is replaced by starting the server with a new one" with scenarios {
+  with_server(() => {
+    kill()
+    start(["STEWARD_NAME=tess", "STEWARD_PASSWORD=tess password"])
+    tess = scenes.log_in("tess")
+    expect tess.post("/members/{id_of(tess, "tess")}/make-steward", "").status() == 204
+    expect tess.post("/members/{id_of(tess, "sam")}/move-out", "").status() == 204
   })
 }

@@ -40,7 +40,7 @@ fn post(edit state: State, edit tx: Tx, id: Str) {
 fn step_in(edit state: State, edit tx: Tx, id: Str) {
   var job = state.jobs.get(id) else panic("a row that's due is there")
   job.release(tx.now)
-  house.tidy(state, edit job)
+  house.tidy(state, edit job, tx.now)
   if job.needs_assigning(tx.now) {
     match assignment.assignee(state, job, calendar.of_house().day_of(tx.now)) {
       some(member) => job.assign_to(member, tx.now)

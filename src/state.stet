@@ -7,9 +7,13 @@ import ./job { Job }
 import ./points { Pool }
 
 // Someone who lives in the house, or once did.
-pub data Resident { name: Text, moved_in: Date }
+pub data Resident { name: Text, moved_in: Date, moved_out: Date? = none }
 
-pub fn Resident.lives_here_on(self, day: Date) -> Bool { @moved_in <= day }
+pub fn Resident.has_left(self) -> Bool { @moved_out is not none }
+
+pub fn Resident.lives_here_on(self, day: Date) -> Bool {
+  @moved_in <= day and not (@moved_out is some(gone) and gone <= day)
+}
 
 pub data ChoreIndexes { posts: store.Due }
 
@@ -48,7 +52,7 @@ pub State is saved_state.Stored {
   keeps_members = true
 
   fn rules(before: State, after: State, edit tx: Tx) {
-    State { residents, invitations: _, days_away: _, pools: _, chores: _, jobs, earned } = after
+    State { residents, invitations: _, days_away: _, pools: _, chores: _, jobs, earned: _ } = after
 
     // Earlier months' shares are worked out from these rows.
     stays_on_record = residents.all_changes(before.residents, (_, was, now) => {
@@ -83,22 +87,27 @@ pub State is saved_state.Stored {
     )
     proved require kept_confirmation
 
-    earnings_add_up = jobs.totals_match(
-      before.jobs,
-      key: job => credit_for(job).0,
-      amount: job => credit_for(job).1,
-      totals: earned,
-      totals_before: before.earned,
-      total: total => total,
-    )
+    earnings_add_up = after.earnings_follow_jobs(before)
     kept_earnings = tx.keeps_rule("earnings are the sum of confirmed rewards", earnings_add_up)
     proved require kept_earnings
   }
 }
 
+// Whether each total in `earned` has moved by just what its confirmed jobs have since `before`.
+fn State.earnings_follow_jobs(self, before: State) -> Bool {
+  @jobs.totals_match(
+    before.jobs,
+    key: job => credit_for(job).0,
+    amount: job => credit_for(job).1,
+    totals: @earned,
+    totals_before: before.earned,
+    total: total => total,
+  )
+}
+
 // The row of `earned` that a job adds to, and how much. Until it's confirmed, it adds 0 to
 // nobody's.
-fn credit_for(job: Job) -> ((YearMonth, Text), Int) {
+pub fn credit_for(job: Job) -> ((YearMonth, Text), Int) {
   :confirmed(payment) = job.status else return ((YearMonth { year: 0, month: 1 }, ""), 0)
   ((payment.done_on.year_month(), payment.member), payment.reward)
 }
