@@ -1,0 +1,110 @@
+#!/usr/bin/env python3
+"""Runs the built server with the most members and chores that it allows, and the largest pool."""
+import datetime
+import json
+import os
+import subprocess
+import time
+import urllib.error
+import urllib.request
+from concurrent.futures import ThreadPoolExecutor
+
+MEMBERS, CHORES, POOL, FURTHEST_DAY = 500, 200, 1_000_000_000, 731
+PASSWORD = "a long password"
+
+# The house is put where it's about noon, so that the day can't end during the run.
+utc_now = datetime.datetime.now(datetime.timezone.utc)
+today = utc_now.date()
+TIME_ZONE = f"Etc/GMT{utc_now.hour - 12:+d}"
+
+
+def start():
+    settings = dict(os.environ, STEWARD_NAME="sam", STEWARD_PASSWORD=PASSWORD, TIME_ZONE=TIME_ZONE)
+    server = subprocess.Popen([os.environ["PROGRAM"]], env=settings, stdout=subprocess.PIPE)
+    assert server.stdout.readline(), "the server didn't start"
+    return server
+
+
+def call(member, method, path, body=None, status=200):
+    headers = {"content-type": "application/json"}
+    if member:
+        headers["authorization"] = f"Bearer {member['token']}"
+    data = None if body is None else json.dumps(body).encode()
+    request = urllib.request.Request(os.environ["URL"] + path, data, headers, method=method)
+    try:
+        reply = urllib.request.urlopen(request, timeout=60)
+    except urllib.error.HTTPError as refusal:
+        reply = refusal
+    text = reply.read()
+    assert reply.status == status, (method, path, reply.status, text)
+    return json.loads(text) if text else None
+
+
+def day(offset):
+    return str(today + datetime.timedelta(days=offset))
+
+
+def join(steward, number, status=201):
+    code = call(steward, "POST", "/invitations", status=201)["invitation"]
+    form = {"name": f"member{number}", "password": PASSWORD, "invitation": code}
+    return call(None, "POST", "/join", form, status)
+
+
+def fill_house(steward):
+    with ThreadPoolExecutor(4) as threads:
+        members = list(threads.map(lambda number: join(steward, number), range(1, MEMBERS)))
+    join(steward, MEMBERS, status=409)
+
+    longest_stay = {"first_day": day(-FURTHEST_DAY), "last_day": day(FURTHEST_DAY)}
+    for member in members[-100:]:
+        call(steward, "POST", f"/members/{member['id']}/away", longest_stay, 204)
+    return members
+
+
+def fill_board(steward):
+    call(steward, "PUT", "/pool", {"points": POOL}, 204)
+    for number in range(CHORES + 1):
+        chore = {"name": "é" * 200, "effort": 1 + number % 100, "every_days": 1, "first_day": day(0)}
+        call(steward, "POST", "/chores", chore, 201 if number < CHORES else 409)
+
+    for _ in range(600):
+        jobs = call(steward, "GET", "/board")["jobs"]
+        if len(jobs) == CHORES:
+            return jobs
+        time.sleep(0.1)
+    raise AssertionError("not every chore was posted")
+
+
+def do_job(steward, member, job):
+    reward = call(member, "POST", f"/jobs/{job['id']}/claim")["reward"]
+    call(member, "POST", f"/jobs/{job['id']}/done")
+    call(steward, "POST", f"/jobs/{job['id']}/confirm")
+    return reward
+
+
+def main():
+    server = start()
+    try:
+        steward = call(None, "POST", "/login", {"name": "sam", "password": PASSWORD})
+        members, jobs = fill_house(steward), fill_board(steward)
+        turns = call(steward, "GET", f"/plan?month={day(31)[:7]}")["turns"]
+        assert sum(turn["starting_reward"] for turn in turns) == POOL
+        with ThreadPoolExecutor(8) as threads:
+            promised = sum(threads.map(lambda pair: do_job(steward, *pair), zip(members, jobs)))
+
+        server.kill()
+        server.wait()
+        server = start()
+        balances = call(steward, "GET", "/balances")["balances"]
+        assert len(balances) == MEMBERS
+        assert sum(row["share"] for row in balances) == POOL
+        assert sum(row["share"] == 0 for row in balances) == 100
+        assert sum(row["earned"] for row in balances) == promised
+
+        server.terminate()
+        assert server.wait(30) == 0
+    finally:
+        server.kill()
+
+
+main()
