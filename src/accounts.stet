@@ -1,4 +1,5 @@
 // The first steward's account, and logging in and out.
+import settings
 import server/http { Anyone, NoLimit, Request, Response, SignedIn }
 import server/members
 import server/verbs { Verbs }
@@ -25,6 +26,10 @@ pub fn add_steward_from_settings() {
       draft.state.residents.insert(steward.id, Resident { name: steward.name, moved_in })
     },
   )
+
+  if database.state().residents.size() == 0 {
+    fail settings.invalid("STEWARD_NAME", "a new house needs a steward")
+  }
 }
 
 // server/members limits the rate of logins itself.

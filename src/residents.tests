@@ -1,4 +1,5 @@
 import server/scenarios { anonymous, day, kill, start }
+import ./main
 import ./scenes { act, housemate, id_of, pass, path_to, post_drains, steward, with_server }
 
 test "the steward is the first member, and is added only once" with scenarios {
@@ -77,5 +78,11 @@ test "a lost steward is replaced by starting the server with a new one" with sce
     tess = scenes.log_in("tess")
     expect tess.post("/members/{id_of(tess, "tess")}/make-steward", "").status() == 204
     expect tess.post("/members/{id_of(tess, "sam")}/move-out", "").status() == 204
+  })
+}
+
+test "a new house won't start without a steward" with scenarios {
+  scenarios.run(main.main, autostart: false, () => {
+    expect scenarios.start_command("").wait_for_exit(10s) == 2
   })
 }
