@@ -1,3 +1,4 @@
+import tasks
 import server/scenarios { TestClient, kill, move_clock, start }
 import ./scenes { act, housemate, id_of, pass, post_drains, set_days, steward, with_server }
 
@@ -92,5 +93,23 @@ test "earned and pending points both count, so leftovers are spread out" with sc
     board = sam.get("/board")
     workers = [board.text_at("jobs.0.worker"), board.text_at("jobs.1.worker")]
     expect workers.has(id_of(sam, "bo")) and workers.has(id_of(sam, "sam"))
+  })
+}
+
+test "a claim that races with the assignment either stands or is refused" with scenarios {
+  with_server(() => {
+    ((ann, bo, sam), job) = (uneven_house(), post_drains())
+    claimers = [bo, sam]
+    replies = simulate(only: [], () => {
+      move_clock(20h)
+      tasks.map_index(2, i => act(claimers[i], job, "claim"))
+    })
+
+    pass(0s)
+    match replies.filter(reply => reply.status() == 200) {
+      [] => expect is_assigned(ann, job, "ann")
+      [won] => expect ann.get("/jobs/{job}").body == won.body
+      else => panic("two members got one job")
+    }
   })
 }
