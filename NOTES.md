@@ -15,5 +15,24 @@ A *chore* is something that keeps needing to be done. Each time that it comes ro
 2. If I drop a job, I can never earn more by getting it back later.
 3. Our shares add up exactly to the month's pool, in proportion to our days at home.
 4. Work is paid once, and only after a housemate other than the worker confirms it.
-5. The starting values of a month's chores add up to its pool, whatever has been learned about them.
+5. The starting values in a month's plan add up to its pool, whatever has been learned about the chores.
 6. An urgent leftover goes to whoever is furthest behind, and never to someone who is away.
+
+## Other rules
+
+- A job's start comes from the plan on the day that it's posted. Values and chores change during a month, so the starts that were really posted needn't add up to the pool.
+- A house that opens partway through a month shares the whole pool over what's left of it. The steward can set a smaller one.
+- Points are whole. Those left over by rounding go to whoever lost the most by it. A job whose start rounds to 0 still climbs to 2.
+- A tie for furthest behind goes to whoever is first in the list of members.
+- An assigned job pays what a claim would have at that moment. If nobody is at home, it stays open and is tried again each hour.
+- Work counts in the month in which it was last reported done, even if it's confirmed later. Nothing is confirmed automatically.
+- A job that's sent back gives its worker a fresh `hours_to_finish`, at the same reward.
+- Turns that pass while a chore's job is unfinished, or while the server is down, don't pile up. At most one is posted.
+- New terms apply from a chore's next job. A new `effort` replaces what was learned, and a new `every_days` counts from `first_day`.
+- Learning never takes a chore's value below a tenth of its effort.
+- Removing a chore withdraws its open job. Someone who has taken the job can still finish it and be paid.
+- The steward owes a share like anyone else. The day of joining is a day at home, and the day of moving out isn't.
+- A leaver's held jobs go back on the board, and their reported work can still be confirmed. Their name stays taken.
+- A steward has to hand over before moving out, and a handover withdraws all invitations.
+- Passwords can't be changed or reset. A member who loses theirs is moved out and invited under a new name. A lost steward is replaced by starting the server with a new `STEWARD_NAME`.
+- A house has at most 500 members, 500 unused invitations and 200 chores. Days away are within 731 days of today, and a chore's first day within the next 366.

@@ -1,3 +1,82 @@
 # Chores With Rising Rewards
 
-A cooperative house's job board, as an HTTP service. SPEC.md describes it.
+A job board for one cooperative house, as a JSON service over HTTP. A chore's reward climbs until someone claims it, and past claims set what it starts at next time. Each member owes a share of the month's points, by their days at home.
+
+## Running it
+
+    stet build
+    STEWARD_NAME=sam STEWARD_PASSWORD='a long password' TIME_ZONE=UTC tmp/main
+
+The steward's account is made at the first start. Set `TIME_ZONE` to the house's, such as `Europe/Berlin`. `HOST`, `PORT` and `DATA` default to 127.0.0.1, 8080 and the folder data/.
+
+In another shell, Sam invites Ann and adds two chores. Ann does one, and Sam confirms it.
+
+```sh
+api() { token=$1 route=$2; shift 2; curl -s "127.0.0.1:8080$route" -H "Authorization: Bearer $token" "$@"; }
+field() { grep -o "\"$1\":\"[^\"]*" | head -1 | cut -d'"' -f4; }
+
+sam=$(curl -s 127.0.0.1:8080/login --json '{"name":"sam","password":"a long password"}' | field token)
+code=$(api $sam /invitations -X POST | field invitation)
+ann=$(curl -s 127.0.0.1:8080/join --json '{"name":"ann","password":"her own password","invitation":"'$code'"}' | field token)
+
+api $sam /chores --json '{"name":"Dishes","effort":2,"every_days":1,"hours_until_urgent":20}'
+api $sam /chores --json '{"name":"Drains","effort":5,"every_days":14,"first_day":"'$(date -u +%F)'"}'
+sleep 1
+job=$(api $ann /board | field id)
+api $ann /jobs/$job/claim -X POST
+api $ann /jobs/$job/done -X POST
+api $sam /jobs/$job/confirm -X POST
+api $sam /balances
+```
+
+## How it works
+
+- **Posting.** A chore goes on the board as a job at midnight, every `every_days` from its `first_day`. It has one job at a time, so the next waits until the last is confirmed.
+- **Climbing.** The reward rises evenly to three times its start over `hours_until_urgent`. It stands still while someone holds the job.
+- **Claiming.** A claim fixes your reward, and gives you `hours_to_finish`. Running out of time counts as a drop. If you get a dropped job back, it's at your first reward.
+- **Leftovers.** A job that's open `hours_until_urgent` after posting goes to the member at home whose balance, with their pending work, is lowest. Anyone who has dropped it is passed over until the others at home have dropped it as often.
+- **Learning.** A chore's value begins at the steward's guess of its `effort`. Each confirmed job raises it if the reward had to climb further than is usual in the house, and lowers it if it climbed less.
+- **The pool.** The values are rescaled so that the month's planned turns start at exactly the pool, which is 10,000 points until the steward sets it. A job takes its start from the plan as it stands when it's posted.
+- **Balances.** The same pool is shared out by days at home. A balance is the points earned that month less that share.
+
+## Routes
+
+All but the first two need `Authorization: Bearer TOKEN`. Those marked † take `?month=2027-03`, and default to this month. An error is `{"error": CODE, "message": TEXT}`.
+
+| Route | Who | What it does |
+|-|-|-|
+| `POST /login` | anyone | Takes `name` and `password`, and returns a `token` |
+| `POST /join` | anyone | The same for a newcomer, with an `invitation` |
+| `POST /logout` | members | Ends the session |
+| `GET /board` | members | Unfinished jobs. An open one's `reward` is what you'd get now |
+| `GET /jobs`, `GET /jobs/:id` | members | All jobs, newest first. Page with `?limit=` and `?from=`, which takes the last page's `next` |
+| `POST /jobs/:id/claim` | members | Takes an open job |
+| `POST /jobs/:id/drop`, `…/done` | its holder | Gives it up, or reports it done |
+| `POST /jobs/:id/confirm`, `…/send-back` | other members | Pays for reported work, or returns it to its worker |
+| `GET /me/balance` † | members | Your `days_at_home`, `share`, `earned`, `pending` and `balance` |
+| `GET /chores`, `GET /plan` † | members | The chores, and each turn's starting reward at today's values |
+| `GET /members`, `GET /members/:id/away` † | members | Who lives here, and their days away |
+| `POST /members/:id/away`, `…/home` | that member, steward | Marks `first_day` to `last_day`, inclusive. Only the steward can change past days |
+| `GET /balances` † | steward | Everyone's balances |
+| `PUT /pool` | steward | Sets `points`, from this month on |
+| `POST /chores` | steward | Takes `name`, `effort` (1 to 100), `every_days` (1 to 366), and optionally `hours_until_urgent` (48), `hours_to_finish` (24) and `first_day` (tomorrow) |
+| `PATCH /chores/:id`, `DELETE /chores/:id` | steward | Changes any of those but `first_day`, or removes the chore |
+| `POST /invitations`, `DELETE /invitations` | steward | Makes a code that works once within a week, or withdraws them all |
+| `POST /members/:id/move-out` | steward | Ends their access, and their share from today |
+| `POST /members/:id/make-steward` | steward | Makes them the only steward |
+
+## What's proved, and what's tested
+
+The proofs trust the library's store and sign-in.
+
+| Proved | Only tested |
+|-|-|
+| A claim records the reward that's on offer to you. No route or timer changes it, even if you drop the job and get it back, and it's what you're paid. | That the board and the replies show that reward. |
+| A job is confirmed once, after it's reported, and by someone other than its worker. Every change keeps each member's earnings for a month in step with their confirmed rewards. | That only its holder can drop or report a job. Crashes, disk faults, and members who act at once. |
+| Shares add up exactly to the pool, each within a point of its exact proportion by days at home. Someone with no days at home owes nothing, and if that's everyone, the pool is 0. A balance is earnings less the share. | Who is listed for a month, counting their days at home, and finding the month's pool. |
+| If a month's plan has any turns, their starting rewards add up exactly to the pool, in proportion to the chores' values. | Which turns are in the plan, and posting them on time at those rewards. |
+| A longer wait on the board never lowers a reward. | Measuring the wait. |
+| A quicker claim than usual never raises a chore's value, and a slower one never lowers it. | What counts as usual, and that values move and settle at what the house asks. |
+| An urgent job's assignee is at home, and is the furthest behind of those at home who have dropped it least. There's one whenever anyone is at home. | Working out who's at home and how far behind, and handing the job over on time. |
+
+Who may use each route is tested, and test/largest_house.py runs the built server with 500 members and 200 chores. NOTES.md has the open questions and the smaller rules.
