@@ -1,6 +1,5 @@
 // The changes that have to keep several tables in step.
 import error
-import time { YearMonth }
 import ./calendar
 import ./job { Job }
 import ./learning
@@ -39,13 +38,6 @@ pub fn tidy_board(edit state: State, now: Moment) {
   for id in state.jobs.all_by(it => it.live_for_chore).keys() {
     // Tidying changes nobody's pay, as the proof of `State.rules` needs to know.
     invariant identical(state.earned, old state.earned)
-    invariant every key: (YearMonth, Text) {
-      state.jobs.sum_change(old state.jobs, each => if credit_for(each).0 == key {
-        credit_for(each).1
-      } else {
-        0
-      }) == some(0)
-    }
 
     saved = state.jobs.get(id) else panic("a job is never removed")
     var job = copy saved
