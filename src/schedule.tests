@@ -1,5 +1,6 @@
+import sim
 import tasks
-import server/scenarios { TestClient, kill, move_clock, start }
+import server/scenarios { TestClient, kill, move_clock, start, wait }
 import ./scenes { act, housemate, id_of, pass, post_drains, set_days, steward, with_server }
 
 fn is_assigned(asker: TestClient, job: Str, name: Str) -> Bool {
@@ -102,6 +103,7 @@ test "a claim that races with the assignment either stands or is refused" with s
     claimers = [bo, sam]
     replies = simulate(only: [], () => {
       move_clock(20h)
+      wait(500ms * Sim.below(6))  // The server notices the new time within 2 seconds.
       tasks.map_index(2, i => act(claimers[i], job, "claim"))
     })
 
