@@ -23,6 +23,7 @@ A *chore* is something that keeps needing to be done. Each time that it comes ro
 - A job's start comes from the plan on the day that it's posted. Values and chores change during a month, so the starts that were really posted needn't add up to the pool.
 - A house that opens partway through a month shares the whole pool over what's left of it. The steward can set a smaller one.
 - Points are whole. Those left over by rounding go to whoever lost the most by it. A job whose start rounds to 0 still climbs to 2.
+- A job stops counting as its holder's pending work the moment that their time runs out. The server takes it back within seconds, and accepts a report until it has.
 - A tie for furthest behind goes to whoever is first in the list of members.
 - An assigned job pays what a claim would have at that moment. If nobody is at home, it stays open and is tried again each hour.
 - Work counts in the month in which it was last reported done, even if it's confirmed later. Nothing is confirmed automatically.

@@ -1,5 +1,5 @@
 // Choosing who gets an urgent job that nobody has claimed.
-import time { Date }
+import ./calendar { Now }
 import ./job { Job }
 import ./ledger
 import ./state { State }
@@ -8,11 +8,11 @@ import ./state { State }
 // keeps a whole night's leftovers from landing on one person.
 data Candidate { member: Text, is_at_home: Bool, drops: Int, standing: Int }
 
-pub fn assignee(state: State, job: Job, today: Date) -> Text? {
-  candidates = ledger.statement(state, today.year_month(), today).balances.map(row => Candidate {
+pub fn assignee(state: State, job: Job, now: Now) -> Text? {
+  candidates = ledger.statement(state, now.day.year_month(), now).balances.map(row => Candidate {
     member: row.member,
     is_at_home: state.residents.get(row.member) is some(resident)
-      and ledger.is_at_home(state, row.member, resident, today),
+      and ledger.is_at_home(state, row.member, resident, now.day),
     drops: job.drops.get(row.member) else 0,
     standing: row.balance + row.pending,
   })

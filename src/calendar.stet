@@ -21,6 +21,11 @@ pub fn Calendar.day_of(self, moment: Moment) -> Date { @local.to_local(moment).d
 
 pub fn Calendar.start_of(self, day: Date) -> Moment { @local.start_of_day(day) }
 
+// A moment, and the house's day that it falls on.
+pub data Now { moment: Moment, day: Date }
+
+pub fn at(moment: Moment) -> Now { Now { moment, day: of_house().day_of(moment) } }
+
 pub fn today() -> Date { of_house().day_of(Clock.now()) }
 
 pub fn days_after(day: Date, count: Int) -> Date {

@@ -2,7 +2,8 @@
 // a change to anyone's days at home moves everyone's shares at once.
 import json { Json }
 import time { Date, YearMonth }
-import ./calendar
+import ./calendar { Now }
+import ./job { Job }
 import ./points { Pool }
 import ./state { Resident, State }
 
@@ -36,7 +37,7 @@ pub data Statement is Json { month: YearMonth, pool: Int, balances: List<Balance
 spec fn total_days(balances: [Balance]) -> Int { balances.sum(balance => balance.days_at_home) }
 
 // Has a balance for everyone who lives here for any of the month.
-pub fn statement(state: State, month: YearMonth, today: Date) -> Statement {
+pub fn statement(state: State, month: YearMonth, now: Now) -> Statement {
   claim result.balances.sum(balance => balance.share) == result.pool
   claim if total_days(result.balances) > 0 {
     result.pool == pool_of(state, month) and every balance in result.balances {
@@ -58,7 +59,7 @@ pub fn statement(state: State, month: YearMonth, today: Date) -> Statement {
     balance.share >= 0 and (balance.days_at_home > 0 or balance.share == 0)
   }
 
-  unshared = balances_before_sharing(state, month, today)
+  unshared = balances_before_sharing(state, month, now)
   pool = pool_of(state, month)
   shares = points.divide(pool, unshared.map(balance => Int(balance.days_at_home)))
     else return Statement { month, pool: 0, balances: unshared }
@@ -67,7 +68,7 @@ pub fn statement(state: State, month: YearMonth, today: Date) -> Statement {
   Statement { month, pool, balances }
 }
 
-fn balances_before_sharing(state: State, month: YearMonth, today: Date) -> List<Balance> {
+fn balances_before_sharing(state: State, month: YearMonth, now: Now) -> List<Balance> {
   claim every row in result {
     row.share == 0
       and row.balance == row.earned
@@ -75,7 +76,7 @@ fn balances_before_sharing(state: State, month: YearMonth, today: Date) -> List<
   }
 
   days = calendar.days_of(month)
-  pending = pending_by_member(state, month, today)
+  pending = pending_by_member(state, month, now)
   var balances = List<Balance>()
   for (member, resident) in state.residents.all().to_list() {
     if not days.any(day => resident.lives_here_on(day)) { continue }
@@ -99,16 +100,22 @@ fn earned_by(state: State, member: Str, month: YearMonth) -> Int {
   state.earned.get((month, member)) else 0
 }
 
-// Work counts in the month that it's done, so a job that's still held counts in the current one.
-fn pending_by_member(state: State, month: YearMonth, today: Date) -> Map<Text, Int> {
+fn pending_by_member(state: State, month: YearMonth, now: Now) -> Map<Text, Int> {
   var pending = Map<Text, Int>()
   for (_, job) in state.live_jobs() {
-    worker = job.worker() else continue
-    day = if job.status is :reported(report) { report.done_on } else { today }
-    if day.year_month() == month {
-      pending.get_or_insert(worker, 0) += job.accepted_by(worker).reward
-    }
+    worker = awaiting_pay(job, month, now) else continue
+    pending.get_or_insert(worker, 0) += job.accepted_by(worker).reward
   }
 
   pending
+}
+
+// Work counts in the month that it's done, so a job that's still held counts in the current one.
+// It stops counting when its time runs out, even if the house hasn't taken it back yet.
+fn awaiting_pay(job: Job, month: YearMonth, now: Now) -> Text? {
+  match job.status {
+    :held(hold) if now.moment < hold.finish_by and now.day.year_month() == month => hold.member
+    :reported(report) if report.done_on.year_month() == month => report.member
+    else => none
+  }
 }

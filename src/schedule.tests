@@ -115,3 +115,36 @@ test "a claim that races with the assignment either stands or is refused" with s
     }
   })
 }
+
+test "a job that's being taken from someone doesn't count as their pending work" with scenarios {
+  ending = each("dropped", "out of time")
+  with_server(() => {
+    (sam, ann, job) = (steward(), housemate("ann"), post_drains())
+    expect set_days(sam, "sam", "away", "2027-03-22", "2027-03-31").status() == 204
+    for action in ["claim", "drop"] { expect act(sam, job, action).status() == 200 }
+    pass(20h)
+    expect is_assigned(sam, job, "ann") and ann.get("/me/balance").int_at("pending") == 300
+
+    // Each has now dropped it once. Ann owes 60 and Sam 40.
+    if ending == "dropped" { expect act(ann, job, "drop").status() == 200 }
+    pass(if ending == "dropped" { 0s } else { 24h })
+    expect is_assigned(sam, job, "ann")
+  })
+}
+
+test "nor does another job that ran out of time while the server was down" with scenarios {
+  with_server(() => {
+    ((ann, _, sam), drains) = (uneven_house(), post_drains())
+    bins = `{"name":"bins","effort":5,"every_days":31,"first_day":"2027-03-01"}`
+    expect sam.post("/chores", bins).status() == 201
+    pass(0s)
+    expect act(ann, scenes.job_for(ann, "bins"), "claim").int_at("reward") == 50
+
+    // The drains come due first, while Ann's name is still on the bins.
+    kill()
+    move_clock(25h)
+    start([])
+    pass(0s)
+    expect is_assigned(sam, drains, "ann")
+  })
+}
