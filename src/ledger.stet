@@ -36,7 +36,7 @@ pub data Statement is Json { month: YearMonth, pool: Int, balances: List<Balance
 
 spec fn total_days(balances: [Balance]) -> Int { balances.sum(balance => balance.days_at_home) }
 
-// Has a balance for everyone who lives here for any of the month.
+// Has a balance for everyone who lives here for any of the month, or has points in it.
 pub fn statement(state: State, month: YearMonth, now: Now) -> Statement {
   claim result.balances.sum(balance => balance.share) == result.pool
   claim if total_days(result.balances) > 0 {
@@ -76,19 +76,25 @@ fn balances_before_sharing(state: State, month: YearMonth, now: Now) -> List<Bal
   }
 
   days = calendar.days_of(month)
-  pending = pending_by_member(state, month, now)
+  all_pending = pending_by_member(state, month, now)
   var balances = List<Balance>()
   for (member, resident) in state.residents.all().to_list() {
-    if not days.any(day => resident.lives_here_on(day)) { continue }
-    days_at_home = days.count(day => is_at_home(state, member, resident, day))
     earned = earned_by(state, member, month)
+    pending = all_pending.get(member) else 0
+
+    // Someone can work on the day that they move out, which isn't a day of living here.
+    if earned == 0 and pending == 0 and not days.any(day => resident.lives_here_on(day)) {
+      continue
+    }
+
+    days_at_home = days.count(day => is_at_home(state, member, resident, day))
     balances.push(Balance {
       member,
       name: resident.name,
       days_at_home,
       share: 0,
       earned,
-      pending: pending.get(member) else 0,
+      pending,
       balance: earned,
     })
   }

@@ -86,3 +86,29 @@ test "a new house won't start without a steward" with scenarios {
     expect scenarios.start_command("").wait_for_exit(10s) == 2
   })
 }
+
+test "a leaver's work shows in the balances, even with no day here that month" with scenarios {
+  // Bo leaves on the day that he joins, or on the 1st of the next month.
+  (days_later, month) = each((0, "2027-03"), (31, "2027-04"))
+  with_server(() => {
+    (_, job) = (housemate("bo"), post_drains())
+    expect act(scenes.log_in("bo"), job, "claim").status() == 200
+    expect act(scenes.log_in("bo"), job, "done").status() == 200
+    pass(day * days_later)
+    (sam, bo) = (steward(), scenes.log_in("bo"))
+    expect act(sam, job, "send-back").status() == 200
+    expect act(bo, job, "done").status() == 200
+    expect sam.post("/members/{id_of(sam, "bo")}/move-out", "").status() == 204
+
+    for (earned, pending) in [(0, 100), (100, 0)] {
+      if earned > 0 { expect act(sam, job, "confirm").status() == 200 }
+      statement = sam.get("/balances?month={month}")
+      row = path_to(statement, "balances", "bo")
+      expect statement.int_at("{row}.earned") == earned
+      expect statement.int_at("{row}.pending") == pending
+      expect statement.int_at("{row}.share") == 0
+    }
+
+    expect sam.get("/balances?month=2027-05").int_at("balances.size") == 1
+  })
+}
