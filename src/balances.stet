@@ -25,12 +25,12 @@ fn set_pool(steward: Staff<Text>, request: Request, new: NewPool) -> Response {
 }
 
 fn show_all(_: Staff<Text>, request: Request, which: WhichMonth) -> Statement {
-  (month, now) = (which.or_current(), calendar.at(Clock.now()))
+  (month, now) = (which.or_current(), calendar.now_at(Clock.now()))
   database.read(request, state => ledger.statement(state, month, now))
 }
 
 fn show_own(caller: SignedIn<Text>, request: Request, which: WhichMonth) -> Balance {
-  (month, now) = (which.or_current(), calendar.at(Clock.now()))
+  (month, now) = (which.or_current(), calendar.now_at(Clock.now()))
   statement = database.read(request, state => ledger.statement(state, month, now))
   statement.balances.first_where(balance => balance.member == caller.id) else fail error.not_found()
 }

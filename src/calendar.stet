@@ -24,7 +24,7 @@ pub fn Calendar.start_of(self, day: Date) -> Moment { @local.start_of_day(day) }
 // A moment, and the house's day that it falls on.
 pub data Now { moment: Moment, day: Date }
 
-pub fn at(moment: Moment) -> Now { Now { moment, day: of_house().day_of(moment) } }
+pub fn now_at(moment: Moment) -> Now { Now { moment, day: of_house().day_of(moment) } }
 
 pub fn today() -> Date { of_house().day_of(Clock.now()) }
 
@@ -32,7 +32,12 @@ pub fn days_after(day: Date, count: Int) -> Date {
   day.plus_days(count) else panic("the clock is nowhere near the year 9999")
 }
 
-pub fn days_of(month: YearMonth) -> List<Date> { month.first_day().through(month.last_day()) }
+pub fn days_of(month: YearMonth) -> List<Date> {
+  claim result.size == time.days_in_month(month.year, month.month)
+  claim every at, day in result { day.year_month() == month and day.day == at + 1 }
+
+  month.first_day().through(month.last_day())
+}
 
 // The query ?month=2027-03.
 pub data WhichMonth is http.Query { month: YearMonth? }

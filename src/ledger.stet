@@ -3,6 +3,7 @@
 import json { Json }
 import time { Date, YearMonth }
 import ./calendar { Now }
+import ./facts
 import ./job { Job }
 import ./points { Pool }
 import ./state { Resident, State }
@@ -11,7 +12,24 @@ const default_pool: Pool = 10_000
 
 // A pool applies from the month in which it was set until it's set again.
 pub fn pool_of(state: State, month: YearMonth) -> Pool {
-  state.pools.all().through(month.first_day()).values().last() else default_pool
+  claim if every set_on: Date {
+    set_on > month.first_day() or state.pools.row(set_on) is none
+  } {
+    result == default_pool
+  }
+
+  claim every set_on: Date {
+    if is_latest_pool(state, set_on, month.first_day()) { state.pools.row(set_on) == some(result) }
+  }
+
+  so_far = state.pools.all().to_list().filter(((set_on, _)) => set_on <= month.first_day())
+  so_far.max_by(((set_on, _)) => set_on)?.1 else default_pool
+}
+
+spec fn is_latest_pool(state: State, set_on: Date, day: Date) -> Bool {
+  set_on <= day and state.pools.row(set_on) is not none and every later: Date {
+    if set_on < later <= day { state.pools.row(later) is none }
+  }
 }
 
 pub fn is_at_home(state: State, member: Str, resident: Resident, day: Date) -> Bool {
@@ -36,6 +54,32 @@ pub data Statement is Json { month: YearMonth, pool: Int, balances: List<Balance
 
 spec fn total_days(balances: [Balance]) -> Int { balances.sum(balance => balance.days_at_home) }
 
+// Nobody is listed twice, and nobody on record is left out who was at home or earned points.
+spec fn lists_the_house(balances: [Balance], state: State, month: YearMonth) -> Bool {
+  has_no_repeats(balances) and every (member, _) in state.residents.entries() {
+    if has_part_in(state, member, month) {
+      any row in balances { row.member == member }
+    }
+  }
+}
+
+spec fn has_no_repeats(balances: [Balance]) -> Bool {
+  every i in 0..balances.size {
+    every j in 0..i { balances[i].member != balances[j].member }
+  }
+}
+
+spec fn has_part_in(state: State, member: Text, month: YearMonth) -> Bool {
+  facts.days_at_home(state, member, month) > 0 or facts.earned(state, member, month) != 0
+}
+
+spec fn is_true_to_record(row: Balance, state: State, month: YearMonth) -> Bool {
+  state.residents.row(row.member)?.name == some(row.name)
+    and row.days_at_home == facts.days_at_home(state, row.member, month)
+    and row.earned == facts.earned(state, row.member, month)
+    and row.balance == row.earned - row.share
+}
+
 // Has a balance for everyone who lives here for any of the month, or has points in it.
 pub fn statement(state: State, month: YearMonth, now: Now) -> Statement {
   claim result.balances.sum(balance => balance.share) == result.pool
@@ -50,9 +94,8 @@ pub fn statement(state: State, month: YearMonth, now: Now) -> Statement {
     }
   }
 
-  claim every row in result.balances {
-    row.balance == earned_by(state, row.member, month) - row.share
-  }
+  claim lists_the_house(result.balances, state, month)
+  claim every row in result.balances { is_true_to_record(row, state, month) }
 
   // Nobody owes for a month that they spent away, or is owed points just for living here.
   claim every balance in result.balances {
@@ -69,25 +112,36 @@ pub fn statement(state: State, month: YearMonth, now: Now) -> Statement {
 }
 
 fn balances_before_sharing(state: State, month: YearMonth, now: Now) -> List<Balance> {
-  claim every row in result {
-    row.share == 0
-      and row.balance == row.earned
-      and row.earned == earned_by(state, row.member, month)
-  }
+  claim lists_the_house(result, state, month)
+  claim every row in result { row.share == 0 and is_true_to_record(row, state, month) }
 
   days = calendar.days_of(month)
   all_pending = pending_by_member(state, month, now)
+  residents = state.residents.all().to_list()
   var balances = List<Balance>()
-  for (member, resident) in state.residents.all().to_list() {
-    earned = earned_by(state, member, month)
+  for at, (member, resident) in residents {
+    invariant every row in balances { row.share == 0 and is_true_to_record(row, state, month) }
+    invariant every row in balances {
+      every i in at..residents.size { row.member != residents[i].0 }
+    }
+
+    invariant has_no_repeats(balances)
+    invariant every (done, _) in residents[..at] {
+      if has_part_in(state, done, month) {
+        any row in balances { row.member == done }
+      }
+    }
+
+    earned = state.earned.get((month, member)) else 0
     pending = all_pending.get(member) else 0
+    days_at_home = days.count(day => is_at_home(state, member, resident, day))
+    prove days_at_home == facts.days_at_home(state, member, month)
 
     // Someone can work on the day that they move out, which isn't a day of living here.
     if earned == 0 and pending == 0 and not days.any(day => resident.lives_here_on(day)) {
       continue
     }
 
-    days_at_home = days.count(day => is_at_home(state, member, resident, day))
     balances.push(Balance {
       member,
       name: resident.name,
@@ -100,10 +154,6 @@ fn balances_before_sharing(state: State, month: YearMonth, now: Now) -> List<Bal
   }
 
   balances
-}
-
-fn earned_by(state: State, member: Str, month: YearMonth) -> Int {
-  state.earned.get((month, member)) else 0
 }
 
 fn pending_by_member(state: State, month: YearMonth, now: Now) -> Map<Text, Int> {

@@ -42,7 +42,7 @@ fn step_in(edit state: State, edit tx: Tx, id: Str) {
   job.release(tx.now)
   house.tidy(state, edit job, tx.now)
   if job.needs_assigning(tx.now) {
-    match assignment.assignee(state, job, calendar.at(tx.now)) {
+    match assignment.assignee(state, job, calendar.now_at(tx.now)) {
       some(member) => job.assign_to(member, tx.now)
       none => job.put_off_assigning(tx.now + wait_for_someone_home)
     }
