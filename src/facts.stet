@@ -1,7 +1,8 @@
 // What the stored rows say about a member, for claims to use. These deliberately share no helper
 // with the code that they check, so that one slip can't change both.
 import time { Date, YearMonth }
-import ./calendar
+import ./calendar { Now }
+import ./job { Job }
 import ./state { State }
 
 pub spec fn is_home_on(state: State, member: Text, day: Date) -> Bool {
@@ -17,4 +18,21 @@ pub spec fn days_at_home(state: State, member: Text, month: YearMonth) -> Int {
 
 pub spec fn earned(state: State, member: Text, month: YearMonth) -> Int {
   state.earned.row((month, member)) else 0
+}
+
+// The rewards of all the jobs that they've reported in this month, or that they hold in it and
+// still have time for.
+pub spec fn pending(state: State, member: Text, month: YearMonth, now: Now) -> Int {
+  state.jobs.entries().sum(((_, job)) => pending_on(job, member, month, now))
+}
+
+pub spec fn pending_on(job: Job, member: Text, month: YearMonth, now: Now) -> Int {
+  counts = match job.status {
+    :held(hold) =>
+      hold.member == member and hold.finish_by > now.moment and now.day.year_month() == month
+    :reported(report) => report.member == member and report.done_on.year_month() == month
+    :open(_) | :confirmed(_) | :withdrawn => false
+  }
+
+  if counts { job.accepted.get(member)?.reward else 0 } else { 0 }
 }

@@ -54,10 +54,10 @@ pub data Statement is Json { month: YearMonth, pool: Int, balances: List<Balance
 
 spec fn total_days(balances: [Balance]) -> Int { balances.sum(balance => balance.days_at_home) }
 
-// Nobody is listed twice, and nobody on record is left out who was at home or earned points.
-spec fn lists_the_house(balances: [Balance], state: State, month: YearMonth) -> Bool {
+// Nobody is listed twice, and nobody on record is left out who was at home or has points.
+spec fn lists_the_house(balances: [Balance], state: State, month: YearMonth, now: Now) -> Bool {
   has_no_repeats(balances) and every (member, _) in state.residents.entries() {
-    if has_part_in(state, member, month) {
+    if has_part_in(state, member, month, now) {
       any row in balances { row.member == member }
     }
   }
@@ -69,14 +69,17 @@ spec fn has_no_repeats(balances: [Balance]) -> Bool {
   }
 }
 
-spec fn has_part_in(state: State, member: Text, month: YearMonth) -> Bool {
-  facts.days_at_home(state, member, month) > 0 or facts.earned(state, member, month) != 0
+spec fn has_part_in(state: State, member: Text, month: YearMonth, now: Now) -> Bool {
+  facts.days_at_home(state, member, month) > 0
+    or facts.earned(state, member, month) != 0
+    or facts.pending(state, member, month, now) != 0
 }
 
-spec fn is_true_to_record(row: Balance, state: State, month: YearMonth) -> Bool {
+spec fn is_true_to_record(row: Balance, state: State, month: YearMonth, now: Now) -> Bool {
   state.residents.row(row.member)?.name == some(row.name)
     and row.days_at_home == facts.days_at_home(state, row.member, month)
     and row.earned == facts.earned(state, row.member, month)
+    and row.pending == facts.pending(state, row.member, month, now)
     and row.balance == row.earned - row.share
 }
 
@@ -94,8 +97,8 @@ pub fn statement(state: State, month: YearMonth, now: Now) -> Statement {
     }
   }
 
-  claim lists_the_house(result.balances, state, month)
-  claim every row in result.balances { is_true_to_record(row, state, month) }
+  claim lists_the_house(result.balances, state, month, now)
+  claim every row in result.balances { is_true_to_record(row, state, month, now) }
 
   // Nobody owes for a month that they spent away, or is owed points just for living here.
   claim every balance in result.balances {
@@ -112,22 +115,22 @@ pub fn statement(state: State, month: YearMonth, now: Now) -> Statement {
 }
 
 fn balances_before_sharing(state: State, month: YearMonth, now: Now) -> List<Balance> {
-  claim lists_the_house(result, state, month)
-  claim every row in result { row.share == 0 and is_true_to_record(row, state, month) }
+  claim lists_the_house(result, state, month, now)
+  claim every row in result { row.share == 0 and is_true_to_record(row, state, month, now) }
 
   days = calendar.days_of(month)
   all_pending = pending_by_member(state, month, now)
   residents = state.residents.all().to_list()
   var balances = List<Balance>()
   for at, (member, resident) in residents {
-    invariant every row in balances { row.share == 0 and is_true_to_record(row, state, month) }
+    invariant every row in balances { row.share == 0 and is_true_to_record(row, state, month, now) }
     invariant every row in balances {
       every i in at..residents.size { row.member != residents[i].0 }
     }
 
     invariant has_no_repeats(balances)
     invariant every (done, _) in residents[..at] {
-      if has_part_in(state, done, month) {
+      if has_part_in(state, done, month, now) {
         any row in balances { row.member == done }
       }
     }
@@ -157,13 +160,52 @@ fn balances_before_sharing(state: State, month: YearMonth, now: Now) -> List<Bal
 }
 
 fn pending_by_member(state: State, month: YearMonth, now: Now) -> Map<Text, Int> {
+  claim every member: Text {
+    (result.get(member) else 0) == facts.pending(state, member, month, now)
+  }
+
+  live = state.live_jobs()
   var pending = Map<Text, Int>()
-  for (_, job) in state.live_jobs() {
+  for at, (_, job) in live {
+    invariant every member: Text {
+      (pending.get(member) else 0)
+        == live[..at].sum(((_, done)) => facts.pending_on(done, member, month, now))
+    }
+
     worker = awaiting_pay(job, month, now) else continue
     pending.get_or_insert(worker, 0) += job.accepted_by(worker).reward
   }
 
+  prove every member: Text {
+    live.sum(((_, job)) => facts.pending_on(job, member, month, now))
+      == facts.pending(state, member, month, now)
+  } by {
+    same_sum(live, state.jobs.entries(), job => facts.pending_on(job, member, month, now))
+  }
+
   pending
+}
+
+// Adding up some of the jobs gives the same as adding up all, if the others add nothing.
+proof fn same_sum(part: [(Text, Job)], whole: [(Text, Job)], amount: fn(Job) -> Int) {
+  require part.all_distinct(row => row.0), whole.all_distinct(row => row.0)
+  require every row in part {
+    any other in whole { identical(other, row) }
+  }
+
+  require every other in whole {
+    amount(other.1) == 0 or any row in part { row.0 == other.0 }
+  }
+
+  claim part.sum(row => amount(row.1)) == whole.sum(row => amount(row.1))
+  decreases part.size
+
+  last = part.last() else return
+  at = whole.find_where(other => other.0 == last.0) else return
+  prove identical(whole[at], last)
+  distinct_without(whole, at, row => row.0)
+  sum_without(whole, at, row => amount(row.1))
+  same_sum(part[..part.size - 1], whole.without(at), amount)
 }
 
 // Work counts in the month that it's done, so a job that's still held counts in the current one.

@@ -45,7 +45,16 @@ pub State is store.Tables
 pub const database = saved_state.Database<State>.new()
 
 pub fn State.live_jobs(self) -> List<(Text, Job)> {
-  @jobs.all_by(it => it.live_for_chore).to_list()
+  claim result.all_distinct(row => row.0)
+  claim every (id, job) in result { identical(@jobs.row(id), some(job)) }
+  claim every (id, job) in @jobs.entries() {
+    if job.status is not :confirmed(_) | :withdrawn {
+      any row in result { row.0 == id }
+    }
+  }
+
+  // Going by way of a Map shows a proof that no job comes twice.
+  @jobs.all_by(it => it.live_for_chore).to_map().map((id, job) => (id, job))
 }
 
 pub State is saved_state.Stored {
