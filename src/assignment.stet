@@ -1,23 +1,95 @@
-// Choosing who gets an urgent job that nobody has claimed.
+// Giving an urgent job that nobody has claimed to whoever is furthest behind.
 import ./calendar { Now }
+import ./facts
 import ./job { Job }
-import ./ledger
+import ./ledger { Balance }
 import ./state { State }
+
+const wait_for_someone_home = 1h
+
+// Hands over an open job, or if nobody is at home, leaves it to be tried again.
+pub fn assign(state: State, edit job: Job, now: Now) {
+  require job.status is :open(_)
+  claim succeeds
+
+  claim if job.status is :held(hold) {
+    is_next_in_line(
+      hold.member,
+      ledger.statement(state, now.day.year_month(), now).balances,
+      state,
+      old job,
+      now,
+    ) and job.accepted.get(hold.member) == some((old job).offer_to(hold.member, now.moment))
+  } else {
+    job.status is :open(_)
+      and every (member, _) in state.residents.entries() { not can_be_asked(state, member, now) }
+  }
+
+  balances = ledger.statement(state, now.day.year_month(), now).balances
+  candidates = balances.map(row => as_candidate(row, state, job, now))
+
+  // Whoever is at home today has a balance this month, and so is a candidate.
+  prove calendar.days_of(now.day.year_month())[now.day.day - 1] == now.day
+  prove every (member, _) in state.residents.entries() {
+    if can_be_asked(state, member, now) {
+      facts.days_at_home(state, member, now.day.year_month()) > 0
+    }
+  }
+
+  match furthest_behind(candidates) {
+    some(chosen) => {
+      prove is_next_in_line(chosen.member, balances, state, job, now)
+      job.assign_to(chosen.member, now.moment)
+    }
+    none => job.put_off_assigning(now.moment + wait_for_someone_home)
+  }
+}
+
+spec fn can_be_asked(state: State, member: Text, now: Now) -> Bool {
+  facts.is_home_on(state, member, now.day) and facts.is_current_member(state, member)
+}
+
+// `chosen` is at home, and nobody else at home has dropped the job less often, or as often and is
+// further behind. Only the shares come from `balances`.
+spec fn is_next_in_line(
+  chosen: Text,
+  balances: [Balance],
+  state: State,
+  job: Job,
+  now: Now,
+) -> Bool {
+  can_be_asked(state, chosen, now) and any own in balances {
+    own.member == chosen and every other in balances {
+      if can_be_asked(state, other.member, now) {
+        (own_drops, other_drops) =
+          (job.drops.get(chosen) else 0, job.drops.get(other.member) else 0)
+        own_drops < other_drops
+          or (own_drops == other_drops
+            and true_standing(own, state, now) <= true_standing(other, state, now))
+      }
+    }
+  }
+}
+
+spec fn true_standing(row: Balance, state: State, now: Now) -> Int {
+  month = now.day.year_month()
+  facts.earned(state, row.member, month) + facts.pending(state, row.member, month, now) - row.share
+}
 
 // `standing` is this month's balance once the member's pending work is paid. Counting that work
 // keeps a whole night's leftovers from landing on one person.
 data Candidate { member: Text, is_at_home: Bool, drops: Int, standing: Int }
 
-pub fn assignee(state: State, job: Job, now: Now) -> Text? {
-  candidates = ledger.statement(state, now.day.year_month(), now).balances.map(row => Candidate {
-    member: row.member,
-    is_at_home: state.residents.get(row.member) is some(resident)
-      and ledger.is_at_home(state, row.member, resident, now.day),
-    drops: job.drops.get(row.member) else 0,
-    standing: row.balance + row.pending,
-  })
+fn as_candidate(row: Balance, state: State, job: Job, now: Now) -> Candidate {
+  claim result.is_at_home == can_be_asked(state, row.member, now)
 
-  furthest_behind(candidates)?.member
+  // A leaver could seem to be at home if the clock were set back, but they're locked out.
+  is_at_home = state.residents.get(row.member) is some(resident)
+    and not resident.has_left()
+    and ledger.is_at_home(state, row.member, resident, now.day)
+
+  drops = job.drops.get(row.member) else 0
+  Candidate { member: row.member, is_at_home, drops, standing: row.balance + row.pending }
 }
 
 // Someone who has dropped the job is passed over until everyone else at home has dropped it as

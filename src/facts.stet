@@ -5,6 +5,10 @@ import ./calendar { Now }
 import ./job { Job }
 import ./state { State }
 
+pub spec fn is_current_member(state: State, member: Text) -> Bool {
+  state.residents.row(member) is some(resident) and resident.moved_out is none
+}
+
 pub spec fn is_home_on(state: State, member: Text, day: Date) -> Bool {
   resident = state.residents.row(member) else return false
   if day < resident.moved_in { return false }

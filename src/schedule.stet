@@ -10,8 +10,6 @@ import ./job { Job }
 import ./ledger
 import ./state { State, database }
 
-const wait_for_someone_home = 1h
-
 pub fn add_work(edit router: http.Router<Text>) {
   router.background(
     () => jobs.when_due(database, state => state.chores.times(it => it.posts), post)
@@ -41,12 +39,6 @@ fn step_in(edit state: State, edit tx: Tx, id: Str) {
   var job = state.jobs.get(id) else panic("a row that's due is there")
   job.release(tx.now)
   house.tidy(state, edit job, tx.now)
-  if job.needs_assigning(tx.now) {
-    match assignment.assignee(state, job, calendar.now_at(tx.now)) {
-      some(member) => job.assign_to(member, tx.now)
-      none => job.put_off_assigning(tx.now + wait_for_someone_home)
-    }
-  }
-
+  if job.needs_assigning(tx.now) { assignment.assign(state, edit job, calendar.now_at(tx.now)) }
   state.jobs.put(id, job)
 }

@@ -148,3 +148,24 @@ test "nor does another job that ran out of time while the server was down" with 
     expect is_assigned(sam, drains, "ann")
   })
 }
+
+test "a leaver isn't given a job, even if the clock is set back to before they left"
+    with scenarios {
+  with_server(() => {
+    ((_, _, sam), job) = (uneven_house(), post_drains())
+    expect act(sam, job, "claim").status() == 200 and act(sam, job, "done").status() == 200
+    for name in ["bo", "sam"] {
+      expect set_days(sam, name, "away", "2027-03-02", "2027-03-02").status() == 204
+    }
+
+    pass(40h)
+    expect sam.post("/members/{id_of(sam, "ann")}/move-out", "").status() == 204
+    expect act(scenes.log_in("bo"), job, "send-back").status() == 200
+
+    // It's March 2 again, when Ann was the only one at home.
+    move_clock(-2h)
+    expect act(sam, job, "drop").status() == 200
+    pass(0s)
+    expect sam.get("/jobs/{job}").text_at("status") == "open"
+  })
+}
