@@ -149,6 +149,10 @@ pub fn Job.deadline(self) -> Moment? {
   }
 }
 
+pub fn Job.is_out_of_time(self, now: Moment) -> Bool {
+  @status is :held(hold) and hold.finish_by <= now
+}
+
 pub fn Job.needs_assigning(self, now: Moment) -> Bool { @status is :open(_) and @assign_at <= now }
 
 pub fn Job.put_off_assigning(edit self, until: Moment) { @assign_at = until }

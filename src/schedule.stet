@@ -37,7 +37,7 @@ fn post(edit state: State, edit tx: Tx, id: Str) {
 // urgent.
 fn step_in(edit state: State, edit tx: Tx, id: Str) {
   var job = state.jobs.get(id) else panic("a row that's due is there")
-  job.release(tx.now)
+  if job.is_out_of_time(tx.now) { job.release(tx.now) }
   house.tidy(state, edit job, tx.now)
   if job.needs_assigning(tx.now) { assignment.assign(state, edit job, calendar.now_at(tx.now)) }
   state.jobs.put(id, job)

@@ -3,7 +3,7 @@ import time { Date, YearMonth }
 import server/saved_state { Tx }
 import server/store
 import ./chore { Chore }
-import ./job { Job }
+import ./job { Job, Status }
 import ./points { Pool }
 
 // Someone who lives in the house, or once did.
@@ -80,12 +80,35 @@ pub State is saved_state.Stored {
       tx.keeps_rule("the reward that a member took a job at never changes", offers_are_fixed)
     proved require kept_offers
 
+    stays_with_worker = jobs.all_changes(before.jobs, (_, was, now) => {
+      earlier = was else return true
+      later = now else return false
+      after.keeps_worker_safe(earlier.status, later.status, tx.user_id, tx.now)
+    })
+
+    kept_worker = tx.keeps_rule("nobody loses a job that they're entitled to", stays_with_worker)
+    proved require kept_worker
+
+    holder_reports = jobs.all_changes(
+      before.jobs,
+      (_, was, now) => match (was?.status, now?.status) {
+        (some(:reported(earlier)), some(:reported(later))) => later == earlier
+        (earlier, some(:reported(report))) => earlier is some(:held(hold))
+          and hold.member == report.member
+          and hold.member == tx.user_id
+        else => true
+      },
+    )
+    kept_report = tx.keeps_rule("only its holder reports a job done", holder_reports)
+    proved require kept_report
+
     housemate_confirms = jobs.all_changes(
       before.jobs,
       (_, was, now) => match (was?.status, now?.status) {
         (some(:confirmed(payment)), later) => later == some(:confirmed(payment))
         (earlier, some(:confirmed(payment))) => earlier is some(:reported(report))
           and report.member == payment.member
+          and report.done_on == payment.done_on
           and payment.confirmed_by == tx.user_id
         else => true
       },
@@ -101,6 +124,23 @@ pub State is saved_state.Stored {
     proved require kept_earnings
   }
 }
+
+// A holder keeps a job until they give it up, report it, run out of time or move out. Reported work
+// is only confirmed, or sent back to its worker, and by someone else.
+fn State.keeps_worker_safe(self, earlier: Status, later: Status, by: Str, now: Moment) -> Bool {
+  if later == earlier { return true }
+  match earlier {
+    :held(hold) => hold.member == by or hold.finish_by <= now or @has_moved_out(hold.member)
+    :reported(report) => report.member != by and match later {
+      :confirmed(_) => true
+      :held(hold) => hold.member == report.member and hold.finish_by > now
+      else => @has_moved_out(report.member)
+    }
+    :open(_) | :confirmed(_) | :withdrawn => true
+  }
+}
+
+fn State.has_moved_out(self, member: Str) -> Bool { @residents.get(member)?.has_left() == true }
 
 // Whether each total in `earned` has moved by just what its confirmed jobs have since `before`.
 fn State.earnings_follow_jobs(self, before: State) -> Bool {

@@ -44,6 +44,49 @@ test "the reward that a member took a job at never changes" {
   expect not is_allowed(before, "ann", state => state.jobs.remove("job"))
 }
 
+test "nobody loses a job that they're entitled to" {
+  var before = house(), job = claimed_by_ann(1h)
+  before.jobs.put("job", job)
+  job.release(Moment.epoch())
+  by = each("ann", "bo", "")
+  expect is_allowed(before, by, state => state.jobs.put("job", job)) == (by == "ann")
+  expect is_allowed(before, "bo", state => {
+    state.residents.put("ann", Resident { name: "ann", moved_in: first_day, moved_out: first_day })
+    state.jobs.put("job", job)
+  })
+
+  // Her 24 hours end just as this change is made, or a moment after it.
+  for (claimed_at, is_late) in [(-24h, true), (-24h + 1ms, false)] {
+    var late = claimed_by_ann(claimed_at)
+    before.jobs.put("job", late)
+    late.release(Moment.epoch())
+    expect is_allowed(before, "", state => state.jobs.put("job", late)) == is_late
+  }
+}
+
+test "reported work only goes back to its worker" {
+  var before = house(), job = claimed_by_ann(1h)
+  job.report_done("ann", first_day)
+  before.jobs.put("job", job)
+  job.send_back("bo", Moment.epoch())
+  expect is_allowed(before, "bo", state => state.jobs.put("job", job))
+  expect not is_allowed(before, "ann", state => state.jobs.put("job", job))
+
+  job.release(Moment.epoch())
+  expect not is_allowed(before, "bo", state => state.jobs.put("job", job))
+  job.claim_for("bo", Moment.epoch())
+  expect not is_allowed(before, "bo", state => state.jobs.put("job", job))
+}
+
+test "only its holder reports a job done" {
+  var before = house(), job = claimed_by_ann(-30h)
+  before.jobs.put("job", job)
+  job.report_done("ann", first_day)
+  expect is_allowed(before, "ann", state => state.jobs.put("job", job))
+  expect not is_allowed(before, "bo", state => state.jobs.put("job", job))
+  expect not is_allowed(house(), "ann", state => state.jobs.put("job", job))
+}
+
 fn save(edit state: State, job: Job, member: Str, earned: Int) {
   state.jobs.put("job", job)
   state.earned.put((first_day.year_month(), member), earned)
@@ -60,6 +103,13 @@ test "only reported work is confirmed, by the caller and for good" {
   expect is_allowed(reported, "bo", state => save(edit state, job, "ann", 104))
   expect not is_allowed(reported, "ann", state => save(edit state, job, "ann", 104))
   expect not is_allowed(held, "bo", state => save(edit state, job, "ann", 104))
+
+  // Confirming can't move the work to another day.
+  var redated = claimed_by_ann(1h)
+  redated.report_done("ann", Date { ..first_day, day: 2 })
+  _ = redated.confirm("bo")
+  expect not is_allowed(reported, "bo", state => save(edit state, redated, "ann", 104))
+
   reopened = claimed_by_ann(1h)
   expect not is_allowed(confirmed, "bo", state => save(edit state, reopened, "ann", 0))
 }
