@@ -8,3 +8,4 @@ limits src/main.stet
   may edit ($DATA or data) including $MORE_DATA
   // The claims on `assignment.assign` say who gets an urgent job, so nothing else may hand one out.
   only src/assignment may use src/job.Job.assign_to
+  nobody may use saved_state.Tx.skip_proof

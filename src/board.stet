@@ -106,6 +106,7 @@ fn send_back(caller: SignedIn<Text>, request: Request, id: Str) -> Response {
 
 fn confirm(caller: SignedIn<Text>, request: Request, id: Str) -> Response {
   database.write(request, caller, (state, tx) => {
+    check_lives_here(state, tx.user_id)
     house.confirm(edit state, id, tx.user_id)
     changed_job(state, tx, id)
   })
@@ -118,12 +119,18 @@ fn change_job(
   change: fn(edit Job, Tx) fails error.Error,
 ) -> Response {
   database.write(request, caller, (state, tx) => {
+    check_lives_here(state, tx.user_id)
     var job = error.found(state.jobs.get(id))
     change(edit job, tx)
     house.tidy(state, edit job, tx.now)
     state.jobs.put(id, job)
     changed_job(state, tx, id)
   })
+}
+
+// Sign-in already keeps everyone else out, but the proof of `State.rules` can't see that.
+fn check_lives_here(state: State, member: Str) {
+  if not state.lives_here(member) { fail error.forbidden() }
 }
 
 fn changed_job(state: State, tx: Tx, id: Str) -> Response {

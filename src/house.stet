@@ -25,12 +25,7 @@ pub fn confirm(edit state: State, id: Str, housemate: Str) {
 
 // Call this before saving a job whose holder may have moved out, or whose chore may be gone.
 pub fn tidy(state: State, edit job: Job, now: Moment) {
-  if job.status is :held(hold)
-      and state.residents.get(hold.member) is some(holder)
-      and holder.has_left() {
-    job.release(now)
-  }
-
+  if job.status is :held(hold) and not state.lives_here(hold.member) { job.release(now) }
   if not state.chores.has(job.chore) { job.withdraw_if_open() }
 }
 

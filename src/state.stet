@@ -44,6 +44,8 @@ pub State is store.Tables
 
 pub const database = saved_state.Database<State>.new()
 
+pub fn State.lives_here(self, member: Str) -> Bool { @residents.get(member)?.has_left() == false }
+
 pub fn State.live_jobs(self) -> List<(Text, Job)> {
   claim result.all_distinct(row => row.0)
   claim every (id, job) in result { identical(@jobs.row(id), some(job)) }
@@ -65,10 +67,26 @@ pub State is saved_state.Stored {
 
     // Earlier months' shares are worked out from these rows.
     stays_on_record = residents.all_changes(before.residents, (_, was, now) => {
-      was is none or now?.moved_in == was?.moved_in
+      earlier = was else return true
+      later = now else return false
+      later.moved_in == earlier.moved_in
+        and (not earlier.has_left() or later.moved_out == earlier.moved_out)
     })
 
-    tx.guard_rule("everyone who has lived here stays on record", stays_on_record)
+    kept_record = tx.keeps_rule("everyone who has lived here stays on record", stays_on_record)
+    proved require kept_record
+
+    // A timer has no caller, so this also means that nothing is confirmed automatically.
+    members_only = jobs.all_changes(before.jobs, (_, was, now) => match now?.status {
+      some(:held(hold)) => was?.status == now?.status or after.lives_here(hold.member)
+      some(:confirmed(payment)) =>
+        was?.status == now?.status or after.lives_here(payment.confirmed_by)
+      else => true
+    })
+
+    kept_members =
+      tx.keeps_rule("only someone who lives here takes or confirms a job", members_only)
+    proved require kept_members
 
     offers_are_fixed = jobs.all_changes(before.jobs, (_, was, now) => {
       earlier = was else return true
@@ -122,25 +140,40 @@ pub State is saved_state.Stored {
     earnings_add_up = after.earnings_follow_jobs(before)
     kept_earnings = tx.keeps_rule("earnings are the sum of confirmed rewards", earnings_add_up)
     proved require kept_earnings
+
+    if not tx.skips_proof {
+      proved require if before.knows_its_workers() { after.knows_its_workers() }
+    }
   }
 }
+
+// The balances list people from `residents`, so anyone else's points would be missing from them.
+spec fn State.knows_its_workers(self) -> Bool {
+  workers_are_known = every id: Text {
+    if @jobs.row(id)?.worker() is some(worker) { @residents.row(worker) is not none }
+  }
+
+  workers_are_known and every key: (YearMonth, Text) {
+    if @earned.row(key) is not none { @residents.row(key.1) is not none }
+  }
+}
+
+pub proof fn a_new_house_knows_its_workers() { claim State {}.knows_its_workers() }
 
 // A holder keeps a job until they give it up, report it, run out of time or move out. Reported work
 // is only confirmed, or sent back to its worker, and by someone else.
 fn State.keeps_worker_safe(self, earlier: Status, later: Status, by: Str, now: Moment) -> Bool {
   if later == earlier { return true }
   match earlier {
-    :held(hold) => hold.member == by or hold.finish_by <= now or @has_moved_out(hold.member)
+    :held(hold) => hold.member == by or hold.finish_by <= now or not @lives_here(hold.member)
     :reported(report) => report.member != by and match later {
       :confirmed(_) => true
       :held(hold) => hold.member == report.member and hold.finish_by > now
-      else => @has_moved_out(report.member)
+      else => not @lives_here(report.member)
     }
     :open(_) | :confirmed(_) | :withdrawn => true
   }
 }
-
-fn State.has_moved_out(self, member: Str) -> Bool { @residents.get(member)?.has_left() == true }
 
 // Whether each total in `earned` has moved by just what its confirmed jobs have since `before`.
 fn State.earnings_follow_jobs(self, before: State) -> Bool {
