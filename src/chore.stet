@@ -49,8 +49,30 @@ pub fn Chore.turn_after(self, day: Date) -> Date {
 
 pub data PlannedTurn { chore: Text, day: Date, value: Value, starting_reward: Int = 0 }
 
+// The claims' own account of the schedule. It shares no helper with `has_turn_on`.
+spec fn is_due(chore: Chore, day: Date) -> Bool {
+  elapsed = time.epoch_day(day) - time.epoch_day(chore.first_day)
+  elapsed >= 0 and elapsed % chore.terms.every_days == 0
+}
+
+// A turn for each chore on each of these days that it's due, at its value, and no others.
+spec fn are_all_turns(turns: [PlannedTurn], chores: [(Text, Chore)], days: [Date]) -> Bool {
+  outline(turns) == days.flat_map(day => due_on(chores, day))
+}
+
+spec fn outline(turns: [PlannedTurn]) -> [(Text, Date, Int)] {
+  turns.map(turn => (turn.chore, turn.day, Int(turn.value)))
+}
+
+spec fn due_on(chores: [(Text, Chore)], day: Date) -> [(Text, Date, Int)] {
+  chores
+    .filter(((_, chore)) => is_due(chore, day))
+    .map(((id, chore)) => (id, day, Int(chore.value)))
+}
+
 // Rescales the chores' values, so that all of the month's turns together start at the pool.
 pub fn plan(chores: [(Text, Chore)], month: YearMonth, pool: Pool) -> List<PlannedTurn> {
+  claim are_all_turns(result, chores, calendar.days_of(month))
   claim result.is_empty() or result.sum(turn => turn.starting_reward) == pool
   claim every turn in result {
     points.is_proportional(turn.starting_reward, pool, turn.value, result.sum(other => other.value))
@@ -64,9 +86,17 @@ pub fn plan(chores: [(Text, Chore)], month: YearMonth, pool: Pool) -> List<Plann
 }
 
 fn turns_in(chores: [(Text, Chore)], month: YearMonth) -> List<PlannedTurn> {
+  claim are_all_turns(result, chores, calendar.days_of(month))
+
+  days = calendar.days_of(month)
   var turns = List<PlannedTurn>()
-  for day in calendar.days_of(month) {
-    for (id, chore) in chores {
+  for done, day in days {
+    invariant are_all_turns(turns, chores, days[..done])
+
+    for at, (id, chore) in chores {
+      invariant outline(turns)
+        == days[..done].flat_map(earlier => due_on(chores, earlier)) + due_on(chores[..at], day)
+
       if chore.has_turn_on(day) {
         turns.push(PlannedTurn { chore: id, day, value: chore.value })
       }
