@@ -8,6 +8,14 @@ pub fn with_server(scene: fn()) {
   scenarios.run(main.main, settings: ["STEWARD_NAME=sam", "STEWARD_PASSWORD=sam password"], scene)
 }
 
+pub fn with_server_in(zone: Str, scene: fn()) {
+  scenarios.run(
+    main.main,
+    settings: ["STEWARD_NAME=sam", "STEWARD_PASSWORD=sam password", "TIME_ZONE={zone}"],
+    scene,
+  )
+}
+
 pub fn log_in(name: Str) -> TestClient {
   as_user(name)
     .with_login(anonymous().post("/login", "name={name}&password={name}+password", :form))
