@@ -1,12 +1,15 @@
 // Runs the real server through months of mixed events, and compares it with model.tests after each.
 import json { Json }
 import random
+import sim
 import time { Date, YearMonth }
 import server/scenarios { TestClient, checkpoint, day, kill, move_clock, power_loss, start }
 import ./model { House, Person, Row }
+import ./model_job { Action, Chore, Job, Shown }
 import ./scenes { with_server_in }
 
 const max_people = 5
+const max_chores = 4
 
 type Run { house: House, clients: Map<Text, TestClient> = Map(), dice: random.Rng }
 
@@ -68,6 +71,49 @@ fn Run.set_pool(edit self) {
   @house.pools.push((@house.month(), points))
 }
 
+fn Run.add_chore(edit self) {
+  if @house.chores.size == max_chores { return }
+  terms = json.object()
+    .put("name", "a chore")
+    .put("effort", @dice.between(1, 9))
+    .put("every_days", [1, 2, 7, 30][@dice.below(4)])
+    .put("hours_until_urgent", [6, 24, 48][@dice.below(3)])
+    .put("hours_to_finish", [3, 24, 72][@dice.below(3)])
+  chore = json.decode<Chore>(@steward().post("/chores", terms.finish()).body)
+  @house.chores.push(Chore { ..chore, next_post: @house.day_in(1) })
+}
+
+fn Run.remove_chore(edit self) {
+  gone = @dice.choice(@house.chores) else return
+  expect @steward().delete("/chores/{gone.id}").status() == 204
+  @house.chores.retain(chore => chore.id != gone.id)
+}
+
+table route(action: Action) -> Str {
+  :claims     => "claim"
+  :drops      => "drop"
+  :reports    => "done"
+  :confirms   => "confirm"
+  :sends_back => "send-back"
+}
+
+// Someone acts on a job. It's usually an action that they may take, and now and then any at all.
+fn Run.work(edit self, action: Action) {
+  is_careless = @dice.chance(0.1)
+  var choices = List<(Int, Text)>()
+  for at, job in @house.jobs {
+    for person in @house.current_people() {
+      if is_careless or job.answer(action, person.id) == 200 { choices.push((at, person.id)) }
+    }
+  }
+
+  (at, member) = @dice.choice(choices.last_items(max_chores * max_people)) else return
+  job = @house.jobs[at]
+  reply = scenes.act(@client(member), job.id, route(action))
+  expect reply.status() == job.answer(action, member)
+  if reply.status() == 200 { @house.act(at, action, member, reply.int_at("reward")) }
+}
+
 fn Run.skip_hours(edit self, hours: Int) {
   monday = @house.today().monday()
   move_clock(1h * hours)
@@ -87,6 +133,13 @@ fn Run.have_outage(edit self) {
 
 table Event     | weight: F64 {
   hours_pass    | 25
+  claiming      | 12
+  dropping      | 6
+  reporting     | 14
+  confirming    | 12
+  sending_back  | 3
+  new_chore     | 3
+  chore_removal | 0.5
   outage        | 1
   joining       | 2
   moving_out    | 2
@@ -99,6 +152,13 @@ table Event     | weight: F64 {
 fn Run.have_event(edit self) {
   match Event.all[@dice.weighted(Event.all.map(event => event.weight)) else panic("none is 0")] {
     :hours_pass => @skip_hours(@dice.between(1, 36))
+    :claiming => @work(:claims)
+    :dropping => @work(:drops)
+    :reporting => @work(:reports)
+    :confirming => @work(:confirms)
+    :sending_back => @work(:sends_back)
+    :new_chore => @add_chore()
+    :chore_removal => @remove_chore()
     :outage => @have_outage()
     :joining => @join()
     :moving_out => @move_out()
@@ -112,6 +172,53 @@ fn Run.have_event(edit self) {
   @house.now = clock()
 }
 
+data Turn is Json { chore: Text, day: Date, starting_reward: Int }
+data Plan is Json { turns: List<Turn> }
+
+// The server's starting reward for a turn, from a plan that has to keep rule 5. What the chores
+// have learned isn't modeled.
+fn Run.planned_start(self, chore: Chore, turn_day: Date) -> Int {
+  month = turn_day.year_month()
+  turns = json.decode<Plan>(@steward().get("/plan?month={month}").body).turns
+  expect turns.sum(turn => turn.starting_reward) == @house.pool(month)
+  days = month.first_day().through(month.last_day())
+  expect turns.size == @house.chores.sum(other => days.count(date => other.has_turn_on(date)))
+  turns.first_where(turn => turn.chore == chore.id and turn.day == turn_day)?.starting_reward
+    else panic("the turn isn't in the plan")
+}
+
+fn Run.post_due_chores(edit self, board: [Shown]) {
+  (now, today) = (@house.now, @house.today())
+  for at, chore in copy @house.chores {
+    if not (chore.next_post is some(next_post) and next_post <= today) { continue }
+    id = board.first_where(shown => shown.chore == chore.id)?.id else panic("it wasn't posted")
+    planned = @planned_start(chore, chore.nearest_turn(today, -1))
+    assign_at = now + 1h * chore.hours_until_urgent
+    @house.jobs.push(Job { id, chore, start: planned, assign_at, since: now })
+    @house.chores[at].next_post = none
+  }
+}
+
+data Board is Json { jobs: List<Shown> }
+
+// Has the model do what the server's timers should have done, and compares the two boards.
+fn Run.check_board(edit self) {
+  viewer = @anyone().id
+  board = json.decode<Board>(@client(viewer).get("/board").body).jobs
+  @house.take_back_jobs()
+  @post_due_chores(board)
+  @house = @house.after_assigning(board) else panic("an urgent job didn't go to the right member")
+
+  live = @house.jobs.filter(job => job.is_live())
+  expect board.size == live.size
+  for job in live {
+    shown = board.first_where(other => other.id == job.id) else panic("a job is missing")
+    expect (shown.status, shown.worker, shown.starting_reward)
+      == (job.status, job.worker, job.start)
+    expect job.is_fair_offer(job.worker else viewer, shown.reward, @house.now)
+  }
+}
+
 data Statement is Json { pool: Int, balances: List<Row> }
 
 fn Run.check_balances(self, month: YearMonth) {
@@ -122,18 +229,25 @@ fn Run.check_balances(self, month: YearMonth) {
   expect shown.balances.sum(row => row.share) == shown.pool
 }
 
-test "the server agrees with a plain house through months of mixed events" with scenarios {
+test "the server agrees with a plain house through months of mixed events" (seed: sim.Seed)
+    with scenarios {
   set_time_limit(5m)
-  seed = each(0..4)
   with_server_in(model.time_zone, () => {
     var run = Run(u64(seed))
     (opened, first_month) = (run.house.now, run.house.month())
+    for _ in 0..3 {
+      run.join()
+      run.add_chore()
+    }
+
     while run.house.now < opened + day * 100 {
       run.have_event()
+      run.check_board()
       run.check_balances(run.house.month())
     }
 
     // Nothing that happened later may have spoiled an earlier month.
     for month in first_month.through(run.house.month()) { run.check_balances(month) }
+    expect run.house.jobs.count(job => job.status is :confirmed) >= 10
   })
 }

@@ -2,6 +2,7 @@
 // with. It imports none of the server's code, so that one slip can't be in both.
 import json { Json }
 import time { Date, YearMonth }
+import ./model_job { Action, Chore, Job, Shown }
 
 pub data Person {
   id: Text,
@@ -21,6 +22,8 @@ pub data House {
   now: Moment,
   people: List<Person> = [],           // in order of joining
   pools: List<(YearMonth, Int)> = [],  // in the order that they were set
+  chores: List<Chore> = [],
+  jobs: List<Job> = [],
 }
 
 // The house is nine hours ahead of UTC all year, which shows up a day that's taken from UTC.
@@ -61,8 +64,18 @@ pub fn House.balances(self, month: YearMonth) -> List<Row> {
   days = month.first_day().through(month.last_day())
   var rows = List<Row>()
   for person in @people {
-    row = Row { member: person.id, days_at_home: days.count(day => person.is_home(day)) }
-    if days.any(day => person.lives_here(day)) { rows.push(row) }
+    var row = Row { member: person.id, days_at_home: days.count(day => person.is_home(day)) }
+    for job in @jobs {
+      work_day = if job.status is :held { some(@today()) } else { job.done_on }
+      if job.worker != person.id or work_day?.year_month() != month { continue }
+      if job.status is :confirmed {
+        row.earned += job.reward()
+      } else {
+        row.pending += job.reward()
+      }
+    }
+
+    if days.any(day => person.lives_here(day)) or row.earned + row.pending > 0 { rows.push(row) }
   }
 
   shares = divide(@pool(month), rows.map(row => row.days_at_home))
@@ -82,4 +95,70 @@ fn divide(pool: Int, weights: [Int]) -> List<Int> {
   by_loss = List.filled_by(weights.size, at => at).sorted_by(at => -(pool * weights[at] % total))
   for at in by_loss.first_items(pool - parts.sum()) { parts[at] += 1 }
   parts
+}
+
+// Takes an action that the server has accepted. `reward` is the one in its reply.
+pub fn House.act(edit self, at: Int, action: Action, member: Str, reward: Int) {
+  (now, today) = (@now, @today())
+  edit job = @jobs[at]
+  match action {
+    :claims => job.give_to(member, reward, now)
+    :drops => job.drop(now)
+    :sends_back => job.hold(now)
+    :reports => {
+      job.status = :reported
+      job.done_on = today
+    }
+    :confirms => {
+      expect reward == job.reward()
+      job.status = :confirmed
+      day_after = job.done_on?.plus_days(1) else panic("it was reported")
+      for edit chore in @chores {
+        if chore.id == job.chore.id { chore.next_post = chore.nearest_turn(day_after, 1) }
+      }
+    }
+  }
+}
+
+// Takes jobs back from those who are late or gone, and withdraws those of removed chores.
+pub fn House.take_back_jobs(edit self) {
+  members = @current_people().map(person => person.id)
+  for edit job in @jobs {
+    if job.status is :held and (job.is_late(@now) or not members.any(id => job.worker == id)) {
+      job.drop(@now)
+    }
+
+    if job.status is :open and not @chores.any(chore => chore.id == job.chore.id) {
+      job.status = :withdrawn
+    }
+  }
+}
+
+fn House.next_in_line(self, job: Job) -> Text? {
+  at_home = @balances(@month()).filter(row => @person(row.member).is_home(@today()))
+  at_home.min_by(
+    row => (job.drops.count(id => id == row.member), row.balance + row.pending)
+  )?.member
+}
+
+// The house once its urgent jobs have gone to the workers on the server's board, or none if that
+// breaks rule 6. Jobs that are urgent together may be assigned in any order, so this tries each.
+pub fn House.after_assigning(self, board: [Shown]) -> House? {
+  var is_done = true
+  for at, job in @jobs {
+    if job.status is not :open or job.assign_at > @now { continue }
+    is_done = false
+    shown = board.first_where(other => other.id == job.id) else return none
+    if shown.worker != @next_in_line(job) { continue }
+
+    var next = copy self
+    match shown.worker {
+      some(worker) => next.jobs[at].give_to(worker, shown.reward, @now)
+      none => next.jobs[at].assign_at = @now + 1h
+    }
+
+    if next.after_assigning(board) is some(finished) { return finished }
+  }
+
+  if is_done { self } else { none }
 }
