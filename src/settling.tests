@@ -1,0 +1,89 @@
+// Whether starting values settle on the real server, where jobs get assigned and turns are skipped.
+// learning.tests asks the same of the formula alone.
+import json { Json }
+import server/scenarios
+import ./scenes { act, housemate, log_in, pass, steward, with_server }
+
+// Somebody takes each chore as soon as it's worth its price. The steward guesses that they're
+// alike.
+table Demand | every_days: Int | price: Int {
+  plants     | 3               | 60
+  dishes     | 1               | 300
+  drains     | 14              | 2400
+}
+
+data Shown is Json { id: Text, name: Demand, status: Text, starting_reward: Int, reward: Int }
+data Board is Json { jobs: List<Shown> }
+
+// Ann does whatever she's been assigned or finds worth doing, and Sam confirms it. Returns those
+// jobs as she found them, so an assigned one is "held".
+fn live_a_week() -> List<Shown> {
+  (sam, ann) = (steward(), log_in("ann"))
+  var done = List<Shown>()
+  for _ in 0..7 * 12 {
+    pass(2h)
+    for job in json.decode<Board>(ann.get("/board").body).jobs {
+      if job.status == "open" {
+        if job.reward < job.name.price { continue }
+        expect act(ann, job.id, "claim").status() == 200
+      }
+
+      expect act(ann, job.id, "done").status() == 200
+      expect act(sam, job.id, "confirm").status() == 200
+      done.push(job)
+    }
+  }
+
+  done
+}
+
+fn live_weeks(count: Int) -> List<Shown> {
+  var done = List<Shown>()
+  for _ in 0..count { done.append(live_a_week()) }
+  done
+}
+
+// The average start of this chore's jobs, in thousandths of its price.
+fn part_of_price(jobs: [Shown], demand: Demand) -> Int {
+  own = jobs.filter(job => job.name == demand)
+  1000 * own.sum(job => job.starting_reward) / (own.size * demand.price)
+}
+
+test "starting values settle at what the house asks, despite assignments and skipped turns"
+    with scenarios {
+  set_time_limit(5m)
+
+  // The house asks for about 15,000 a month.
+  pool = each(6000, 11_000)
+  with_server(() => {
+    (sam, _) = (steward(), housemate("ann"))
+    expect sam.put("/pool", json.object().put("points", pool).finish()).status() == 204
+    expect scenes.set_days(sam, "sam", "away", "2027-03-01", "2027-12-31").status() == 204
+    for demand in Demand.all {
+      terms = json.object()
+        .put("name", demand.name)
+        .put("effort", 10)
+        .put("every_days", demand.every_days)
+      expect sam.post("/chores", terms.finish()).status() == 201
+    }
+
+    // At first the plants are far too dear, and the drains so cheap that they have to be assigned.
+    early = live_weeks(4)
+    expect part_of_price(early, :plants) > 5 * part_of_price(early, :drains)
+    expect early.any(job => job.name is :drains and job.status == "held")
+
+    _ = live_weeks(16)
+    late = live_weeks(12)
+    parts = Demand.all.map(demand => part_of_price(late, demand))
+    expect parts.all(part => parts.all(other => 10 * part <= 11 * other))
+
+    // With the smaller pool, the dishes wait over a day and so miss turns, and in a busy month even
+    // the top reward falls short of the drains' price.
+    if pool == 6000 {
+      expect late.count(job => job.name is :dishes) < 12 * 7 * 2 / 3
+      expect late.any(job => job.status == "held")
+    } else {
+      expect late.all(job => job.status == "open")
+    }
+  })
+}
