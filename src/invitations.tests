@@ -1,5 +1,6 @@
 import tasks
-import server/scenarios { count_writes_containing, day, move_clock }
+import server/scenarios { anonymous, checkpoint, count_writes_containing, day, move_clock }
+import server/two_worlds
 import ./scenes { housemate, steward, with_server }
 
 test "only the steward's code lets someone join" with scenarios {
@@ -33,5 +34,33 @@ test "when two people use one code at once, only one joins" with scenarios {
     statuses =
       simulate(only: [], () => tasks.map_index(2, i => scenes.join("guest{i}", code).status()))
     expect statuses.sorted() == [201, 403]
+  })
+}
+
+test "a stranger with no code can't tell who lives here" with scenarios {
+  two_worlds.run(with_server, worlds => {
+    sam = steward()
+    code = scenes.invite(sam)
+    _ = worlds.secretly(owner: sam, outsiders: [anonymous()], () => scenes.join("ann", code))
+
+    // The stranger tries every word in this scene, so the code has to be dead in both worlds.
+    expect sam.delete("/invitations").status() == 204
+    _ = scenes.join("ann", "a guess")
+    _ = anonymous().post("/login", "name=ann&password=a+wrong+guess", :form)
+  })
+}
+
+test "codes and passwords reach neither the log nor the disk, even in a refusal" with scenarios {
+  with_server(() => {
+    since = checkpoint()
+    code = scenes.invite(steward())
+    statuses = ["sam", "ann", "bo"].map(name => scenes.join(name, code).status())
+    expect statuses == [409, 201, 403]
+    scenes.pass(0s)  // The log is written a little later.
+    for secret in [code, "sam password", "ann password", "bo password"] {
+      expect since.places_reached(secret) == [] and count_writes_containing(secret) == 0
+    }
+
+    expect since.places_reached("/join") == [:log] and count_writes_containing("ann") > 0
   })
 }
