@@ -14,9 +14,10 @@ A *chore* is something that keeps needing to be done. Each time that it comes ro
 1. I'm paid the reward that I claimed at, whatever changes afterward.
 2. If I drop a job, I can never earn more by getting it back later.
 3. Our shares add up exactly to the month's pool, in proportion to our days at home.
-4. Work is paid once, and only after a housemate other than the worker confirms it.
+4. Work is paid once, and only after a housemate other than the worker confirms it. All of it shows in its month's balances.
 5. The starting values in a month's plan add up to its pool, whatever has been learned about the chores.
 6. An urgent leftover goes to whoever is furthest behind, and never to someone who is away.
+7. A job that I hold stays mine until I give it up, report it, run out of time or move out.
 
 ## Other rules
 

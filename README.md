@@ -67,16 +67,25 @@ All but the first two need `Authorization: Bearer TOKEN`. Those marked † take 
 
 ## What's proved, and what's tested
 
-The proofs trust the library's store and sign-in.
+The proofs trust the library's store, sign-in, dates and division of points. They take the time and the house's day as given, and cover calls that don't panic. The first three rows hold for every route and timer, and are also checked at each save.
 
-| Proved | Only tested |
+| Proved | Where the proof stops, and tests take over |
 |-|-|
-| A claim records the reward that's on offer to you. No route or timer changes it, even if you drop the job and get it back, and it's what you're paid. | That the board and the replies show that reward. |
-| A job is confirmed once, after it's reported, and by someone other than its worker. Every change keeps each member's earnings for a month in step with their confirmed rewards. | That only its holder can drop or report a job. Crashes, disk faults, and members who act at once. |
-| Shares add up exactly to the pool, each within a point of its exact proportion by days at home. Someone with no days at home owes nothing, and if that's everyone, the pool is 0. A balance is earnings less the share. | Who is listed for a month, counting their days at home, and finding the month's pool. |
-| If a month's plan has any turns, their starting rewards add up exactly to the pool, in proportion to the chores' values. | Which turns are in the plan, and posting them on time at those rewards. |
-| A longer wait on the board never lowers a reward. | Measuring the wait. |
-| A quicker claim than usual never raises a chore's value, and a slower one never lowers it. | What counts as usual, and that values move and settle at what the house asks. |
-| An urgent job's assignee is at home, and is the furthest behind of those at home who have dropped it least. There's one whenever anyone is at home. | Working out who's at home and how far behind, and handing the job over on time. |
+| The reward at which you first took a job never changes, even if you drop it and get it back, and it's what you're paid. | That the routes and replies show that reward. |
+| A job that you hold stays yours until you drop it, report it, run out of time or move out, and only you can report it. Only someone who lives here is given a job. | That your time is `hours_to_finish`, and that a late holder or a leaver does lose the job. |
+| A job is confirmed once, after it's reported, by a current member other than its worker. Every change keeps each member's earnings for a month in step with their confirmed rewards. Nobody leaves the record, and their days of moving in and out never change once set. | That the right days are recorded for a report, a move or an absence. Crashes, disk faults, and members who act at once. |
+| A claim or an assignment records the reward that's on offer to you. A longer wait never lowers a reward, which goes from its start to three times that (or from 0 to 2). | Measuring the wait, and that the climb is even. |
+| A month's balances list, once each, everyone on record who was at home for a day of it or has points in it. Their days at home, earnings and pending points are those of the stored rows, and a balance is earnings less the share. Everyone with earnings is on record, so no confirmed work is left out. | That the routes ask for the right month, and show you your own row. |
+| Shares add up exactly to the pool, each within a point of its exact proportion by days at home. The pool is the last one stored for that month or before. Someone with no days at home owes nothing, and if that's everyone, the pool is 0. | Who gets the points left over by rounding, and that a new pool is stored for the current month. |
+| A month's plan has every turn that's due in it, and no others. If it has any, their starting rewards add up exactly to the pool, in proportion to the chores' values. | Posting them on time at those rewards. |
+| A quicker claim than usual never raises a chore's value, and a slower one never lowers it. | Which claim is learned from, what counts as usual, and that values move and settle at what the house asks. |
+| An urgent job's assignee lives here, is at home, and is the furthest behind of those at home who have dropped it least. There's one whenever anyone is at home. Who's at home and how far behind come from the stored rows, and a job whose time has run out counts for nobody. | Counting the drops, breaking a tie, and handing the job over on time. |
 
-Who may use each route is tested, and test/largest_house.py runs the built server with 500 members and 200 chores. NOTES.md has the open questions and the smaller rules.
+These are only tested:
+
+- **The rules together.** src/long_run.tests runs the real server through 100 days of random claims, drops, timeouts, absences, moves, pools and crashes, from up to 128 seeds. After each event, the board, every assignment and the balances have to match a plain model. The model takes each turn's start from the server's plan, and doesn't edit chores.
+- **Settling.** src/settling.tests runs the server for 32 weeks, with assignments and skipped turns.
+- **Access.** Who may use each route, that a stranger can't tell who lives here, and that invitation codes and passwords reach neither the log nor the disk.
+- **Size.** test/largest_house.py runs the built server with 500 members and 200 chores. It doesn't wait for an assignment.
+
+NOTES.md has the open questions and the smaller rules.

@@ -4,11 +4,16 @@
 // - A reward changes after it's claimed, even by a drop and a second claim. The claims on `Job` and
 //   `State.rules` rule that out.
 // - Work is paid twice, or on its own worker's word. The same two rule that out.
-// - Someone who has lived here vanishes from the record. `State.rules` refuses that.
+// - A job is taken from someone who's entitled to it, or goes to someone who has moved out.
+//   `State.rules` rules that out.
+// - Someone who has lived here vanishes from the record, or their work from the balances.
+//   `State.rules` and the claims on `ledger.statement` rule that out.
 // - Shares miss the pool, or ignore an absence. The claims on `ledger.statement` rule that out.
 // - A month's starting values miss the pool. The claims on `chore.plan` rule that out.
-// - An urgent job goes to someone who's away, or isn't furthest behind. See the claims in
-//   assignment.stet, and schedule.tests.
+// - An urgent job goes to someone who's away, or isn't furthest behind. The claims on
+//   `assignment.assign` rule that out, and package.stet lets no other module assign a job.
+//
+// long_run.tests checks all of these on the running server, against the plain house in model.tests.
 
 import cores
 import settings
