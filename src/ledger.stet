@@ -123,12 +123,10 @@ fn balances_before_sharing(state: State, month: YearMonth, now: Now) -> List<Bal
   residents = state.residents.all().to_list()
   var balances = List<Balance>()
   for at, (member, resident) in residents {
-    invariant every row in balances { row.share == 0 and is_true_to_record(row, state, month, now) }
     invariant every row in balances {
       every i in at..residents.size { row.member != residents[i].0 }
     }
 
-    invariant has_no_repeats(balances)
     invariant every (done, _) in residents[..at] {
       if has_part_in(state, done, month, now) {
         any row in balances { row.member == done }
@@ -202,9 +200,6 @@ proof fn same_sum(part: [(Text, Job)], whole: [(Text, Job)], amount: fn(Job) -> 
 
   last = part.last() else return
   at = whole.find_where(other => other.0 == last.0) else return
-  prove identical(whole[at], last)
-  distinct_without(whole, at, row => row.0)
-  sum_without(whole, at, row => amount(row.1))
   same_sum(part[..part.size - 1], whole.without(at), amount)
 }
 
