@@ -67,7 +67,7 @@ All but the first two need `Authorization: Bearer TOKEN`. Those marked † take 
 
 ## What's proved, and what's tested
 
-The proofs trust the library's store, sign-in, dates and division of points. They take the time and the house's day as given, and cover calls that don't panic. The first three rows hold for every route and timer, and are also checked at each save.
+The proofs trust the library's store, sign-in, dates and division of points. They take the time and the house's day as given, and cover calls that don't panic. The first three rows hold for every route and timer.
 
 | Proved | Where the proof stops, and tests take over |
 |-|-|
