@@ -169,3 +169,16 @@ test "a leaver isn't given a job, even if the clock is set back to before they l
     expect sam.get("/jobs/{job}").text_at("status") == "open"
   })
 }
+
+test "an urgent job's holder can't keep it by dropping it and claiming it straight back"
+    with scenarios {
+  with_server(() => {
+    ((ann, _, sam), job) = (uneven_house(), post_drains())
+    expect act(sam, job, "claim").status() == 200
+    pass(23h)
+    expect act(sam, job, "drop").status() == 200
+    expect act(sam, job, "claim").status() == 409
+    pass(0s)
+    expect is_assigned(sam, job, "ann")
+  })
+}
