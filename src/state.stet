@@ -88,6 +88,20 @@ pub State is saved_state.Stored {
       tx.keeps_rule("only someone who lives here takes or confirms a job", members_only)
     proved require kept_members
 
+    // The timer runs a little after a deadline, and a claim mustn't get in ahead of it.
+    claims_are_in_time = jobs.all_changes(before.jobs, (_, was, now) => match now?.status {
+      some(:held(hold)) if hold.reason is :claimed and was?.status != now?.status => was
+          is some(earlier)
+        and earlier.status is :open(_)
+        and earlier.deadline() is some(assign_at)
+        and tx.now < assign_at
+      else => true
+    })
+
+    kept_leftovers =
+      tx.keeps_rule("a job is claimed only while it's open and not yet due", claims_are_in_time)
+    proved require kept_leftovers
+
     offers_are_fixed = jobs.all_changes(before.jobs, (_, was, now) => {
       earlier = was else return true
       later = now else return false

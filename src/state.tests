@@ -51,6 +51,22 @@ test "the reward that a member took a job at never changes" {
   expect not is_allowed(before, "ann", state => state.jobs.remove("job"))
 }
 
+test "a job is claimed only while it's open and not yet due" {
+  // The job is due to be assigned a moment after this change is made, or just as it is.
+  (age, is_due) = each((48h - 1ms, false), (48h, true))
+  posted_at = Moment.epoch() - age
+  var job = Job("drains", Terms { name: "drains", effort: 1, every_days: 7 }, 100, posted_at)
+  var before = house()
+  before.jobs.put("job", job)
+  job.claim_for("ann", posted_at)
+  expect is_allowed(before, "ann", state => state.jobs.put("job", job)) == not is_due
+
+  before.jobs.put("job", job)
+  job.release(posted_at)
+  job.claim_for("ann", posted_at + 1h)
+  expect not is_allowed(before, "ann", state => state.jobs.put("job", job))
+}
+
 test "nobody loses a job that they're entitled to" {
   var before = house(), job = claimed_by_ann(1h)
   before.jobs.put("job", job)
