@@ -27,6 +27,7 @@ A *chore* is something that keeps needing to be done. Each time that it comes ro
 - A job stops counting as its holder's pending work the moment that their time runs out. The server takes it back within seconds, and accepts a report until it has.
 - A tie for furthest behind goes to whoever is first in the list of members.
 - An assigned job pays what a claim would have at that moment. If nobody is at home, it stays open and is tried again each hour.
+- A job that's due to be assigned can't be claimed, even by someone who has just dropped it. If nobody is at home, it can be claimed between the hourly tries.
 - Work counts in the month in which it was last reported done, even if it's confirmed later. Nothing is confirmed automatically.
 - A job that's sent back gives its worker a fresh `hours_to_finish`, at the same reward.
 - Turns that pass while a chore's job is unfinished, or while the server is down, don't pile up. At most one is posted.

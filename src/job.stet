@@ -100,11 +100,15 @@ pub fn Job.offer_to(self, member: Str, now: Moment) -> Offer {
 }
 
 pub fn Job.claim_for(edit self, member: Str, now: Moment) {
-  claim succeeds == (old @status is :open(_))
+  claim succeeds == (old @status is :open(_) and now < old @assign_at)
   claim if succeeds {
     @status is :held(hold)
       and hold.member == member
       and @accepted.get(member) == some((old self).offer_to(member, now))
+  }
+
+  if @needs_assigning(now) {
+    fail error.conflict("this job is urgent, and is being assigned", code: "being_assigned")
   }
 
   @hand_to(member, :claimed, now)

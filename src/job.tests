@@ -46,7 +46,7 @@ test "a clock that's set back doesn't take a reward below its start" {
 const today = Date { year: 2027, month: 3, day: 1 }
 
 type Member = ann | bo | cy
-type Action = claims | drops | reports | confirms | sends_back
+type Action = claims | is_assigned | drops | reports | confirms | sends_back
 type HoursLater = Int where -3 <= it <= 12
 data Step { member: Member, action: Action, hours_later: HoursLater }
 
@@ -61,8 +61,13 @@ test "whatever happens, the pay is what its worker was last told, and no more th
     shown = job.offer_to(member, now).reward
     {
       match step.action {
-        :claims => {
-          job.claim_for(member, now)
+        :claims | :is_assigned => {
+          if step.action is :claims {
+            job.claim_for(member, now)
+          } else {
+            job.assign_to(member, now)
+          }
+
           told.get_or_insert(member, []).push(shown)
         }
         :drops => job.drop_by(member, now)

@@ -12,6 +12,8 @@
 // - A month's starting values miss the pool. The claims on `chore.plan` rule that out.
 // - An urgent job goes to someone who's away, or isn't furthest behind. The claims on
 //   `assignment.assign` rule that out, and package.stet lets no other module assign a job.
+// - Someone keeps an urgent job from being assigned by claiming it again and again. `State.rules`
+//   rules that out.
 //
 // long_run.tests checks all of these on the running server, against the plain house in model.tests.
 

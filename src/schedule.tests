@@ -102,8 +102,8 @@ test "a claim that races with the assignment either stands or is refused" with s
     ((ann, bo, sam), job) = (uneven_house(), post_drains())
     claimers = [bo, sam]
     replies = simulate(only: [], () => {
-      move_clock(20h)
-      wait(500ms * Sim.below(6))  // The server notices the new time within 2 seconds.
+      move_clock(20h - 3s)
+      wait(500ms * Sim.below(8))  // The job falls due during this, and the server notices later.
       tasks.map_index(2, i => act(claimers[i], job, "claim"))
     })
 
