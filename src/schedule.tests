@@ -182,3 +182,12 @@ test "an urgent job's holder can't keep it by dropping it and claiming it straig
     expect is_assigned(sam, job, "ann")
   })
 }
+
+test "claiming and dropping a job doesn't excuse whoever is furthest behind" with scenarios {
+  with_server(() => {
+    ((ann, _, _), job) = (uneven_house(), post_drains())
+    for action in ["claim", "drop"] { expect act(ann, job, action).status() == 200 }
+    pass(20h)
+    expect is_assigned(ann, job, "ann")
+  })
+}
