@@ -137,7 +137,7 @@ pub fn House.take_back_jobs(edit self) {
 fn House.next_in_line(self, job: Job) -> Text? {
   at_home = @balances(@month()).filter(row => @person(row.member).is_home(@today()))
   at_home.min_by(
-    row => (job.drops.count(id => id == row.member), row.balance + row.pending)
+    row => (job.assignees.count(id => id == row.member), row.balance + row.pending)
   )?.member
 }
 
@@ -153,7 +153,10 @@ pub fn House.after_assigning(self, board: [Shown]) -> House? {
 
     var next = copy self
     match shown.worker {
-      some(worker) => next.jobs[at].give_to(worker, shown.reward, @now)
+      some(worker) => {
+        next.jobs[at].give_to(worker, shown.reward, @now)
+        next.jobs[at].assignees.push(worker)
+      }
       none => next.jobs[at].assign_at = @now + 1h
     }
 

@@ -45,7 +45,7 @@ pub data Job {
   done_on: Date? = none,
   waited: Duration = 0s,
   promised: Map<Text, Int> = Map(),  // what each member was told when they first took it
-  drops: List<Text> = [],
+  assignees: List<Text> = [],
 }
 
 pub fn Job.is_live(self) -> Bool { @status is :open | :held | :reported }
@@ -85,7 +85,6 @@ pub fn Job.hold(edit self, now: Moment) {
 pub fn Job.is_late(self, now: Moment) -> Bool { now >= @since + 1h * @chore.hours_to_finish }
 
 pub fn Job.drop(edit self, now: Moment) {
-  @drops.push(@worker else panic("someone holds it"))
   @status = :open
   @worker = none
   @since = now
