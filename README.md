@@ -34,7 +34,7 @@ api $sam /balances
 - **Posting.** A chore goes on the board as a job at midnight, every `every_days` from its `first_day`. It has one job at a time, so the next waits until the last is confirmed.
 - **Climbing.** The reward rises evenly to three times its start over `hours_until_urgent`. It stands still while someone holds the job.
 - **Claiming.** A claim fixes your reward, and gives you `hours_to_finish`. Running out of time counts as a drop. If you get a dropped job back, it's at your first reward.
-- **Leftovers.** A job that's open `hours_until_urgent` after posting goes to the member at home whose balance, with their pending work, is lowest. Anyone who has dropped it is passed over until the others at home have dropped it as often.
+- **Leftovers.** A job that's open `hours_until_urgent` after posting goes to the member at home whose balance, with their pending work, is lowest. If they drop it or run out of time, they're passed over until the others at home have been assigned it as often.
 - **Learning.** A chore's value begins at the steward's guess of its `effort`. Each confirmed job raises it if the reward had to climb further than is usual in the house, and lowers it if it climbed less.
 - **The pool.** The values are rescaled so that the month's planned turns start at exactly the pool, which is 10,000 points until the steward sets it. A job takes its start from the plan as it stands when it's posted.
 - **Balances.** The same pool is shared out by days at home. A balance is the points earned that month less that share.
@@ -79,7 +79,7 @@ The proofs trust the library's store, sign-in, dates and division of points. The
 | Shares add up exactly to the pool, each within a point of its exact proportion by days at home. The pool is the last one stored for that month or before. Someone with no days at home owes nothing, and if that's everyone, the pool is 0. | Who gets the points left over by rounding, and that a new pool is stored for the current month. |
 | A month's plan has every turn that's due in it, and no others. If it has any, their starting rewards add up exactly to the pool, in proportion to the chores' values. | Posting them on time at those rewards. |
 | A quicker claim than usual never raises a chore's value, and a slower one never lowers it. | Which claim is learned from, what counts as usual, and that values move and settle at what the house asks. |
-| An urgent job's assignee lives here, is at home, and is the furthest behind of those at home who have dropped it least. There's one whenever anyone is at home. Who's at home and how far behind come from the stored rows, and a job whose time has run out counts for nobody. | Counting the drops, breaking a tie, and handing the job over on time. |
+| An urgent job's assignee lives here, is at home, and is the furthest behind of those at home who have been assigned it least. There's one whenever anyone is at home. Who's at home and how far behind come from the stored rows, and a job whose time has run out counts for nobody. | Counting those assignments, breaking a tie, and handing the job over on time. |
 
 These are only tested:
 

@@ -49,8 +49,8 @@ spec fn can_be_asked(state: State, member: Text, now: Now) -> Bool {
   facts.is_home_on(state, member, now.day) and facts.is_current_member(state, member)
 }
 
-// `chosen` is at home, and nobody else at home has dropped the job less often, or as often and is
-// further behind. Only the shares come from `balances`.
+// `chosen` is at home, and nobody else at home has been assigned the job less often, or as often
+// and is further behind. Only the shares come from `balances`.
 spec fn is_next_in_line(
   chosen: Text,
   balances: [Balance],
@@ -61,10 +61,10 @@ spec fn is_next_in_line(
   can_be_asked(state, chosen, now) and any own in balances {
     own.member == chosen and every other in balances {
       if can_be_asked(state, other.member, now) {
-        (own_drops, other_drops) =
-          (job.drops.get(chosen) else 0, job.drops.get(other.member) else 0)
-        own_drops < other_drops
-          or (own_drops == other_drops
+        (own_times, other_times) =
+          (job.times_assigned.get(chosen) else 0, job.times_assigned.get(other.member) else 0)
+        own_times < other_times
+          or (own_times == other_times
             and true_standing(own, state, now) <= true_standing(other, state, now))
       }
     }
@@ -78,7 +78,7 @@ spec fn true_standing(row: Balance, state: State, now: Now) -> Int {
 
 // `standing` is this month's balance once the member's pending work is paid. Counting that work
 // keeps a whole night's leftovers from landing on one person.
-data Candidate { member: Text, is_at_home: Bool, drops: Int, standing: Int }
+data Candidate { member: Text, is_at_home: Bool, times_assigned: Int, standing: Int }
 
 fn as_candidate(row: Balance, state: State, job: Job, now: Now) -> Candidate {
   claim result.is_at_home == can_be_asked(state, row.member, now)
@@ -88,11 +88,11 @@ fn as_candidate(row: Balance, state: State, job: Job, now: Now) -> Candidate {
     and not resident.has_left()
     and ledger.is_at_home(state, row.member, resident, now.day)
 
-  drops = job.drops.get(row.member) else 0
-  Candidate { member: row.member, is_at_home, drops, standing: row.balance + row.pending }
+  times_assigned = job.times_assigned.get(row.member) else 0
+  Candidate { member: row.member, is_at_home, times_assigned, standing: row.balance + row.pending }
 }
 
-// Someone who has dropped the job is passed over until everyone else at home has dropped it as
+// Someone who has been assigned the job is passed over until everyone else at home has been as
 // often. Otherwise it would go back for ever to a member who never does anything.
 fn furthest_behind(candidates: [Candidate]) -> Candidate? {
   claim (result is not none) == candidates.any(candidate => candidate.is_at_home)
@@ -100,13 +100,13 @@ fn furthest_behind(candidates: [Candidate]) -> Candidate? {
   claim if result is some(chosen) {
     every other in candidates {
       if other.is_at_home {
-        chosen.drops < other.drops
-          or (chosen.drops == other.drops and chosen.standing <= other.standing)
+        chosen.times_assigned < other.times_assigned
+          or (chosen.times_assigned == other.times_assigned and chosen.standing <= other.standing)
       }
     }
   }
 
   candidates
     .filter(candidate => candidate.is_at_home)
-    .min_by(candidate => (candidate.drops, candidate.standing))
+    .min_by(candidate => (candidate.times_assigned, candidate.standing))
 }

@@ -37,8 +37,8 @@ pub type Job {
   // What it offered each member when they first took it. They get the same if they take it again.
   pub readonly accepted: Map<Text, Offer> = Map(),
 
-  // How often each member has dropped it, or run out of time.
-  pub readonly drops: Map<Text, Int> = Map(),
+  // How often it has been assigned to each member.
+  pub readonly times_assigned: Map<Text, Int> = Map(),
 
   // When to give it to someone, if it's open then.
   assign_at: Moment,
@@ -57,7 +57,7 @@ pub type Job {
 
 type Wait = Duration where it >= 0s
 
-pub Job is store.Row
+pub Job is store.Row { removed = ["drops"] }
 pub Job is Equal
 
 spec fn keeps_offers(earlier: Job, later: Job) -> Bool {
@@ -114,7 +114,10 @@ pub fn Job.claim_for(edit self, member: Str, now: Moment) {
   @hand_to(member, :claimed, now)
 }
 
-pub fn Job.assign_to(edit self, member: Str, now: Moment) { @hand_to(member, :assigned, now) }
+pub fn Job.assign_to(edit self, member: Str, now: Moment) {
+  @hand_to(member, :assigned, now)
+  @times_assigned.increment(member)
+}
 
 fn Job.hand_to(edit self, member: Str, reason: HoldReason, now: Moment) {
   if @status is not :open(_) { fail error.conflict("this job isn't open", code: "not_open") }
@@ -134,9 +137,7 @@ pub fn Job.drop_by(edit self, member: Str, now: Moment) {
 
 // Puts it back on the board, if anyone is holding it.
 pub fn Job.release(edit self, now: Moment) {
-  :held(hold) = @status else return
-  @drops.increment(hold.member)
-  @status = :open(now)
+  if @status is :held(_) { @status = :open(now) }
 }
 
 // A job that someone has taken stays theirs, since its reward was promised.

@@ -53,6 +53,8 @@ test "a job that's dropped or left undone goes round the house, and back at its 
     expect act(ann, job, "claim").int_at("reward") == 100
     expect act(ann, job, "drop").status() == 200
     pass(20h)
+    expect is_assigned(ann, job, "ann") and act(ann, job, "drop").status() == 200
+    pass(0s)
     expect is_assigned(ann, job, "bo")
 
     expect act(bo, job, "drop").status() == 200
@@ -121,11 +123,14 @@ test "a job that's being taken from someone doesn't count as their pending work"
   with_server(() => {
     (sam, ann, job) = (steward(), housemate("ann"), post_drains())
     expect set_days(sam, "sam", "away", "2027-03-22", "2027-03-31").status() == 204
-    for action in ["claim", "drop"] { expect act(sam, job, action).status() == 200 }
+    expect set_days(ann, "ann", "away", "2027-03-02", "2027-03-02").status() == 204
     pass(20h)
+    expect set_days(ann, "ann", "home", "2027-03-02", "2027-03-02").status() == 204
+    expect is_assigned(sam, job, "sam") and act(sam, job, "drop").status() == 200
+    pass(0s)
     expect is_assigned(sam, job, "ann") and ann.get("/me/balance").int_at("pending") == 300
 
-    // Each has now dropped it once. Ann owes 60 and Sam 40.
+    // Each has now been assigned it once. Ann owes 60 and Sam 40.
     if ending == "dropped" { expect act(ann, job, "drop").status() == 200 }
     pass(if ending == "dropped" { 0s } else { 24h })
     expect is_assigned(sam, job, "ann")
