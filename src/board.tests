@@ -115,3 +115,27 @@ test "a chore that went slowly starts higher next time, and a quick one lower" w
     }
   })
 }
+
+test "a chore that had to be assigned doesn't start lower next time" with scenarios {
+  with_server(() => {
+    (sam, ann) = (steward(), housemate("ann"))
+    for name in ["plants", "drains"] {
+      chore = `{"name":"NAME","effort":3,"every_days":7,"hours_until_urgent":24}`
+      expect sam.post("/chores", chore.replace("NAME", name)).status() == 201
+    }
+
+    // Ann takes the drains at once and never does them, so their reward never climbs.
+    pass(15h)
+    drains = scenes.job_for(ann, "drains")
+    expect act(ann, drains, "claim").status() == 200
+    pass(12h)
+    scenes.finish(ann, sam, "plants")
+    pass(12h)
+    expect sam.get("/jobs/{drains}").text_at("held_because") == "assigned"
+    expect act(sam, drains, "done").status() == 200 and act(ann, drains, "confirm").status() == 200
+
+    // The values are now 4.5 and still 3.
+    pass(day * 6)
+    expect ann.get("/jobs/{scenes.job_for(ann, "drains")}").int_at("starting_reward") == 800
+  })
+}
