@@ -7,6 +7,11 @@ import ./state { State, credit_for }
 
 // Confirms a job, pays its worker, learns from their claim, and schedules its chore's next turn.
 pub fn confirm(edit state: State, id: Str, housemate: Str) {
+  // A chore that had to be forced on someone never gets cheaper for it.
+  claim if (old state).jobs.row(id) is some(done) and not done.times_assigned.is_empty() {
+    value_of(state, done.chore) >= value_of(old state, done.chore)
+  }
+
   var job = error.found(state.jobs.get(id))
   payment = job.confirm(housemate)
   state.jobs.put(id, job)
@@ -22,6 +27,8 @@ pub fn confirm(edit state: State, id: Str, housemate: Str) {
   chore.next_post = calendar.of_house().start_of(chore.turn_after(payment.done_on))
   state.chores.put(job.chore, chore)
 }
+
+spec fn value_of(state: State, chore: Text) -> Int { state.chores.row(chore)?.value else 0 }
 
 // Call this before saving a job whose holder may have moved out, or whose chore may be gone.
 pub fn tidy(state: State, edit job: Job, now: Moment) {
