@@ -35,7 +35,7 @@ api $sam /balances
 - **Climbing.** The reward rises evenly to three times its start over `hours_until_urgent`. It stands still while someone holds the job.
 - **Claiming.** A claim fixes your reward, and gives you `hours_to_finish`. Running out of time counts as a drop. If you get a dropped job back, it's at your first reward.
 - **Leftovers.** A job that's open `hours_until_urgent` after posting goes to the member at home whose balance, with their pending work, is lowest. If they drop it or run out of time, they're passed over until the others at home have been assigned it as often.
-- **Learning.** A chore's value begins at the steward's guess of its `effort`. Each confirmed job raises it if the reward had to climb further than is usual in the house, and lowers it if it climbed less.
+- **Learning.** A chore's value begins at the steward's guess of its `effort`. Each confirmed job raises it if the reward had to climb further than is usual in the house, and lowers it if it climbed less. A job that had to be assigned never lowers it.
 - **The pool.** The values are rescaled so that the month's planned turns start at exactly the pool, which is 10,000 points until the steward sets it. A job takes its start from the plan as it stands when it's posted.
 - **Balances.** The same pool is shared out by days at home. A balance is the points earned that month less that share.
 

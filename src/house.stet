@@ -1,6 +1,7 @@
 // The changes that have to keep several tables in step.
 import error
 import ./calendar
+import ./climb { Markup }
 import ./job { Job }
 import ./learning
 import ./state { State, credit_for }
@@ -19,13 +20,19 @@ pub fn confirm(edit state: State, id: Str, housemate: Str) {
   key = (payment.done_on.year_month(), payment.member)
   state.earned.put(key, (state.earned.get(key) else 0) + payment.reward)
 
-  // Only the worker's own first claim counts, so dropping a job and waiting can't raise a value.
   var chore = state.chores.get(job.chore) else return
-  claimed_at = job.accepted_by(payment.member).markup
   usual = learning.usual_markup(state.chores.all().values())
-  chore.value = learning.learn(chore.value, chore.terms.effort, claimed_at, usual)
+  asked = markup_asked(job, payment.member, usual)
+  chore.value = learning.learn(chore.value, chore.terms.effort, asked, usual)
   chore.next_post = calendar.of_house().start_of(chore.turn_after(payment.done_on))
   state.chores.put(job.chore, chore)
+}
+
+// Only the worker's own first claim counts, so dropping a job and waiting can't raise a value. A
+// job that had to be assigned wasn't a quick one, even if it was held for too long to climb.
+fn markup_asked(job: Job, worker: Str, usual: Markup) -> Markup {
+  taken_at = job.accepted_by(worker).markup
+  if job.times_assigned.is_empty() { taken_at } else { max(taken_at, usual) }
 }
 
 spec fn value_of(state: State, chore: Text) -> Int { state.chores.row(chore)?.value else 0 }
