@@ -83,3 +83,19 @@ test "a removed chore's job is withdrawn, unless its holder goes on to do it" wi
     expect sam.get("/board").int_at("jobs.size") == 0
   })
 }
+
+test "a new effort replaces what was learned, even from a job that's confirmed later"
+    with scenarios {
+  is_confirmed_first = each(true, false)
+  with_server(() => {
+    (sam, ann) = (steward(), housemate("ann"))
+    oven = sam.post("/chores", `{"name":"oven","effort":1,"every_days":31}`).text_at("id")
+    expect sam.post("/chores", `{"name":"hall","effort":1,"every_days":31}`).status() == 201
+    pass(15h)
+    pass(24h)
+    if is_confirmed_first { scenes.finish(ann, sam, "oven") }
+    expect sam.patch("/chores/{oven}", `{"effort":3}`).status() == 200
+    if not is_confirmed_first { scenes.finish(ann, sam, "oven") }
+    expect sam.get("/plan").int_at("turns.0.starting_reward") == 7500
+  })
+}
