@@ -1,4 +1,6 @@
+import json
 import server/scenarios
+import ./chore { Effort }
 import ./scenes { act, housemate, pass, post_drains, steward, with_server }
 
 test "the steward's chores start tomorrow, and share the pool" with scenarios {
@@ -97,5 +99,40 @@ test "a new effort replaces what was learned, even from a job that's confirmed l
     expect sam.patch("/chores/{oven}", `{"effort":3}`).status() == 200
     if not is_confirmed_first { scenes.finish(ann, sam, "oven") }
     expect sam.get("/plan").int_at("turns.0.starting_reward") == 7500
+  })
+}
+
+type HoursWaited = Int where 0 <= it <= 23
+type History = List<HoursWaited> where it.size <= 4
+
+test "whatever a chore's history, a new effort alone sets its worth" (
+  history: History,
+  has_late_confirmation: Bool,
+  effort: Effort,
+) with scenarios {
+  with_server(() => {
+    (sam, ann) = (steward(), housemate("ann"))
+    expect sam.put("/pool", `{"points":1000000}`).status() == 204
+    first_effort = if effort == 10 { 11 } else { 10 }
+    terms = json.object().put("name", "dishes").put("effort", first_effort).put("every_days", 1)
+    dishes = sam.post("/chores", terms.finish()).text_at("id")
+    expect sam.post("/chores", `{"name":"hall","effort":7,"every_days":31}`).status() == 201
+    pass(15h)
+    for hours in history {
+      pass(1h * hours)
+      scenes.finish(ann, sam, "dishes")
+      pass(1h * (24 - hours))
+    }
+
+    pass(20h)
+    change = json.object().put("effort", effort).finish()
+    expect sam.patch("/chores/{dishes}", change).status() == 200
+    if has_late_confirmation { scenes.finish(ann, sam, "dishes") }
+
+    // The hall has learned nothing, so the two start in the ratio of their efforts.
+    planned = sam.get("/plan")
+    dishes_start = planned.int_at("turns.0.starting_reward")
+    hall_start = planned.int_at("turns.1.starting_reward")
+    expect (dishes_start * 7 - hall_start * effort).abs() < 7 + effort
   })
 }

@@ -13,6 +13,12 @@ pub fn confirm(edit state: State, id: Str, housemate: Str) {
     value_of(state, done.chore) >= value_of(old state, done.chore)
   }
 
+  // A job that was priced before the steward's latest guess says nothing about that guess.
+  claim if (old state).jobs.row(id) is some(done)
+      and (old state).chores.row(done.chore)?.terms.effort != some(done.terms.effort) {
+    value_of(state, done.chore) == value_of(old state, done.chore)
+  }
+
   var job = error.found(state.jobs.get(id))
   payment = job.confirm(housemate)
   state.jobs.put(id, job)
