@@ -55,7 +55,7 @@ fn add(steward: Staff<Text>, request: Request, new: NewChore) -> Response {
 
     terms = new.terms.value
     id = tx.new_id()
-    value = guessed_value(state, terms)
+    value = guessed_value(state, id, terms)
     next_post = calendar.of_house().start_of(first_day)
     chore = Chore { terms, first_day, value, next_post }
     state.chores.insert(id, chore)
@@ -63,8 +63,10 @@ fn add(steward: Staff<Text>, request: Request, new: NewChore) -> Response {
   })
 }
 
-fn guessed_value(state: State, terms: Terms) -> Value {
-  learning.first_value(terms.effort, learning.usual_markup(state.chores.all().values()))
+// The scale comes from the other chores, so that nothing learned about this one carries over.
+fn guessed_value(state: State, id: Str, terms: Terms) -> Value {
+  others = state.chores.all().to_list().filter(row => row.0 != id).map(row => row.1)
+  learning.first_value(terms.effort, learning.usual_markup(others))
 }
 
 fn change(steward: Staff<Text>, request: Request, id: Str, patch: http.Patch<Terms>) -> Response {
@@ -72,7 +74,7 @@ fn change(steward: Staff<Text>, request: Request, id: Str, patch: http.Patch<Ter
     earlier = error.found(state.chores.get(id))
     terms = patch.applied_to(earlier.terms)
     var chore = Chore { ..earlier, terms }
-    if terms.effort != earlier.terms.effort { chore.value = guessed_value(state, terms) }
+    if terms.effort != earlier.terms.effort { chore.value = guessed_value(state, id, terms) }
 
     is_waiting = chore.next_post is some(next_post) and next_post > tx.now
     if is_waiting and terms.every_days != earlier.terms.every_days {

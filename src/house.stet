@@ -27,9 +27,12 @@ pub fn confirm(edit state: State, id: Str, housemate: Str) {
   state.earned.put(key, (state.earned.get(key) else 0) + payment.reward)
 
   var chore = state.chores.get(job.chore) else return
-  usual = learning.usual_markup(state.chores.all().values())
-  asked = markup_asked(job, payment.member, usual)
-  chore.value = learning.learn(chore.value, chore.terms.effort, asked, usual)
+  if job.terms.effort == chore.terms.effort {
+    usual = learning.usual_markup(state.chores.all().values())
+    asked = markup_asked(job, payment.member, usual)
+    chore.value = learning.learn(chore.value, chore.terms.effort, asked, usual)
+  }
+
   chore.next_post = calendar.of_house().start_of(chore.turn_after(payment.done_on))
   state.chores.put(job.chore, chore)
 }
