@@ -73,10 +73,13 @@ test "the steward hands over before leaving, and their invitations end" with sce
 
 test "a lost steward is replaced by starting the server with a new one" with scenarios {
   with_server(() => {
+    sam = steward()
+    code = scenes.invite(sam)
     kill()
     start(["STEWARD_NAME=tess", "STEWARD_PASSWORD=tess password"])
     tess = scenes.log_in("tess")
-    expect tess.post("/members/{id_of(tess, "tess")}/make-steward", "").status() == 204
+    expect sam.post("/members/{id_of(tess, "sam")}/make-steward", "").status() == 403
+    expect scenes.join("bo", code).status() == 403
     expect tess.post("/members/{id_of(tess, "sam")}/move-out", "").status() == 204
   })
 }
