@@ -84,6 +84,41 @@ test "a lost steward is replaced by starting the server with a new one" with sce
   })
 }
 
+type Succession = handover_to_ann | new_name_at_start | members_name_at_start | plain_restart
+
+test "the last one appointed is the only steward, and only their invitations work" with scenarios {
+  steps = [each(Succession.all), each(Succession.all)]
+  with_server(() => {
+    var clients = Map.of(["ann", "bo"], name => (Text(name), housemate(name)))
+    clients["sam"] = steward()
+    var in_office: Text = "sam"
+    for at, step in steps {
+      outgoing = scenes.log_in(in_office)
+      code = scenes.invite(outgoing)
+      match step {
+        :handover_to_ann => {
+          expect outgoing.post("/members/{id_of(outgoing, "ann")}/make-steward", "").status() == 204
+          in_office = "ann"
+        }
+        :new_name_at_start => {
+          in_office = "steward{at}"
+          start(["STEWARD_NAME={in_office}", "STEWARD_PASSWORD={in_office} password"])
+          clients[in_office] = scenes.log_in(in_office)
+        }
+        :members_name_at_start => start(["STEWARD_NAME=bo", "STEWARD_PASSWORD=bo password"])
+        :plain_restart => start([])
+      }
+
+      for name, client in clients {
+        expect client.get("/balances").status() == if name == in_office { 200 } else { 403 }
+      }
+
+      is_appointment = step is :handover_to_ann | :new_name_at_start
+      expect scenes.join("guest{at}", code).status() == if is_appointment { 403 } else { 201 }
+    }
+  })
+}
+
 test "a new house won't start without a steward" with scenarios {
   scenarios.run(main.main, autostart: false, () => {
     expect scenarios.start_command("").wait_for_exit(10s) == 2
