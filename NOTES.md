@@ -37,5 +37,5 @@ A *chore* is something that keeps needing to be done. Each time that it comes ro
 - The steward owes a share like anyone else. The day of joining is a day at home, and the day of moving out isn't.
 - A leaver's held jobs go back on the board, and their reported work can still be confirmed. Their name stays taken. They're in the balances of any month in which they lived here or have points.
 - A steward has to hand over before moving out, and a handover withdraws all invitations.
-- Passwords can't be changed or reset. A member who loses theirs is moved out and invited under a new name. A lost steward is replaced by starting the server with a new `STEWARD_NAME`.
+- Passwords can't be changed or reset. A member who loses theirs is moved out and invited under a new name. A lost steward is replaced by starting the server with a new `STEWARD_NAME`, which is a handover too, even in a full house. The old steward stays a member until they're moved out.
 - A house has at most 500 members, 500 unused invitations and 200 chores. Days away are within 731 days of today, and a chore's first day within the next 366.

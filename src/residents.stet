@@ -5,7 +5,7 @@ import time { Date }
 import server/http { Request, Response, SignedIn, Staff }
 import server/members
 import server/verbs { Verbs }
-import ./accounts { member_role, steward_role }
+import ./accounts { is_steward }
 import ./calendar
 import ./house
 import ./state { Resident, State, database }
@@ -32,10 +32,6 @@ fn list(_: SignedIn<Text>, request: Request) -> MemberList {
   })
 }
 
-fn is_steward(logins: members.Members, id: Str) -> Bool {
-  logins.get(id)?.role == some(steward_role)
-}
-
 fn current_resident(state: State, id: Str) -> Resident {
   resident = error.found(state.residents.get(id))
   if resident.has_left() {
@@ -58,18 +54,10 @@ fn move_out(steward: Staff<Text>, request: Request, id: Str) -> Response {
   })
 }
 
-// Makes this member the only steward. Invitations end with the office of whoever made them.
 fn make_steward(steward: Staff<Text>, request: Request, id: Str) -> Response {
   database.write(request, steward, (state, tx) => {
     _ = current_resident(state, id)
-    members.set_role(edit tx, id, steward_role, members.allowed_by_app(), database)
-    for other in state.residents.all().keys() {
-      if other != id and is_steward(tx.members, other) {
-        members.set_role(edit tx, other, member_role, members.allowed_by_app(), database)
-      }
-    }
-
-    state.invitations.clear()
+    accounts.appoint_steward(edit state, edit tx, id)
     http.empty(204)
   })
 }
