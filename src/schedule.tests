@@ -196,3 +196,17 @@ test "claiming and dropping a job doesn't excuse whoever is furthest behind" wit
     expect is_assigned(ann, job, "ann")
   })
 }
+
+test "correcting the time zone doesn't post a turn twice" with scenarios {
+  with_server(() => {
+    (sam, ann) = (steward(), housemate("ann"))
+    expect sam.post("/chores", `{"name":"gutters","effort":1,"every_days":366}`).status() == 201
+    pass(15h)
+
+    // It's the afternoon before the gutters' day there.
+    start(["TIME_ZONE=Pacific/Honolulu"])
+    scenes.finish(ann, sam, "gutters")
+    pass(12h)
+    expect sam.get("/jobs").int_at("jobs.size") == 1
+  })
+}
