@@ -210,3 +210,31 @@ test "correcting the time zone doesn't post a turn twice" with scenarios {
     expect sam.get("/jobs").int_at("jobs.size") == 1
   })
 }
+
+type DateShift = zone_goes_west | zone_goes_east | clock_goes_back
+
+test "a turn is posted once, however and whenever the house's date shifts" with scenarios {
+  (shift, shift_at) = (each(DateShift.all), each(0..8))
+  (east, west) = ("Pacific/Kiritimati", "Pacific/Pago_Pago")  // They're 25 hours apart.
+  scenes.with_server_in(if shift is :zone_goes_east { west } else { east }, () => {
+    (sam, ann) = (steward(), housemate("ann"))
+    bins = `{"name":"bins","effort":1,"every_days":7,"first_day":"2027-03-03"}`
+    expect sam.post("/chores", bins).status() == 201
+    for step in 0..10 {
+      pass(7h)
+      if step == shift_at {
+        match shift {
+          :zone_goes_west => start(["TIME_ZONE={west}"])
+          :zone_goes_east => start(["TIME_ZONE={east}"])
+          :clock_goes_back => move_clock(-7h)
+        }
+
+        pass(0s)
+      }
+
+      if sam.get("/board").int_at("jobs.size") > 0 { scenes.finish(ann, sam, "bins") }
+    }
+
+    expect sam.get("/jobs").int_at("jobs.size") == 1
+  })
+}
