@@ -31,6 +31,7 @@ A *chore* is something that keeps needing to be done. Each time that it comes ro
 - Work counts in the month in which it was last reported done, even if it's confirmed later. Nothing is confirmed automatically.
 - A job that's sent back gives its worker a fresh `hours_to_finish`, at the same reward.
 - Turns that pass while a chore's job is unfinished, or while the server is down, don't pile up. At most one is posted.
+- A turn isn't posted again because `TIME_ZONE` changes or the clock is set back. After a change to a zone further east, each chore's next turn is still posted at the old midnight.
 - New terms apply from a chore's next job. A new `effort` replaces what was learned, and nothing is learned from a job that was posted at the old one. A new `every_days` counts from `first_day`.
 - Learning never takes a chore's value below a tenth of its effort.
 - Removing a chore withdraws its open job. Someone who has taken the job can still finish it and be paid.

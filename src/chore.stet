@@ -29,8 +29,23 @@ pub type Value = Int where 100 <= it <= max_value
 
 pub const max_value = 10_000_000
 
-// A chore has one job at a time, so it has no `next_post` while its last job is unfinished.
-pub data Chore { terms: Terms, first_day: Date, value: Value, next_post: Moment? = none }
+pub data Chore {
+  terms: Terms,
+  first_day: Date,
+  value: Value,
+
+  // A chore has one job at a time, so this is none while its last job is unfinished.
+  next_post: Moment? = none,
+
+  // The day that `next_post` was last set for. A new time zone or a corrected clock can take the
+  // house's date back, so that moment alone doesn't say which turn is meant.
+  scheduled_for: Date? = none,
+}
+
+pub fn Chore.schedule(edit self, turn: Date) {
+  @scheduled_for = turn
+  @next_post = calendar.of_house().start_of(turn)
+}
 
 fn Chore.has_turn_on(self, day: Date) -> Bool {
   day >= @first_day and time.days_between(@first_day, day) % @terms.every_days == 0

@@ -56,8 +56,8 @@ fn add(steward: Staff<Text>, request: Request, new: NewChore) -> Response {
     terms = new.terms.value
     id = tx.new_id()
     value = guessed_value(state, id, terms)
-    next_post = calendar.of_house().start_of(first_day)
-    chore = Chore { terms, first_day, value, next_post }
+    var chore = Chore { terms, first_day, value }
+    chore.schedule(first_day)
     state.chores.insert(id, chore)
     Created(view(id, chore)).respond()
   })
@@ -78,8 +78,7 @@ fn change(steward: Staff<Text>, request: Request, id: Str, patch: http.Patch<Ter
 
     is_waiting = chore.next_post is some(next_post) and next_post > tx.now
     if is_waiting and terms.every_days != earlier.terms.every_days {
-      local = calendar.of_house()
-      chore.next_post = local.start_of(chore.turn_after(local.day_of(tx.now)))
+      chore.schedule(chore.turn_after(calendar.of_house().day_of(tx.now)))
     }
 
     state.chores.put(id, chore)

@@ -1,6 +1,5 @@
 // The changes that have to keep several tables in step.
 import error
-import ./calendar
 import ./climb { Markup }
 import ./job { Job }
 import ./learning
@@ -33,7 +32,8 @@ pub fn confirm(edit state: State, id: Str, housemate: Str) {
     chore.value = learning.learn(chore.value, chore.terms.effort, asked, usual)
   }
 
-  chore.next_post = calendar.of_house().start_of(chore.turn_after(payment.done_on))
+  covered_through = max(payment.done_on, chore.scheduled_for else payment.done_on)
+  chore.schedule(chore.turn_after(covered_through))
   state.chores.put(job.chore, chore)
 }
 

@@ -22,7 +22,15 @@ pub fn add_work(edit router: http.Router<Text>) {
 // Puts a chore's turn on the board, at what the month's plan now gives it.
 fn post(edit state: State, edit tx: Tx, id: Str) {
   var chore = state.chores.get(id) else panic("a row that's due is there")
-  day = chore.current_turn(calendar.of_house().day_of(tx.now))
+  today = calendar.of_house().day_of(tx.now)
+
+  // The house has moved to a time zone where that day hasn't begun.
+  if chore.scheduled_for is some(turn) and today < turn {
+    chore.schedule(turn)
+    return state.chores.put(id, chore)
+  }
+
+  day = chore.current_turn(today)
   month = day.year_month()
   turns = plan(state.chores.all().to_list(), month, ledger.pool_of(state, month))
   planned = turns.first_where(turn => turn.chore == id and turn.day == day)
