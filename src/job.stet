@@ -95,6 +95,11 @@ fn Job.waited(self, now: Moment) -> Wait {
 
 // What this member would earn by taking the job now.
 pub fn Job.offer_to(self, member: Str, now: Moment) -> Offer {
+  claim match @accepted.get(member) {
+    some(first) => result == first
+    none => @starting_reward <= result.reward <= max(3 * @starting_reward, 2)
+  }
+
   @accepted.get(member)
     else climb.offer_after(@starting_reward, @waited(now), @terms.time_until_urgent())
 }

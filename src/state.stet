@@ -88,6 +88,19 @@ pub State is saved_state.Stored {
       tx.keeps_rule("only someone who lives here takes or confirms a job", members_only)
     proved require kept_members
 
+    claims_are_fair = jobs.all_changes(before.jobs, (_, was, now) => {
+      later = now else return true
+      :held(hold) = later.status else return true
+      if hold.reason is not :claimed or was?.status == some(later.status) { return true }
+      earlier = was else return false
+      hold.member == tx.user_id
+        and later.accepted.get(hold.member) == some(earlier.offer_to(hold.member, tx.now))
+    })
+
+    kept_claims =
+      tx.keeps_rule("a claim is the caller's own, at the reward then on offer", claims_are_fair)
+    proved require kept_claims
+
     // The timer runs a little after a deadline, and a claim mustn't get in ahead of it.
     claims_are_in_time = jobs.all_changes(before.jobs, (_, was, now) => match now?.status {
       some(:held(hold)) if hold.reason is :claimed and was?.status != now?.status => was

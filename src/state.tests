@@ -51,11 +51,25 @@ test "the reward that a member took a job at never changes" {
   expect not is_allowed(before, "ann", state => state.jobs.remove("job"))
 }
 
+test "a claim is the caller's own, at the reward then on offer" {
+  (member, claimed_at) = (each("ann", "bo"), each(0h, 9h))
+  var job = Job("drains", Terms { name: "drains", effort: 1, every_days: 7 }, 100, Moment.epoch())
+  var before = house()
+  before.jobs.put("job", job)
+  job.claim_for(member, Moment.epoch() + claimed_at)
+  expect is_allowed(before, "ann", state => state.jobs.put("job", job))
+    == (member == "ann" and claimed_at == 0h)
+}
+
 test "a job is claimed only while it's open and not yet due" {
   // The job is due to be assigned a moment after this change is made, or just as it is.
   (age, is_due) = each((48h - 1ms, false), (48h, true))
   posted_at = Moment.epoch() - age
   var job = Job("drains", Terms { name: "drains", effort: 1, every_days: 7 }, 100, posted_at)
+
+  // Ann has had it before, so her reward is the same at any moment.
+  job.claim_for("ann", posted_at)
+  job.release(posted_at)
   var before = house()
   before.jobs.put("job", job)
   job.claim_for("ann", posted_at)
