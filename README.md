@@ -83,7 +83,7 @@ The proofs trust the library's store, sign-in, dates and division of points. The
 
 These are only tested:
 
-- **The rules together.** src/long_run.tests runs the real server through 100 days of random claims, drops, timeouts, absences, moves, pools and crashes, from up to 128 seeds. After each event, the board, every assignment and the balances have to match a plain model. The model takes each turn's start from the server's plan, and doesn't edit chores.
+- **The rules together.** src/long_run.tests runs the real server through 100 days of random claims, drops, timeouts, absences, moves, pools, changed chores and crashes, from up to 128 seeds. After each event, the board, every assignment and the balances have to match a plain model. The model takes each turn's start from the server's plan, so it doesn't check what's learned.
 - **Settling.** src/settling.tests runs the server for 32 weeks, with assignments and skipped turns.
 - **Access.** Who may use each route, that a stranger can't tell who lives here, and that invitation codes and passwords reach neither the log nor the disk.
 - **Size.** test/largest_house.py runs the built server with 500 members and 200 chores. It doesn't wait for an assignment.

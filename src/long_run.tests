@@ -71,16 +71,28 @@ fn Run.set_pool(edit self) {
   @house.pools.push((@house.month(), points))
 }
 
-fn Run.add_chore(edit self) {
-  if @house.chores.size == max_chores { return }
-  terms = json.object()
+fn Run.any_terms(edit self) -> Text {
+  json.object()
     .put("name", "a chore")
     .put("effort", @dice.between(1, 9))
     .put("every_days", [1, 2, 7, 30][@dice.below(4)])
     .put("hours_until_urgent", [6, 24, 48][@dice.below(3)])
     .put("hours_to_finish", [3, 24, 72][@dice.below(3)])
-  chore = json.decode<Chore>(@steward().post("/chores", terms.finish()).body)
+    .finish()
+}
+
+fn Run.add_chore(edit self) {
+  if @house.chores.size == max_chores { return }
+  terms = @any_terms()
+  chore = json.decode<Chore>(@steward().post("/chores", terms).body)
   @house.chores.push(Chore { ..chore, next_post: @house.day_in(1) })
+}
+
+fn Run.change_chore(edit self) {
+  if @house.chores.is_empty() { return }
+  (at, terms) = (@dice.below(@house.chores.size), @any_terms())
+  changed = json.decode<Chore>(@steward().patch("/chores/{@house.chores[at].id}", terms).body)
+  @house.change_chore(at, changed)
 }
 
 fn Run.remove_chore(edit self) {
@@ -139,6 +151,7 @@ table Event     | weight: F64 {
   confirming    | 12
   sending_back  | 3
   new_chore     | 3
+  chore_change  | 2
   chore_removal | 0.5
   outage        | 1
   joining       | 2
@@ -158,6 +171,7 @@ fn Run.have_event(edit self) {
     :confirming => @work(:confirms)
     :sending_back => @work(:sends_back)
     :new_chore => @add_chore()
+    :chore_change => @change_chore()
     :chore_removal => @remove_chore()
     :outage => @have_outage()
     :joining => @join()

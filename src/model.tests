@@ -47,6 +47,18 @@ pub fn House.person(self, id: Str) -> edit Person {
 
 pub fn House.move_out(edit self, id: Str) { @person(id).left_on = @today() }
 
+// A job that's already on the board keeps its own copy of the old terms.
+pub fn House.change_chore(edit self, at: Int, changed: Chore) {
+  earlier = copy @chores[at]
+  next_post = if earlier.next_post is none or changed.every_days == earlier.every_days {
+    earlier.next_post
+  } else {
+    some(changed.nearest_turn(@day_in(1), 1))
+  }
+
+  @chores[at] = Chore { ..changed, next_post }
+}
+
 pub fn House.pool(self, month: YearMonth) -> Int {
   @pools.last_where(((set_in, _)) => set_in <= month)?.1 else 10_000
 }
