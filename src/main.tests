@@ -25,6 +25,9 @@ fn set_up_member(name: Str) -> Customer {
   _ = scenes.act(member, job, "done")
   _ = scenes.act(sam, job, "confirm")
 
+  gone = housemate("former_{name}")
+  _ = sam.post("/members/{scenes.id_of(sam, "former_{name}")}/move-out", "")
+
   Customer {
     people: [member],
     staff: [sam],
@@ -35,6 +38,7 @@ fn set_up_member(name: Str) -> Customer {
       "POST PATCH DELETE /chores/*",
       "/members/:id/move-out",
     ],
+    refused: [(gone, "/* except /login /join /healthz")],
     leavers: [(spare, spare.new_request("POST", "/logout", ""))],
   }
 }
