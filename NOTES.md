@@ -6,6 +6,11 @@ A *chore* is something that keeps needing to be done. Each time that it comes ro
 
 - **Does a drop follow someone to the chore's next turn?** Taken as no: it holds down their reward for that job only. Otherwise one drop would keep them at an old price for good.
 - **Is it the starting values or the payouts that add up to the pool?** Taken as the starting values. Rewards climb and are fixed when claimed, so a house can earn more than its pool in a month.
+- **Should the starts that are really posted add up to the pool too?** Taken as no: only the plan does. Each job is priced from the plan on its own day, so the first chore of a new list, if it's added for today, is posted as if it had the pool to itself. The alternative is to fix each month's plan on the 1st, and have new chores and values wait.
+- **Can a member refuse an assignment?** Taken as yes, at no cost, and the job goes to the next furthest behind. Members are also trusted about today: one can mark it as away just before an assignment, and as home just after. The alternatives are a penalty, and letting only the steward change today.
+- **What if nobody confirms a job, or its worker keeps reporting work that isn't done?** The chore waits, and isn't posted again meanwhile. The steward can only remove the chore or move the worker out. The alternatives are a time limit, and letting the steward take a job back.
+- **Does a slightly late report count?** Taken as yes, until the server has taken the job back, which is within seconds. But time keeps running while the server is down, so an outage can cost someone a job that they've done. The alternatives are a strict deadline, and extra time after an outage.
+- **Should a reward climb past three times its start?** Taken as no. If the house asks far more than its pool, the dearest chores keep being assigned until the steward raises it.
 - **Do debts carry over?** Taken as no. Each month stands alone, and the steward can read any month's balances.
 - **Who owes the pool when nobody is at home all month?** Nobody. That month's pool is reported as 0.
 
@@ -16,22 +21,23 @@ A *chore* is something that keeps needing to be done. Each time that it comes ro
 3. Our shares add up exactly to the month's pool, in proportion to our days at home.
 4. Work is paid once, and only after a housemate other than the worker confirms it. All of it shows in its month's balances.
 5. The starting values in a month's plan add up to its pool, whatever has been learned about the chores.
-6. An urgent leftover goes to whoever is furthest behind, and never to someone who is away.
+6. An urgent leftover goes to whoever is furthest behind, and never to someone who is away. It passes someone over only if it has already been assigned to them.
 7. A job that I hold stays mine until I give it up, report it, run out of time or move out.
+8. A chore isn't posted more often than it comes round, even if `TIME_ZONE` changes or the clock is set back.
+9. The house has one steward.
 
 ## Other rules
 
-- A job's start comes from the plan on the day that it's posted. Values and chores change during a month, so the starts that were really posted needn't add up to the pool.
 - A house that opens partway through a month shares the whole pool over what's left of it. The steward can set a smaller one.
 - Points are whole. Those left over by rounding go to whoever lost the most by it. A job whose start rounds to 0 still climbs to 2.
-- A job stops counting as its holder's pending work the moment that their time runs out. The server takes it back within seconds, and accepts a report until it has.
+- A job stops counting as its holder's pending work the moment that their time runs out.
 - A tie for furthest behind goes to whoever is first in the list of members.
 - An assigned job pays what a claim would have at that moment. If nobody is at home, it stays open and is tried again each hour.
 - A job that's due to be assigned can't be claimed, even by someone who has just dropped it. If nobody is at home, it can be claimed between the hourly tries.
 - Work counts in the month in which it was last reported done, even if it's confirmed later. Nothing is confirmed automatically.
 - A job that's sent back gives its worker a fresh `hours_to_finish`, at the same reward.
 - Turns that pass while a chore's job is unfinished, or while the server is down, don't pile up. At most one is posted.
-- A turn isn't posted again because `TIME_ZONE` changes or the clock is set back. After a change to a zone further east, each chore's next turn is still posted at the old midnight.
+- After `TIME_ZONE` moves east, each chore's next turn is still posted at the old midnight.
 - New terms apply from a chore's next job. A new `effort` replaces what was learned, and nothing is learned from a job that was posted at the old one. A new `every_days` counts from `first_day`.
 - Learning never takes a chore's value below a tenth of its effort.
 - Removing a chore withdraws its open job. Someone who has taken the job can still finish it and be paid.

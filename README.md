@@ -67,25 +67,26 @@ All but the first two need `Authorization: Bearer TOKEN`. Those marked † take 
 
 ## What's proved, and what's tested
 
-The proofs trust the library's store, sign-in, dates and division of points. They take the time and the house's day as given, and cover calls that don't panic. The first three rows hold for every route and timer.
+The proofs trust the library's store, sign-in, dates and division of points. They take the time and the house's day as given, and cover calls that don't panic. The first four rows hold for every route and timer.
 
 | Proved | Where the proof stops, and tests take over |
 |-|-|
 | The reward at which you first took a job never changes, even if you drop it and get it back, and it's what you're paid. | That the routes and replies show that reward. |
+| Only you can claim a job for yourself, at the reward that's on offer to you at that moment. Nobody can claim one that's due to be assigned. | That it falls due `hours_until_urgent` after posting. |
 | A job that you hold stays yours until you drop it, report it, run out of time or move out, and only you can report it. Only someone who lives here is given a job. | That your time is `hours_to_finish`, and that a late holder or a leaver does lose the job. |
 | A job is confirmed once, after it's reported, by a current member other than its worker. Every change keeps each member's earnings for a month in step with their confirmed rewards. Nobody leaves the record, and their days of moving in and out never change once set. | That the right days are recorded for a report, a move or an absence. Crashes, disk faults, and members who act at once. |
-| A claim or an assignment records the reward that's on offer to you. A longer wait never lowers a reward, which goes from its start to three times that (or from 0 to 2). | Measuring the wait, and that the climb is even. |
+| An assignment records the reward that's on offer to you. That's your first reward if you've had the job before, and otherwise it's within the job's climb. A longer wait never lowers a reward, which goes from its start to three times that (or from 0 to 2). | Measuring the wait, and that the climb is even. |
 | A month's balances list, once each, everyone on record who was at home for a day of it or has points in it. Their days at home, earnings and pending points are those of the stored rows, and a balance is earnings less the share. Everyone with earnings is on record, so no confirmed work is left out. | That the routes ask for the right month, and show you your own row. |
 | Shares add up exactly to the pool, each within a point of its exact proportion by days at home. The pool is the last one stored for that month or before. Someone with no days at home owes nothing, and if that's everyone, the pool is 0. | Who gets the points left over by rounding, and that a new pool is stored for the current month. |
-| A month's plan has every turn that's due in it, and no others. If it has any, their starting rewards add up exactly to the pool, in proportion to the chores' values. | Posting them on time at those rewards. |
-| A quicker claim than usual never raises a chore's value, and a slower one never lowers it. | Which claim is learned from, what counts as usual, and that values move and settle at what the house asks. |
+| A month's plan has every turn that's due in it, and no others. If it has any, their starting rewards add up exactly to the pool, in proportion to the chores' values. | Posting them once, on time and at those rewards. |
+| A quicker claim than usual never raises a chore's value, and a slower one never lowers it. Confirming a job that had to be assigned never lowers it, and confirming one that was posted at another `effort` leaves it alone. | Which claim is learned from, what counts as usual, the value that a new `effort` gives, and that values move and settle at what the house asks. |
 | An urgent job's assignee lives here, is at home, and is the furthest behind of those at home who have been assigned it least. There's one whenever anyone is at home. Who's at home and how far behind come from the stored rows, and a job whose time has run out counts for nobody. | Counting those assignments, breaking a tie, and handing the job over on time. |
 
 These are only tested:
 
 - **The rules together.** src/long_run.tests runs the real server through 100 days of random claims, drops, timeouts, absences, moves, pools, changed chores and crashes, from up to 128 seeds. After each event, the board, every assignment and the balances have to match a plain model. The model takes each turn's start from the server's plan, so it doesn't check what's learned.
 - **Settling.** src/settling.tests runs the server for 32 weeks, with assignments and skipped turns.
-- **Access.** Who may use each route, that a stranger can't tell who lives here, and that invitation codes and passwords reach neither the log nor the disk.
+- **Access.** Who may use each route, that a leaver may use none, that there's one steward, that a stranger can't tell who lives here, and that invitation codes and passwords reach neither the log nor the disk.
 - **Size.** test/largest_house.py runs the built server with 500 members and 200 chores. It doesn't wait for an assignment.
 
 NOTES.md has the open questions and the smaller rules.

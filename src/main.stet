@@ -14,8 +14,11 @@
 //   `assignment.assign` rule that out, and package.stet lets no other module assign a job.
 // - Someone keeps an urgent job from being assigned by claiming it again and again. `State.rules`
 //   rules that out.
+// - A chore gets cheaper for having been assigned. The claims on `house.confirm` rule that out.
+// - A turn is posted twice, or a replaced steward keeps the office. Only tests stop those, in
+//   schedule.tests and residents.tests.
 //
-// long_run.tests checks all of these on the running server, against the plain house in model.tests.
+// long_run.tests compares the running server's jobs and balances with the house in model.tests.
 
 import cores
 import settings
