@@ -90,11 +90,9 @@ pub State is saved_state.Stored {
 
     claims_are_fair = jobs.all_changes(before.jobs, (_, was, now) => {
       later = now else return true
-      :held(hold) = later.status else return true
-      if hold.reason is not :claimed or was?.status == some(later.status) { return true }
+      member = new_claimer(was?.status, later.status) else return true
       earlier = was else return false
-      hold.member == tx.user_id
-        and later.accepted.get(hold.member) == some(earlier.offer_to(hold.member, tx.now))
+      member == tx.user_id and later.accepted.get(member) == some(earlier.offer_to(member, tx.now))
     })
 
     kept_claims =
@@ -102,13 +100,11 @@ pub State is saved_state.Stored {
     proved require kept_claims
 
     // The timer runs a little after a deadline, and a claim mustn't get in ahead of it.
-    claims_are_in_time = jobs.all_changes(before.jobs, (_, was, now) => match now?.status {
-      some(:held(hold)) if hold.reason is :claimed and was?.status != now?.status => was
-          is some(earlier)
-        and earlier.status is :open(_)
-        and earlier.deadline() is some(assign_at)
-        and tx.now < assign_at
-      else => true
+    claims_are_in_time = jobs.all_changes(before.jobs, (_, was, now) => {
+      later = now else return true
+      if new_claimer(was?.status, later.status) is none { return true }
+      earlier = was else return false
+      earlier.status is :open(_) and earlier.deadline() is some(assign_at) and tx.now < assign_at
     })
 
     kept_leftovers =
@@ -186,6 +182,12 @@ spec fn State.knows_its_workers(self) -> Bool {
 }
 
 pub proof fn a_new_house_knows_its_workers() { claim State {}.knows_its_workers() }
+
+// Who has claimed a job, if that's what this change of status is.
+fn new_claimer(earlier: Status?, later: Status) -> Text? {
+  :held(hold) = later else return none
+  if hold.reason is :claimed and earlier != some(later) { hold.member } else { none }
+}
 
 // A holder keeps a job until they give it up, report it, run out of time or move out. Reported work
 // is only confirmed, or sent back to its worker, and by someone else.
