@@ -4,15 +4,7 @@ A *chore* is something that keeps needing to be done. Each time that it comes ro
 
 ## Open questions
 
-- **Does a drop follow someone to the chore's next turn?** Taken as no: it holds down their reward for that job only. Otherwise one drop would keep them at an old price for good.
-- **Is it the starting values or the payouts that add up to the pool?** Taken as the starting values. Rewards climb and are fixed when claimed, so a house can earn more than its pool in a month.
-- **Should the starts that are really posted add up to the pool too?** Taken as no: only the plan does. Each job is priced from the plan on its own day, so the first chore of a new list, if it's added for today, is posted as if it had the pool to itself. The alternative is to fix each month's plan on the 1st, and have new chores and values wait.
-- **Can a member refuse an assignment?** Taken as yes, at no cost, and the job goes to the next furthest behind. Members are also trusted about today: one can mark it as away just before an assignment, and as home just after. The alternatives are a penalty, and letting only the steward change today.
-- **What if nobody confirms a job, or its worker keeps reporting work that isn't done?** The chore waits, and isn't posted again meanwhile. The steward can only remove the chore or move the worker out. The alternatives are a time limit, and letting the steward take a job back.
-- **Does a slightly late report count?** Taken as yes, until the server has taken the job back, which is within seconds. But time keeps running while the server is down, so an outage can cost someone a job that they've done. The alternatives are a strict deadline, and extra time after an outage.
-- **Should a reward climb past three times its start?** Taken as no. If the house asks far more than its pool, the dearest chores keep being assigned until the steward raises it.
-- **Do debts carry over?** Taken as no. Each month stands alone, and the steward can read any month's balances.
-- **Who owes the pool when nobody is at home all month?** Nobody. That month's pool is reported as 0.
+None.
 
 ## Rules that must always hold
 
@@ -23,11 +15,28 @@ A *chore* is something that keeps needing to be done. Each time that it comes ro
 5. The starting values in a month's plan add up to its pool, whatever has been learned about the chores.
 6. An urgent leftover goes to whoever is furthest behind, and never to someone who is away. It passes someone over only if it has already been assigned to them.
 7. A job that I hold stays mine until I give it up, report it, run out of time or move out.
-8. A chore isn't posted more often than it comes round, even if `TIME_ZONE` changes or the clock is set back.
+8. No turn is posted twice, even if `TIME_ZONE` changes or the clock is set back.
 9. The house has one steward.
+10. A chore never waits for a confirmation.
+11. Only a chore's newest job is ever open.
+12. Once anyone has taken a job, nothing that the steward does changes its start or their reward.
 
 ## Other rules
 
+- Once a chore's newest job is reported, its next turn is the first after the day of that report. If the house's date has gone back, it's the first after the day on which that job was posted. Confirming neither brings a turn forward nor adds one.
+- While a chore's newest job is open or held, even after being sent back, the chore waits.
+- Any number of reported jobs can wait on the board. They count as pending, and can be judged in any order.
+- An older job that's sent back doesn't affect posting. If its worker drops it, runs out of time or moves out, it's withdrawn and pays nothing.
+- A confirmed job isn't learned from if another job of its chore has been learned from since it was posted.
+- A chore that an earlier version left waiting on a reported job comes round again when the server starts.
+- When the steward adds, changes or removes a chore, or sets the pool, each open job that was posted today and has never been taken gets the start that the plan now gives its chore for today, if it gives one. Its other terms, its wait and the moment when it's urgent stay.
+- The plan's starts add up to the pool. The starts that are really posted needn't, and nor need payouts.
+- Each month stands alone, and one with nobody at home has a pool of 0.
+- A reward stops at three times its start.
+- A drop binds that job only, and not the chore's next turn.
+- An assignment can be refused without penalty, and members are trusted about today's absence.
+- The steward can't take a job from its worker. Repeated false reports are for the house meeting.
+- A report counts until the job has been taken back, and an outage doesn't stop the clock.
 - A house that opens partway through a month shares the whole pool over what's left of it. The steward can set a smaller one.
 - Points are whole. Those left over by rounding go to whoever lost the most by it. A job whose start rounds to 0 still climbs to 2.
 - A job stops counting as its holder's pending work the moment that their time runs out.
@@ -36,13 +45,13 @@ A *chore* is something that keeps needing to be done. Each time that it comes ro
 - A job that's due to be assigned can't be claimed, even by someone who has just dropped it. If nobody is at home, it can be claimed between the hourly tries.
 - Work counts in the month in which it was last reported done, even if it's confirmed later. Nothing is confirmed automatically.
 - A job that's sent back gives its worker a fresh `hours_to_finish`, at the same reward.
-- Turns that pass while a chore's job is unfinished, or while the server is down, don't pile up. At most one is posted.
+- Turns that pass while a chore's newest job is open or held, or while the server is down, don't pile up. At most one is posted.
 - After `TIME_ZONE` moves east, each chore's next turn is still posted at the old midnight.
-- New terms apply from a chore's next job. A new `effort` replaces what was learned, and nothing is learned from a job that was posted at the old one. A new `every_days` counts from `first_day`.
+- New terms apply from a chore's next job. A new `effort` replaces what was learned, and nothing is learned from a job that was posted at the old one, even if it got a new start. A new `every_days` counts from `first_day`.
 - Learning never takes a chore's value below a tenth of its effort.
 - Removing a chore withdraws its open job. Someone who has taken the job can still finish it and be paid.
 - The steward owes a share like anyone else. The day of joining is a day at home, and the day of moving out isn't.
-- A leaver's held jobs go back on the board, and their reported work can still be confirmed. Their name stays taken. They're in the balances of any month in which they lived here or have points.
+- A leaver's held jobs go back on the board, unless a newer job has replaced them, and their reported work can still be confirmed. Their name stays taken. They're in the balances of any month in which they lived here or have points.
 - A steward has to hand over before moving out, and a handover withdraws all invitations.
 - Passwords can't be changed or reset. A member who loses theirs is moved out and invited under a new name. A lost steward is replaced by starting the server with a new `STEWARD_NAME`, which is a handover too, even in a full house. The old steward stays a member until they're moved out.
 - A house has at most 500 members, 500 unused invitations and 200 chores. Days away are within 731 days of today, and a chore's first day within the next 366.
