@@ -29,6 +29,9 @@ pub type Value = Int where 100 <= it <= max_value
 
 pub const max_value = 10_000_000
 
+// A job, and the house's day when it was posted.
+pub data Posting { job: Text, day: Date }
+
 pub data Chore {
   terms: Terms,
   first_day: Date,
@@ -40,11 +43,19 @@ pub data Chore {
   // The day that `next_post` was last set for. A new time zone or a corrected clock can take the
   // house's date back, so that moment alone doesn't say which turn is meant.
   scheduled_for: Date? = none,
+
+  newest: Posting? = none,
 }
 
 pub fn Chore.schedule(edit self, turn: Date) {
   @scheduled_for = turn
   @next_post = calendar.of_house().start_of(turn)
+}
+
+// Schedules the first turn after `day`, but never one that the newest job has already covered, as
+// it may have if the house's date has gone back.
+pub fn Chore.schedule_after(edit self, day: Date) {
+  @schedule(@turn_after(max(day, @newest?.day else day)))
 }
 
 fn Chore.has_turn_on(self, day: Date) -> Bool {

@@ -78,7 +78,7 @@ fn change(steward: Staff<Text>, request: Request, id: Str, patch: http.Patch<Ter
 
     is_waiting = chore.next_post is some(next_post) and next_post > tx.now
     if is_waiting and terms.every_days != earlier.terms.every_days {
-      chore.schedule(chore.turn_after(calendar.of_house().day_of(tx.now)))
+      chore.schedule_after(calendar.of_house().day_of(tx.now))
     }
 
     state.chores.put(id, chore)

@@ -32,8 +32,7 @@ pub fn confirm(edit state: State, id: Str, housemate: Str) {
     chore.value = learning.learn(chore.value, chore.terms.effort, asked, usual)
   }
 
-  covered_through = max(payment.done_on, chore.scheduled_for else payment.done_on)
-  chore.schedule(chore.turn_after(covered_through))
+  chore.schedule_after(payment.done_on)
   state.chores.put(job.chore, chore)
 }
 

@@ -38,6 +38,7 @@ import ./invitations
 import ./residents
 import ./schedule
 import ./state { database }
+import ./upgrade
 
 fn add_routes(edit router: http.Router<Text>) {
   accounts.add_routes(edit router)
@@ -70,6 +71,7 @@ pub fn main() {
   http_config.validate(host)
   with saved_state.Store = database.open(), settings.Given = settings.give(house_calendar) {
     accounts.add_steward_from_settings()
+    upgrade.run()
     cores.each(config.core_count(port), _ => {
       http.serve(
         host,

@@ -4,7 +4,7 @@ import server/jobs
 import server/saved_state { Tx }
 import ./assignment
 import ./calendar
-import ./chore { plan }
+import ./chore { Posting, plan }
 import ./house
 import ./job { Job }
 import ./ledger
@@ -36,7 +36,9 @@ fn post(edit state: State, edit tx: Tx, id: Str) {
   planned = turns.first_where(turn => turn.chore == id and turn.day == day)
     else panic("a chore's current turn is in its month's plan")
 
-  state.jobs.insert(tx.new_id(), Job(id, chore.terms, planned.starting_reward, tx.now))
+  job_id = tx.new_id()
+  state.jobs.insert(job_id, Job(id, chore.terms, planned.starting_reward, tx.now))
+  chore.newest = Posting { job: job_id, day: today }
   chore.next_post = none
   state.chores.put(id, chore)
 }

@@ -238,3 +238,27 @@ test "a turn is posted once, however and whenever the house's date shifts" with 
     expect sam.get("/jobs").int_at("jobs.size") == 1
   })
 }
+
+test "a turn that was posted late isn't posted again when the clock is set back" with scenarios {
+  is_respaced = each(false, true)
+  with_server(() => {
+    (sam, ann) = (steward(), housemate("ann"))
+    bins = sam.post("/chores", `{"name":"bins","effort":1,"every_days":2}`).text_at("id")
+
+    // The turn of March 2 passes while the server is down, so it posts that of March 4.
+    kill()
+    move_clock(64h)
+    start([])
+    pass(0s)
+    move_clock(-2h)
+    scenes.finish(ann, sam, "bins")
+    if is_respaced {
+      expect sam.patch("/chores/{bins}", `{"every_days":1}`).status() == 200
+    }
+
+    pass(12h)
+    expect sam.get("/jobs").int_at("jobs.size") == 1
+    pass(if is_respaced { 24h } else { 48h })
+    expect sam.get("/jobs").int_at("jobs.size") == 2
+  })
+}

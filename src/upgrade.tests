@@ -1,0 +1,39 @@
+import server/scenarios { move_clock, start }
+import ./main
+import ./scenes { act, log_in, pass, steward }
+
+// A store's journal, as the version before `Chore.newest` wrote it in a scene. On March 1, Sam
+// added the daily Dishes, and Ann claimed them for 323.
+const held: [u8] = embed "old_houses/held.journal"
+
+// Starts today's server on that data, this long after 09:00 on March 1.
+fn with_old_house(journal: [u8], later: Duration, scene: fn()) {
+  scenarios.run(main.main, autostart: false, files: [("data/state.1", journal)], () => {
+    move_clock(later)
+    start([])
+    pass(0s)
+    scene()
+  })
+}
+
+test "a job that an earlier version posted is its chore's newest" with scenarios {
+  with_old_house(held, 1h, () => {
+    (sam, ann) = (steward(), log_in("ann"))
+    expect act(ann, scenes.job_for(ann, "Dishes"), "drop").text_at("status") == "open"
+    scenes.finish(ann, sam, "Dishes")
+    expect ann.get("/me/balance").int_at("earned") == 323
+    pass(14h)
+    expect sam.get("/board").int_at("jobs.size") == 1
+  })
+}
+
+test "nor is its turn posted again if the time zone moves west at the upgrade" with scenarios {
+  scenarios.run(main.main, autostart: false, files: [("data/state.1", held)], () => {
+    start(["TIME_ZONE=Pacific/Honolulu"])  // It's still February 28 there.
+    (sam, ann) = (steward(), log_in("ann"))
+    job = scenes.job_for(ann, "Dishes")
+    expect act(ann, job, "done").status() == 200 and act(sam, job, "confirm").status() == 200
+    pass(12h)
+    expect sam.get("/jobs").int_at("jobs.size") == 1
+  })
+}
