@@ -122,8 +122,9 @@ fn change_job(
     check_lives_here(state, tx.user_id)
     var job = error.found(state.jobs.get(id))
     change(edit job, tx)
-    house.tidy(state, edit job, tx.now)
+    house.tidy(state, id, edit job, tx.now)
     state.jobs.put(id, job)
+    house.schedule_if_reported(edit state, id, job)
     changed_job(state, tx, id)
   })
 }

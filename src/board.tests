@@ -69,8 +69,7 @@ test "a housemate confirms the work or sends it back, and the reward stays" with
   })
 }
 
-test "a chore comes round again once it's confirmed, and missed turns don't pile up"
-    with scenarios {
+test "a chore comes round again once it's reported, and missed turns don't pile up" with scenarios {
   with_server(() => {
     (sam, ann) = (steward(), housemate("ann"))
     expect sam.post("/chores", `{"name":"dishes","effort":1,"every_days":1}`).status() == 201

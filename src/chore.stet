@@ -37,7 +37,7 @@ pub data Chore {
   first_day: Date,
   value: Value,
 
-  // A chore has one job at a time, so this is none while its last job is unfinished.
+  // This is none while the chore waits for its newest job to be reported.
   next_post: Moment? = none,
 
   // The day that `next_post` was last set for. A new time zone or a corrected clock can take the

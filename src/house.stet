@@ -5,7 +5,16 @@ import ./job { Job }
 import ./learning
 import ./state { State, credit_for }
 
-// Confirms a job, pays its worker, learns from their claim, and schedules its chore's next turn.
+// Once a chore's newest job is reported, its next turn is the first after the day of that report.
+pub fn schedule_if_reported(edit state: State, id: Str, job: Job) {
+  :reported(report) = job.status else return
+  if not state.is_newest(id, job) { return }
+  var chore = state.chores.get(job.chore) else panic("a removed chore has no newest job")
+  chore.schedule_after(report.done_on)
+  state.chores.put(job.chore, chore)
+}
+
+// Confirms a job, pays its worker, and learns from their claim.
 pub fn confirm(edit state: State, id: Str, housemate: Str) {
   // A chore that had to be forced on someone never gets cheaper for it.
   claim if (old state).jobs.row(id) is some(done) and not done.times_assigned.is_empty() {
@@ -30,10 +39,8 @@ pub fn confirm(edit state: State, id: Str, housemate: Str) {
     usual = learning.usual_markup(state.chores.all().values())
     asked = markup_asked(job, payment.member, usual)
     chore.value = learning.learn(chore.value, chore.terms.effort, asked, usual)
+    state.chores.put(job.chore, chore)
   }
-
-  chore.schedule_after(payment.done_on)
-  state.chores.put(job.chore, chore)
 }
 
 // Only the worker's own first claim counts, so dropping a job and waiting can't raise a value. A
@@ -45,10 +52,11 @@ fn markup_asked(job: Job, worker: Str, usual: Markup) -> Markup {
 
 spec fn value_of(state: State, chore: Text) -> Int { state.chores.row(chore)?.value else 0 }
 
-// Call this before saving a job whose holder may have moved out, or whose chore may be gone.
-pub fn tidy(state: State, edit job: Job, now: Moment) {
+// Call this before saving a job whose holder may have moved out, that a newer job may have
+// replaced, or whose chore may be gone.
+pub fn tidy(state: State, id: Str, edit job: Job, now: Moment) {
   if job.status is :held(hold) and not state.lives_here(hold.member) { job.release(now) }
-  if not state.chores.has(job.chore) { job.withdraw_if_open() }
+  if not state.is_newest(id, job) { job.withdraw_if_open() }
 }
 
 pub fn tidy_board(edit state: State, now: Moment) {
@@ -58,7 +66,7 @@ pub fn tidy_board(edit state: State, now: Moment) {
 
     saved = state.jobs.get(id) else panic("a job is never removed")
     var job = copy saved
-    tidy(state, edit job, now)
+    tidy(state, id, edit job, now)
     prove credit_for(job) == credit_for(saved)
     if job != saved { state.jobs.put(id, job) }
   }

@@ -84,6 +84,8 @@ pub fn Job.accepted_by(self, worker: Str) -> Offer {
 
 pub fn Job.is_live(self) -> Bool { @status is :open(_) | :held(_) | :reported(_) }
 
+pub fn Job.is_still_to_do(self) -> Bool { @status is :open(_) | :held(_) }
+
 fn Job.waited(self, now: Moment) -> Wait {
   // `now` is before `since` only if the machine's clock has been set back.
   if @status is :open(since) and now > since {

@@ -205,7 +205,8 @@ fn Run.post_due_chores(edit self, board: [Shown]) {
   (now, today) = (@house.now, @house.today())
   for at, chore in copy @house.chores {
     if not (chore.next_post is some(next_post) and next_post <= today) { continue }
-    id = board.first_where(shown => shown.chore == chore.id)?.id else panic("it wasn't posted")
+    id = board.last_where(shown => shown.chore == chore.id)?.id else panic("it wasn't posted")
+    expect not @house.jobs.any(job => job.id == id)
     planned = @planned_start(chore, chore.nearest_turn(today, -1))
     assign_at = now + 1h * chore.hours_until_urgent
     @house.jobs.push(Job { id, chore, start: planned, assign_at, since: now })

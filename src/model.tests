@@ -109,9 +109,14 @@ fn divide(pool: Int, weights: [Int]) -> List<Int> {
   parts
 }
 
+fn House.newest_job(self, chore: Str) -> Text? {
+  @jobs.last_where(job => job.chore.id == chore)?.id
+}
+
 // Takes an action that the server has accepted. `reward` is the one in its reply.
 pub fn House.act(edit self, at: Int, action: Action, member: Str, reward: Int) {
-  (now, today) = (@now, @today())
+  (now, today, tomorrow) = (@now, @today(), @day_in(1))
+  is_newest = @newest_job(@jobs[at].chore.id) == @jobs[at].id
   edit job = @jobs[at]
   match action {
     :claims => job.give_to(member, reward, now)
@@ -124,25 +129,27 @@ pub fn House.act(edit self, at: Int, action: Action, member: Str, reward: Int) {
     :confirms => {
       expect reward == job.reward()
       job.status = :confirmed
-      day_after = job.done_on?.plus_days(1) else panic("it was reported")
-      for edit chore in @chores {
-        if chore.id == job.chore.id { chore.next_post = chore.nearest_turn(day_after, 1) }
-      }
     }
+  }
+
+  for edit chore in @chores {
+    if chore.id != job.chore.id or not is_newest { continue }
+    if action is :reports { chore.next_post = chore.nearest_turn(tomorrow, 1) }
+    if action is :sends_back { chore.next_post = none }
   }
 }
 
-// Takes jobs back from those who are late or gone, and withdraws those of removed chores.
+// Takes jobs back from those who are late or gone, and withdraws those that have been replaced or
+// whose chores have been removed.
 pub fn House.take_back_jobs(edit self) {
   members = @current_people().map(person => person.id)
+  newest_jobs = @chores.filter_map(chore => @newest_job(chore.id))
   for edit job in @jobs {
     if job.status is :held and (job.is_late(@now) or not members.any(id => job.worker == id)) {
       job.drop(@now)
     }
 
-    if job.status is :open and not @chores.any(chore => chore.id == job.chore.id) {
-      job.status = :withdrawn
-    }
+    if job.status is :open and not newest_jobs.has(job.id) { job.status = :withdrawn }
   }
 }
 

@@ -1,6 +1,6 @@
 // Steps that the scenes share. A scene runs the real server on a simulated network, disk and clock,
 // and starts on Monday 2027-03-01, just after 09:00 UTC.
-import json
+import json { Json }
 import server/scenarios { Reply, TestClient, anonymous, as_user, move_clock, wait }
 import ./main
 
@@ -72,19 +72,46 @@ pub fn post_drains() -> Text {
   job_for(sam, "drains")
 }
 
-// The id of this chore's job on the board.
+// Adds a chore whose first day is March 1, waits for its job, and returns the chore's id.
+pub fn add_for_today(name: Str, effort: Int, every_days: Int) -> Text {
+  terms = json.object().put("name", name).put("effort", effort).put("every_days", every_days)
+  id = steward().post("/chores", terms.put("first_day", "2027-03-01").finish()).text_at("id")
+  pass(0s)
+  id
+}
+
+data Listed is Json { id: Text, name: Text, status: Text }
+data Board is Json { jobs: List<Listed> }
+
+fn board(asker: TestClient) -> List<Listed> {
+  json.try_decode<Board>(asker.get("/board").body)?.jobs else panic("that's not a board")
+}
+
+// The statuses of the jobs on the board. Each chore's go from its oldest to its newest.
+pub fn statuses(asker: TestClient) -> Text { board(asker).map(job => job.status).join(" ") }
+
+// The id of this chore's newest job on the board.
 pub fn job_for(asker: TestClient, name: Str) -> Text {
-  board = asker.get("/board")
-  board.text_at("{path_to(board, "jobs", name)}.id")
+  board(asker).last_where(job => job.name == name)?.id else panic("it has no job on the board")
 }
 
 pub fn act(member: TestClient, job: Str, action: Str) -> Reply {
   member.post("/jobs/{job}/{action}", "")
 }
 
-// The worker does this chore's job, and the judge confirms it.
-pub fn finish(worker: TestClient, judge: TestClient, name: Str) {
+// The worker claims this chore's job and reports it. Returns its id.
+pub fn report(worker: TestClient, name: Str) -> Text {
   job = job_for(worker, name)
   for action in ["claim", "done"] { expect act(worker, job, action).status() == 200 }
-  expect act(judge, job, "confirm").status() == 200
+  job
+}
+
+// The worker does this chore's job, and the judge confirms it.
+pub fn finish(worker: TestClient, judge: TestClient, name: Str) {
+  expect act(judge, report(worker, name), "confirm").status() == 200
+}
+
+pub fn earned_and_pending(member: TestClient) -> (Int, Int) {
+  own = member.get("/me/balance")
+  (own.int_at("earned"), own.int_at("pending"))
 }

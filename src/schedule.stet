@@ -24,6 +24,12 @@ fn post(edit state: State, edit tx: Tx, id: Str) {
   var chore = state.chores.get(id) else panic("a row that's due is there")
   today = calendar.of_house().day_of(tx.now)
 
+  // The newest job was sent back after its report had scheduled this turn.
+  if chore.newest is some(newest) and state.jobs.get(newest.job)?.is_still_to_do() == true {
+    chore.next_post = none
+    return state.chores.put(id, chore)
+  }
+
   // The house has moved to a time zone where that day hasn't begun.
   if chore.scheduled_for is some(turn) and today < turn {
     chore.schedule(turn)
@@ -48,7 +54,7 @@ fn post(edit state: State, edit tx: Tx, id: Str) {
 fn step_in(edit state: State, edit tx: Tx, id: Str) {
   var job = state.jobs.get(id) else panic("a row that's due is there")
   if job.is_out_of_time(tx.now) { job.release(tx.now) }
-  house.tidy(state, edit job, tx.now)
+  house.tidy(state, id, edit job, tx.now)
   if job.needs_assigning(tx.now) { assignment.assign(state, edit job, calendar.now_at(tx.now)) }
   state.jobs.put(id, job)
 }

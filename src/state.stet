@@ -25,7 +25,7 @@ pub data JobIndexes { live_for_chore: store.Index<Text>, deadlines: store.Due }
 
 pub JobIndexes is store.Indexes<Text, Job> {
   fn add_keys(edit self, _id: Text, job: Job) {
-    if job.is_live() { @live_for_chore.add_unique(job.chore) }
+    if job.is_live() { @live_for_chore.add(job.chore) }
     @deadlines.add(job.deadline())
   }
 }
@@ -45,6 +45,11 @@ pub State is store.Tables
 pub const database = saved_state.Database<State>.new()
 
 pub fn State.lives_here(self, member: Str) -> Bool { @residents.get(member)?.has_left() == false }
+
+// Whether this job is its chore's newest. None of a removed chore's jobs is.
+pub fn State.is_newest(self, id: Str, job: Job) -> Bool {
+  @chores.get(job.chore)?.newest is some(newest) and newest.job == id
+}
 
 pub fn State.live_jobs(self) -> List<(Text, Job)> {
   claim result.all_distinct(row => row.0)

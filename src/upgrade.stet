@@ -1,8 +1,9 @@
 // Bringing up to date what an earlier version saved. That version gave a chore one unfinished job
-// at a time, and didn't record it as the chore's newest.
+// at a time, didn't record it as the chore's newest, and scheduled nothing until it was confirmed.
 import server/rules
 import ./calendar
 import ./chore { Posting }
+import ./house
 import ./state { State, database }
 
 // Call this before serving. It leaves data that's up to date as it is.
@@ -29,4 +30,5 @@ fn record_as_newest(edit state: State, id: Str) {
   posted_on = calendar.of_house().day_of(job.posted_at)
   chore.newest = Posting { job: id, day: max(posted_on, chore.scheduled_for else posted_on) }
   state.chores.put(job.chore, chore)
+  house.schedule_if_reported(edit state, id, job)
 }

@@ -1,10 +1,13 @@
 import server/scenarios { move_clock, start }
 import ./main
-import ./scenes { act, log_in, pass, steward }
+import ./scenes { act, log_in, pass, statuses, steward }
 
 // A store's journal, as the version before `Chore.newest` wrote it in a scene. On March 1, Sam
 // added the daily Dishes, and Ann claimed them for 323.
 const held: [u8] = embed "old_houses/held.journal"
+
+// The same, after she had reported them that day.
+const reported: [u8] = embed "old_houses/reported.journal"
 
 // Starts today's server on that data, this long after 09:00 on March 1.
 fn with_old_house(journal: [u8], later: Duration, scene: fn()) {
@@ -35,5 +38,35 @@ test "nor is its turn posted again if the time zone moves west at the upgrade" w
     expect act(ann, job, "done").status() == 200 and act(sam, job, "confirm").status() == 200
     pass(12h)
     expect sam.get("/jobs").int_at("jobs.size") == 1
+  })
+}
+
+test "a chore that an earlier version left waiting on a report comes round again" with scenarios {
+  with_old_house(reported, 24h * 4, () => {
+    (sam, ann) = (steward(), log_in("ann"))
+    expect statuses(sam) == "reported open"
+    board = sam.get("/board")
+    expect board.int_at("jobs.1.starting_reward") == 323
+
+    // Neither a restart, a confirmation nor the next midnight adds a job.
+    start([])
+    expect act(sam, board.text_at("jobs.0.id"), "confirm").int_at("reward") == 323
+    expect scenes.earned_and_pending(ann) == (323, 0)
+    pass(24h)
+    expect statuses(sam) == "open"
+
+    _ = scenes.report(ann, "Dishes")
+    pass(14h)
+    expect statuses(sam) == "reported"
+    pass(1h)
+    expect statuses(sam) == "reported open"
+  })
+}
+
+test "but not before the day after that report" with scenarios {
+  with_old_house(reported, 14h, () => {
+    expect statuses(steward()) == "reported"
+    pass(1h)
+    expect statuses(steward()) == "reported open"
   })
 }
