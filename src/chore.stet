@@ -45,6 +45,10 @@ pub data Chore {
   scheduled_for: Date? = none,
 
   newest: Posting? = none,
+
+  // The id of the job that was newest when the chore was last learned from. Ids sort in the order
+  // of posting, even if the clock is set back.
+  newest_at_last_lesson: Text? = none,
 }
 
 pub fn Chore.schedule(edit self, turn: Date) {

@@ -35,12 +35,14 @@ pub fn confirm(edit state: State, id: Str, housemate: Str) {
   state.earned.put(key, (state.earned.get(key) else 0) + payment.reward)
 
   var chore = state.chores.get(job.chore) else return
-  if job.terms.effort == chore.terms.effort {
-    usual = learning.usual_markup(state.chores.all().values())
-    asked = markup_asked(job, payment.member, usual)
-    chore.value = learning.learn(chore.value, chore.terms.effort, asked, usual)
-    state.chores.put(job.chore, chore)
-  }
+  is_already_corrected = chore.newest_at_last_lesson is some(newest) and id <= newest
+  if is_already_corrected or job.terms.effort != chore.terms.effort { return }
+
+  usual = learning.usual_markup(state.chores.all().values())
+  asked = markup_asked(job, payment.member, usual)
+  chore.value = learning.learn(chore.value, chore.terms.effort, asked, usual)
+  chore.newest_at_last_lesson = chore.newest?.job
+  state.chores.put(job.chore, chore)
 }
 
 // Only the worker's own first claim counts, so dropping a job and waiting can't raise a value. A
