@@ -4,6 +4,7 @@ import json { Json }
 import server/http { Request, Response, SignedIn, Staff }
 import server/verbs { Verbs }
 import ./calendar { WhichMonth }
+import ./house
 import ./ledger { Balance, Statement }
 import ./points { Pool }
 import ./state { database }
@@ -20,6 +21,7 @@ fn set_pool(steward: Staff<Text>, request: Request, new: NewPool) -> Response {
   database.write(request, steward, (state, tx) => {
     month = calendar.of_house().day_of(tx.now).year_month()
     state.pools.put(month.first_day(), new.points)
+    house.reprice_todays_jobs(edit state, tx.now)
     http.empty(204)
   })
 }

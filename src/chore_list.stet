@@ -45,7 +45,7 @@ fn add(steward: Staff<Text>, request: Request, new: NewChore) -> Response {
     }
 
     // Starting tomorrow lets the steward finish the list before anything is priced. The first chore
-    // would otherwise be posted with the pool to itself.
+    // could otherwise be claimed while it had the pool to itself.
     today = calendar.of_house().day_of(tx.now)
     first_day = new.first_day else calendar.days_after(today, 1)
     error.check(
@@ -59,6 +59,7 @@ fn add(steward: Staff<Text>, request: Request, new: NewChore) -> Response {
     var chore = Chore { terms, first_day, value }
     chore.schedule(first_day)
     state.chores.insert(id, chore)
+    house.reprice_todays_jobs(edit state, tx.now)
     Created(view(id, chore)).respond()
   })
 }
@@ -82,6 +83,7 @@ fn change(steward: Staff<Text>, request: Request, id: Str, patch: http.Patch<Ter
     }
 
     state.chores.put(id, chore)
+    house.reprice_todays_jobs(edit state, tx.now)
     http.json_of(200, view(id, chore))
   })
 }
@@ -91,6 +93,7 @@ fn remove(steward: Staff<Text>, request: Request, id: Str) -> Response {
     if not state.chores.has(id) { fail error.not_found() }
     state.chores.remove(id)
     house.tidy_board(edit state, tx.now)
+    house.reprice_todays_jobs(edit state, tx.now)
     http.empty(204)
   })
 }

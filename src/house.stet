@@ -1,8 +1,11 @@
 // The changes that have to keep several tables in step.
 import error
+import ./calendar
+import ./chore { plan }
 import ./climb { Markup }
 import ./job { Job }
 import ./learning
+import ./ledger
 import ./state { State, credit_for }
 
 // Once a chore's newest job is reported, its next turn is the first after the day of that report.
@@ -70,6 +73,23 @@ pub fn tidy_board(edit state: State, now: Moment) {
     var job = copy saved
     tidy(state, id, edit job, now)
     prove credit_for(job) == credit_for(saved)
+    if job != saved { state.jobs.put(id, job) }
+  }
+}
+
+// Call this after a change to the chores or the pool. It gives each job that was posted today, and
+// that nobody has taken, the start that the plan now has for its chore today.
+pub fn reprice_todays_jobs(edit state: State, now: Moment) {
+  today = calendar.of_house().day_of(now)
+  month = today.year_month()
+  for turn in plan(state.chores.all().to_list(), month, ledger.pool_of(state, month)) {
+    if turn.day != today { continue }
+    id = state.chores.get(turn.chore)?.newest?.job else continue
+    saved = state.jobs.get(id) else panic("a job is never removed")
+    if calendar.of_house().day_of(saved.posted_at) != today { continue }
+
+    var job = copy saved
+    job.reprice_if_untaken(turn.starting_reward)
     if job != saved { state.jobs.put(id, job) }
   }
 }

@@ -106,6 +106,11 @@ pub fn Job.offer_to(self, member: Str, now: Moment) -> Offer {
     else climb.offer_after(@starting_reward, @waited(now), @terms.time_until_urgent())
 }
 
+// Gives it a new start, if it's open and nobody has ever taken it.
+pub fn Job.reprice_if_untaken(edit self, starting_reward: StartingReward) {
+  if @status is :open(_) and @accepted.is_empty() { @starting_reward = starting_reward }
+}
+
 pub fn Job.claim_for(edit self, member: Str, now: Moment) {
   claim succeeds == (old @status is :open(_) and now < old @assign_at)
   claim if succeeds {

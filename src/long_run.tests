@@ -69,23 +69,26 @@ fn Run.set_pool(edit self) {
   points = [7, 100, 1001, 10_000, 1_000_000_000][@dice.below(5)]
   expect @steward().put("/pool", json.object().put("points", points).finish()).status() == 204
   @house.pools.push((@house.month(), points))
+  @reprice_jobs()
 }
 
-fn Run.any_terms(edit self) -> Text {
-  json.object()
+fn Run.any_terms(edit self, first_day: Date? = none) -> Text {
+  terms = json.object()
     .put("name", "a chore")
     .put("effort", @dice.between(1, 9))
     .put("every_days", [1, 2, 7, 30][@dice.below(4)])
     .put("hours_until_urgent", [6, 24, 48][@dice.below(3)])
     .put("hours_to_finish", [3, 24, 72][@dice.below(3)])
-    .finish()
+  if first_day is some(date) { terms.put("first_day", "{date}").finish() } else { terms.finish() }
 }
 
 fn Run.add_chore(edit self) {
   if @house.chores.size == max_chores { return }
-  terms = @any_terms()
+  starts_today = @dice.chance(0.5)
+  terms = @any_terms(first_day: if starts_today { @house.today() } else { none })
   chore = json.decode<Chore>(@steward().post("/chores", terms).body)
-  @house.chores.push(Chore { ..chore, next_post: @house.day_in(1) })
+  @house.chores.push(Chore { ..chore, next_post: @house.day_in(if starts_today { 0 } else { 1 }) })
+  @reprice_jobs()
 }
 
 fn Run.change_chore(edit self) {
@@ -93,12 +96,14 @@ fn Run.change_chore(edit self) {
   (at, terms) = (@dice.below(@house.chores.size), @any_terms())
   changed = json.decode<Chore>(@steward().patch("/chores/{@house.chores[at].id}", terms).body)
   @house.change_chore(at, changed)
+  @reprice_jobs()
 }
 
 fn Run.remove_chore(edit self) {
   gone = @dice.choice(@house.chores) else return
   expect @steward().delete("/chores/{gone.id}").status() == 204
   @house.chores.retain(chore => chore.id != gone.id)
+  @reprice_jobs()
 }
 
 table route(action: Action) -> Str {
@@ -182,6 +187,10 @@ fn Run.have_event(edit self) {
     :new_pool => @set_pool()
   }
 
+  @settle()
+}
+
+fn Run.settle(edit self) {
   scenes.pass(0s)
   @house.now = clock()
 }
@@ -201,6 +210,16 @@ fn Run.planned_start(self, chore: Chore, turn_day: Date) -> Int {
     else panic("the turn isn't in the plan")
 }
 
+// Today's untaken jobs follow each of the steward's changes to the plan.
+fn Run.reprice_jobs(edit self) {
+  today = @house.today()
+  for at, job in copy @house.jobs {
+    if job.status is not :open or job.posted_on != today or not job.promised.is_empty() { continue }
+    chore = @house.chores.first_where(listed => listed.id == job.chore.id) else continue
+    if chore.has_turn_on(today) { @house.jobs[at].start = @planned_start(chore, today) }
+  }
+}
+
 fn Run.post_due_chores(edit self, board: [Shown]) {
   (now, today) = (@house.now, @house.today())
   for at, chore in copy @house.chores {
@@ -209,7 +228,7 @@ fn Run.post_due_chores(edit self, board: [Shown]) {
     expect not @house.jobs.any(job => job.id == id)
     planned = @planned_start(chore, chore.nearest_turn(today, -1))
     assign_at = now + 1h * chore.hours_until_urgent
-    @house.jobs.push(Job { id, chore, start: planned, assign_at, since: now })
+    @house.jobs.push(Job { id, chore, start: planned, posted_on: today, assign_at, since: now })
     @house.chores[at].next_post = none
   }
 }
@@ -253,6 +272,8 @@ test "the server agrees with a plain house through months of mixed events" (seed
     for _ in 0..3 {
       run.join()
       run.add_chore()
+      run.settle()
+      run.check_board()
     }
 
     while run.house.now < opened + day * 100 {

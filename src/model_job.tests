@@ -38,6 +38,7 @@ pub data Job {
   id: Text,
   chore: Chore,
   start: Int,
+  posted_on: Date,
   assign_at: Moment,
   since: Moment,  // when it was last put on the board, or in someone's hands
   status: Status = :open,
