@@ -15,6 +15,9 @@
 // - Someone keeps an urgent job from being assigned by claiming it again and again. `State.rules`
 //   rules that out.
 // - A chore gets cheaper for having been assigned. The claims on `house.confirm` rule that out.
+// - A chore waits for a confirmation, or has an open job that isn't its newest. `State.rules` rules
+//   those out.
+// - The steward changes the start of a job that someone has taken. `State.rules` rules that out.
 // - A turn is posted twice, or a replaced steward keeps the office. Only tests stop those, in
 //   schedule.tests and residents.tests.
 //

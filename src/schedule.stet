@@ -25,7 +25,7 @@ fn post(edit state: State, edit tx: Tx, id: Str) {
   today = calendar.of_house().day_of(tx.now)
 
   // The newest job was sent back after its report had scheduled this turn.
-  if chore.newest is some(newest) and state.jobs.get(newest.job)?.is_still_to_do() == true {
+  if state.has_job_to_do(chore) {
     chore.next_post = none
     return state.chores.put(id, chore)
   }

@@ -51,6 +51,12 @@ pub fn State.is_newest(self, id: Str, job: Job) -> Bool {
   @chores.get(job.chore)?.newest is some(newest) and newest.job == id
 }
 
+pub fn State.has_job_to_do(self, chore: Chore) -> Bool {
+  newest = chore.newest else return false
+  job = @jobs.get(newest.job) else panic("a job is never removed")
+  job.is_still_to_do()
+}
+
 pub fn State.live_jobs(self) -> List<(Text, Job)> {
   claim result.all_distinct(row => row.0)
   claim every (id, job) in result { identical(@jobs.row(id), some(job)) }
@@ -116,6 +122,14 @@ pub State is saved_state.Stored {
       tx.keeps_rule("a job is claimed only while it's open and not yet due", claims_are_in_time)
     proved require kept_leftovers
 
+    starts_are_fixed = jobs.all_changes(before.jobs, (_, was, now) => {
+      earlier = was else return true
+      earlier.accepted.is_empty() or now?.starting_reward == some(earlier.starting_reward)
+    })
+
+    kept_starts = tx.keeps_rule("a job that anyone has taken keeps its start", starts_are_fixed)
+    proved require kept_starts
+
     offers_are_fixed = jobs.all_changes(before.jobs, (_, was, now) => {
       earlier = was else return true
       later = now else return false
@@ -125,6 +139,14 @@ pub State is saved_state.Stored {
     kept_offers =
       tx.keeps_rule("the reward that a member took a job at never changes", offers_are_fixed)
     proved require kept_offers
+
+    only_newest_opens = after.opens_only_newest_jobs(before)
+    kept_newest = tx.keeps_rule("only a chore's newest job is open", only_newest_opens)
+    proved require kept_newest
+
+    chores_keep_coming = after.waits_only_for_work(before)
+    kept_coming = tx.keeps_rule("a chore never waits for a confirmation", chores_keep_coming)
+    proved require kept_coming
 
     stays_with_worker = jobs.all_changes(before.jobs, (_, was, now) => {
       earlier = was else return true
@@ -207,6 +229,39 @@ fn State.keeps_worker_safe(self, earlier: Status, later: Status, by: Str, now: M
     }
     :open(_) | :confirmed(_) | :withdrawn => true
   }
+}
+
+// A job is posted or reopened only as its chore's newest. It stays the newest until it's no longer
+// to do, and only a new job replaces it.
+fn State.opens_only_newest_jobs(self, before: State) -> Bool {
+  opens_as_newest = @jobs.all_changes(before.jobs, (id, was, now) => {
+    later = now else return true
+    earlier = was else return @is_newest(id, later)
+    is_reopened = later.status is :open(_) and earlier.status is not :open(_)
+    later.chore == earlier.chore and (not is_reopened or @is_newest(id, later))
+  })
+
+  opens_as_newest and @chores.all_changes(before.chores, (_, was, now) => {
+    (earlier, later) = (was else return true, now else return true)
+    if earlier.newest is none or later.newest == earlier.newest { return true }
+    not @has_job_to_do(earlier) and later.newest is some(posted) and not before.jobs.has(posted.job)
+  })
+}
+
+// A chore loses its next turn only while its newest job is to do, and has one as soon as it isn't.
+fn State.waits_only_for_work(self, before: State) -> Bool {
+  stops_for_work = @chores.all_changes(before.chores, (_, was, now) => {
+    later = now else return true
+    if later.next_post is not none or @has_job_to_do(later) { return true }
+    was is some(earlier) and earlier.next_post is none and earlier.newest == later.newest
+  })
+
+  stops_for_work and @jobs.all_changes(before.jobs, (id, was, now) => {
+    (earlier, later) = (was else return true, now else return true)
+    is_just_done = earlier.is_still_to_do() and not later.is_still_to_do()
+    if not (is_just_done and @is_newest(id, later)) { return true }
+    @chores.get(later.chore)?.next_post is not none
+  })
 }
 
 // Whether each total in `earned` has moved by just what its confirmed jobs have since `before`.

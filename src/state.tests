@@ -1,11 +1,26 @@
 // These tests break each rule in `State.rules` on purpose. The routes never do, so nothing else
 // would notice if a rule were weakened or removed.
-import ./chore { Terms }
+import ./chore { Posting, Terms }
 
 const first_day = Date { year: 2027, month: 3, day: 1 }
 
+const due = Moment.epoch() + 24h
+
+// The chore that these tests' jobs belong to.
+fn drains(newest: Str, next_post: Moment?) -> Chore {
+  terms = Terms { name: "drains", effort: 1, every_days: 7 }
+  Chore {
+    terms,
+    first_day,
+    value: 1000,
+    next_post,
+    newest: Posting { job: newest, day: first_day },
+  }
+}
+
 fn house() -> State {
   var state = State {}
+  state.chores.put("drains", drains("job", due))
   for name in ["ann", "bo"] {
     state.residents.put(name, Resident { name, moved_in: first_day })
   }
@@ -13,12 +28,16 @@ fn house() -> State {
   state
 }
 
-// Returns whether the rules let `user_id` make this edit.
-fn is_allowed(before: State, user_id: Str, make_edit: fn(edit State)) -> Bool {
+// Returns the name of the first rule that stops `user_id` from making this edit.
+fn refusal(before: State, user_id: Str, make_edit: fn(edit State)) -> Text? {
   var after = copy before, tx = saved_state.fake_tx(user_id, Moment.epoch())
   make_edit(edit after)
   saved_state.run_rules(before, after, edit tx)
-  tx.broken_rule is none
+  tx.broken_rule.map(broken => "{broken.text()}")
+}
+
+fn is_allowed(before: State, user_id: Str, make_edit: fn(edit State)) -> Bool {
+  refusal(before, user_id, make_edit) is none
 }
 
 test "everyone who has lived here stays on record" {
@@ -177,4 +196,70 @@ test "earnings are the sum of confirmed rewards" {
   _ = job.confirm("bo")
   expect not is_allowed(before, "bo", state => save(edit state, job, "ann", 208))
   expect not is_allowed(before, "bo", state => save(edit state, job, "bo", 104))
+}
+
+fn untaken() -> Job {
+  Job("drains", Terms { name: "drains", effort: 1, every_days: 7 }, 100, Moment.epoch())
+}
+
+test "a job that anyone has taken keeps its start" {
+  var before = house(), cheaper = untaken()
+  before.jobs.put("job", cheaper)
+  cheaper.reprice_if_untaken(99)
+  expect is_allowed(before, "bo", state => state.jobs.put("job", cheaper))
+
+  // Ann's reward differs too, so a later rule would also refuse this.
+  before.jobs.put("job", claimed_by_ann(0h))
+  cheaper.claim_for("ann", Moment.epoch())
+  expect refusal(before, "ann", state => state.jobs.put("job", cheaper))
+    == "a job that anyone has taken keeps its start"
+}
+
+fn post_newer(edit state: State) {
+  state.jobs.put("newer", untaken())
+  state.chores.put("drains", drains("newer", none))
+}
+
+test "only a chore's newest job is open" {
+  var before = house(), job = untaken()
+  before.jobs.put("job", job)
+  expect not is_allowed(before, "", post_newer)
+  expect not is_allowed(before, "", state => state.jobs.put("newer", untaken()))
+
+  job.claim_for("ann", Moment.epoch())
+  job.report_done("ann", first_day)
+  before.jobs.put("job", job)
+  expect is_allowed(before, "", post_newer)
+
+  post_newer(edit before)
+  job.send_back("bo", Moment.epoch())
+  before.jobs.put("job", job)
+  job.release(Moment.epoch())
+  expect not is_allowed(before, "ann", state => state.jobs.put("job", job))
+  job.withdraw_if_open()
+  expect is_allowed(before, "ann", state => state.jobs.put("job", job))
+
+  // Nor can an older job be made the newest again.
+  var newer = claimed_by_ann(0h)
+  newer.report_done("ann", first_day)
+  before.jobs.put("newer", newer)
+  expect not is_allowed(before, "", state => state.chores.put("drains", drains("job", due)))
+}
+
+test "a chore never waits for a confirmation" {
+  var before = house(), job = claimed_by_ann(1h)
+  before.jobs.put("job", job)
+  expect is_allowed(before, "", state => state.chores.put("drains", drains("job", none)))
+
+  before.chores.put("drains", drains("job", none))
+  job.report_done("ann", first_day)
+  expect not is_allowed(before, "ann", state => state.jobs.put("job", job))
+  expect is_allowed(before, "ann", state => {
+    state.jobs.put("job", job)
+    state.chores.put("drains", drains("job", due))
+  })
+
+  var reported = house()
+  reported.jobs.put("job", job)
+  expect not is_allowed(reported, "", state => state.chores.put("drains", drains("job", none)))
 }

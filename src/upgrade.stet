@@ -4,11 +4,13 @@ import server/rules
 import ./calendar
 import ./chore { Posting }
 import ./house
+import ./job { Job }
 import ./state { State, database }
 
 // Call this before serving. It leaves data that's up to date as it is.
 pub fn run() {
-  for id in unrecorded_jobs(database.state()) {
+  saved = database.state()
+  for (id, _) in saved.live_jobs().filter(((_, job)) => is_unrecorded(saved, job)) {
     database.change(rules.no_caller(), (state, tx) => {
       tx.allow_when_full()
       record_as_newest(edit state, id)
@@ -16,15 +18,14 @@ pub fn run() {
   }
 }
 
-fn unrecorded_jobs(state: State) -> List<Text> {
-  state.live_jobs()
-    .filter(((_, job)) => state.chores.get(job.chore) is some(chore) and chore.newest is none)
-    .map(((id, _)) => id)
+fn is_unrecorded(state: State, job: Job) -> Bool {
+  job.is_live() and state.chores.get(job.chore) is some(chore) and chore.newest is none
 }
 
 fn record_as_newest(edit state: State, id: Str) {
   job = state.jobs.get(id) else panic("a job is never removed")
-  var chore = state.chores.get(job.chore) else panic("nothing else runs during an upgrade")
+  if not is_unrecorded(state, job) { panic("nothing else runs during an upgrade") }
+  var chore = state.chores.get(job.chore) else panic("an unrecorded job has a chore")
 
   // The time zone may have moved west since it was posted.
   posted_on = calendar.of_house().day_of(job.posted_at)
