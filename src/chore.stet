@@ -59,6 +59,12 @@ pub fn Chore.schedule(edit self, turn: Date) {
 // Schedules the first turn after `day`, but never one that the newest job has already covered, as
 // it may have if the house's date has gone back.
 pub fn Chore.schedule_after(edit self, day: Date) {
+  claim @scheduled_for is some(turn)
+    and is_uncovered_turn(old self, turn, day)
+    and every other: Date {
+      if other < turn { not is_uncovered_turn(old self, other, day) }
+    }
+
   @schedule(@turn_after(max(day, @newest?.day else day)))
 }
 
@@ -83,6 +89,10 @@ pub data PlannedTurn { chore: Text, day: Date, value: Value, starting_reward: In
 spec fn is_due(chore: Chore, day: Date) -> Bool {
   elapsed = time.epoch_day(day) - time.epoch_day(chore.first_day)
   elapsed >= 0 and elapsed % chore.terms.every_days == 0
+}
+
+spec fn is_uncovered_turn(chore: Chore, turn: Date, after: Date) -> Bool {
+  is_due(chore, turn) and turn > after and not (chore.newest is some(newest) and turn <= newest.day)
 }
 
 // A turn for each chore on each of these days that it's due, at its value, and no others.

@@ -30,6 +30,20 @@ pub fn confirm(edit state: State, id: Str, housemate: Str) {
     value_of(state, done.chore) == value_of(old state, done.chore)
   }
 
+  // A change of value marks all the jobs so far as corrected, and none of those changes it again.
+  claim if (old state).jobs.row(id) is some(done)
+      and (old state).chores.row(done.chore) is some(earlier)
+      and value_of(state, done.chore) != earlier.value {
+    not (earlier.newest_at_last_lesson is some(newest) and id <= newest)
+      and state.chores.row(done.chore)?.newest_at_last_lesson == earlier.newest?.job
+  }
+
+  // Confirming neither brings a turn forward nor adds one.
+  claim every chore: Text {
+    state.chores.row(chore)?.next_post == (old state).chores.row(chore)?.next_post
+      and state.chores.row(chore)?.scheduled_for == (old state).chores.row(chore)?.scheduled_for
+  }
+
   var job = error.found(state.jobs.get(id))
   payment = job.confirm(housemate)
   state.jobs.put(id, job)

@@ -108,6 +108,8 @@ pub fn Job.offer_to(self, member: Str, now: Moment) -> Offer {
 
 // Gives it a new start, if it's open and nobody has ever taken it.
 pub fn Job.reprice_if_untaken(edit self, starting_reward: StartingReward) {
+  claim identical(self, Job { ..old self, starting_reward: @starting_reward })
+
   if @status is :open(_) and @accepted.is_empty() { @starting_reward = starting_reward }
 }
 
