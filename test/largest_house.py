@@ -75,6 +75,23 @@ def fill_board(steward):
     raise AssertionError("not every chore was posted")
 
 
+def check_starts(steward):
+    turns = call(steward, "GET", "/plan")["turns"]
+    planned = {turn["chore"]: turn["starting_reward"] for turn in turns if turn["day"] == day(0)}
+    jobs = call(steward, "GET", "/board")["jobs"]
+    assert {job["chore"]: job["starting_reward"] for job in jobs} == planned
+
+
+def reprice_board(steward, chore):
+    """Each of these changes gives every job on the board a new start."""
+    check_starts(steward)
+    for points in (POOL // 2, POOL):
+        call(steward, "PUT", "/pool", {"points": points}, 204)
+        check_starts(steward)
+    call(steward, "PATCH", f"/chores/{chore}", {"effort": 100})
+    check_starts(steward)
+
+
 def do_job(steward, member, job):
     reward = call(member, "POST", f"/jobs/{job['id']}/claim")["reward"]
     call(member, "POST", f"/jobs/{job['id']}/done")
@@ -89,6 +106,7 @@ def main():
         members, jobs = fill_house(steward), fill_board(steward)
         turns = call(steward, "GET", f"/plan?month={day(31)[:7]}")["turns"]
         assert sum(turn["starting_reward"] for turn in turns) == POOL
+        reprice_board(steward, jobs[0]["chore"])
         with ThreadPoolExecutor(8) as threads:
             promised = sum(threads.map(lambda pair: do_job(steward, *pair), zip(members, jobs)))
 
