@@ -7,7 +7,7 @@ A job board for one cooperative house, as a JSON service over HTTP. A chore's re
     stet build
     STEWARD_NAME=sam STEWARD_PASSWORD='a long password' TIME_ZONE=UTC tmp/main
 
-The steward's account is made at the first start. Set `TIME_ZONE` to the house's, such as `Europe/Berlin`. `HOST`, `PORT` and `DATA` default to 127.0.0.1, 8080 and the folder data/.
+The steward's account is made at the first start. Set `TIME_ZONE` to the house's, such as `Europe/Berlin`. `HOST`, `PORT` and `DATA` default to 127.0.0.1, 8080 and the folder data/. It opens an earlier version's data, but going back to that version takes a backup.
 
 In another shell, Sam invites Ann and adds two chores. Ann does one, and Sam confirms it.
 
@@ -31,12 +31,14 @@ api $sam /balances
 
 ## How it works
 
-- **Posting.** A chore goes on the board as a job at midnight, every `every_days` from its `first_day`. It has one job at a time, so the next waits until the last is confirmed.
+- **Posting.** A chore goes on the board as a job at midnight, every `every_days` from its `first_day`. It waits while its newest job is open or held. Once that's reported done, its next turn is the first after that day, confirmed or not.
+- **Confirming.** Reported jobs stay on the board, and count as pending, until a housemate judges them, in any order. One that's sent back returns to its worker. If a newer job has replaced it, it never reopens: it's withdrawn, and pays nothing, if its worker drops it, runs out of time or moves out.
 - **Climbing.** The reward rises evenly to three times its start over `hours_until_urgent`. It stands still while someone holds the job.
 - **Claiming.** A claim fixes your reward, and gives you `hours_to_finish`. Running out of time counts as a drop. If you get a dropped job back, it's at your first reward.
 - **Leftovers.** A job that's open `hours_until_urgent` after posting goes to the member at home whose balance, with their pending work, is lowest. If they drop it or run out of time, they're passed over until the others at home have been assigned it as often.
-- **Learning.** A chore's value begins at the steward's guess of its `effort`. Each confirmed job raises it if the reward had to climb further than is usual in the house, and lowers it if it climbed less. A job that had to be assigned never lowers it.
+- **Learning.** A chore's value begins at the steward's guess of its `effort`. Each confirmed job raises it if the reward had to climb further than is usual in the house, and lowers it if it climbed less. A job that had to be assigned never lowers it. A job teaches nothing if another of its chore's jobs has been learned from since it was posted.
 - **The pool.** The values are rescaled so that the month's planned turns start at exactly the pool, which is 10,000 points until the steward sets it. A job takes its start from the plan as it stands when it's posted.
+- **Repricing.** When the steward adds, changes or removes a chore, or sets the pool, each open job that was posted today and has never been taken gets the start that the plan now gives its chore for today. A job that's taken before the list is finished keeps its price, as does one from an earlier day, so the starts that are really posted needn't add up to the pool.
 - **Balances.** The same pool is shared out by days at home. A balance is the points earned that month less that share.
 
 ## Routes
@@ -48,7 +50,7 @@ All but the first two need `Authorization: Bearer TOKEN`. Those marked † take 
 | `POST /login` | anyone | Takes `name` and `password`, and returns a `token` |
 | `POST /join` | anyone | The same for a newcomer, with an `invitation` |
 | `POST /logout` | members | Ends the session |
-| `GET /board` | members | Unfinished jobs. An open one's `reward` is what you'd get now |
+| `GET /board` | members | Open, held and reported jobs, with each chore's oldest first. An open one's `reward` is what you'd get now |
 | `GET /jobs`, `GET /jobs/:id` | members | All jobs, newest first. Page with `?limit=` and `?from=`, which takes the last page's `next` |
 | `POST /jobs/:id/claim` | members | Takes an open job |
 | `POST /jobs/:id/drop`, `…/done` | its holder | Gives it up, or reports it done |
@@ -67,19 +69,23 @@ All but the first two need `Authorization: Bearer TOKEN`. Those marked † take 
 
 ## What's proved, and what's tested
 
-The proofs trust the library's store, sign-in, dates and division of points. They take the time and the house's day as given, and cover calls that don't panic. The first four rows hold for every route and timer.
+The proofs trust the library's store, sign-in, dates and division of points. They take the time and the house's day as given, and cover calls that don't panic. The first six rows hold for every route and timer.
 
 | Proved | Where the proof stops, and tests take over |
 |-|-|
-| The reward at which you first took a job never changes, even if you drop it and get it back, and it's what you're paid. | That the routes and replies show that reward. |
+| The reward at which you first took a job never changes, even if you drop it and get it back, and it's what you're paid. Once anyone has taken a job, its start never changes. | That the routes and replies show that reward. |
 | Only you can claim a job for yourself, at the reward that's on offer to you at that moment. Nobody can claim one that's due to be assigned. | That it falls due `hours_until_urgent` after posting. |
 | A job that you hold stays yours until you drop it, report it, run out of time or move out, and only you can report it. Only someone who lives here is given a job. | That your time is `hours_to_finish`, and that a late holder or a leaver does lose the job. |
 | A job is confirmed once, after it's reported, by a current member other than its worker. Every change keeps each member's earnings for a month in step with their confirmed rewards. Nobody leaves the record, and their days of moving in and out never change once set. | That the right days are recorded for a report, a move or an absence. Crashes, disk faults, and members who act at once. |
-| An assignment records the reward that's on offer to you. That's your first reward if you've had the job before, and otherwise it's within the job's climb. A longer wait never lowers a reward, which goes from its start to three times that (or from 0 to 2). | Measuring the wait, and that the climb is even. |
+| A job is posted or reopened only as its chore's newest, and isn't replaced while it's open or held. | That an older job is withdrawn when its worker loses it, and that a chore saved by an earlier version learns which job is its newest. |
+| A chore stops only while its newest job is open or held, and has a next turn as soon as that job is reported. | That the turn is counted from the day of the report, and is posted on time. Restarting a chore that an earlier version left waiting. |
+| The next turn after a given day is the first that's due after both that day and the one on which the newest job was posted. Confirming a job moves no chore's next turn. | Recording the day of posting, and so that no turn is posted twice. |
+| Giving a job a new start changes nothing else about it. | Which untaken jobs get one, and that it's the plan's. |
+| An assignment records the reward that's on offer to you. That's your first reward if you've had the job before, and otherwise it's within the job's climb. From the same start, a longer wait never lowers a reward, which goes from its start to three times that (or from 0 to 2). | Measuring the wait, and that the climb is even. |
 | A month's balances list, once each, everyone on record who was at home for a day of it or has points in it. Their days at home, earnings and pending points are those of the stored rows, and a balance is earnings less the share. Everyone with earnings is on record, so no confirmed work is left out. | That the routes ask for the right month, and show you your own row. |
 | Shares add up exactly to the pool, each within a point of its exact proportion by days at home. The pool is the last one stored for that month or before. Someone with no days at home owes nothing, and if that's everyone, the pool is 0. | Who gets the points left over by rounding, and that a new pool is stored for the current month. |
 | A month's plan has every turn that's due in it, and no others. If it has any, their starting rewards add up exactly to the pool, in proportion to the chores' values. | Posting them once, on time and at those rewards. |
-| A quicker claim than usual never raises a chore's value, and a slower one never lowers it. Confirming a job that had to be assigned never lowers it, and confirming one that was posted at another `effort` leaves it alone. | Which claim is learned from, what counts as usual, the value that a new `effort` gives, and that values move and settle at what the house asks. |
+| A quicker claim than usual never raises a chore's value, and a slower one never lowers it. Confirming a job that had to be assigned never lowers it, and confirming one that was posted at another `effort` leaves it alone. A confirmation that changes a value notes the chore's newest job, and while that note stands, no job up to that one changes the value. | That jobs' ids are in the order of posting, which claim is learned from, what counts as usual, the value that a new `effort` gives, and that values move and settle at what the house asks. |
 | An urgent job's assignee lives here, is at home, and is the furthest behind of those at home who have been assigned it least. There's one whenever anyone is at home. Who's at home and how far behind come from the stored rows, and a job whose time has run out counts for nobody. | Counting those assignments, breaking a tie, and handing the job over on time. |
 
 These are only tested:
@@ -87,6 +93,9 @@ These are only tested:
 - **The rules together.** src/long_run.tests runs the real server through 100 days of random claims, drops, timeouts, absences, moves, pools, changed chores and crashes, from up to 128 seeds. After each event, the board, every assignment and the balances have to match a plain model. The model takes each turn's start from the server's plan, so it doesn't check what's learned.
 - **Settling.** src/settling.tests runs the server for 32 weeks, with assignments and skipped turns.
 - **Access.** Who may use each route, that a leaver may use none, that there's one steward, that a stranger can't tell who lives here, and that invitation codes and passwords reach neither the log nor the disk.
-- **Size.** test/largest_house.py runs the built server with 500 members and 200 chores. It doesn't wait for an assignment.
+- **Size.** test/largest_house.py runs the built server with 500 members and 200 chores, and reprices the whole board. It doesn't wait for an assignment, or build up unconfirmed work.
+- **Old data.** src/upgrade.tests starts the server on journals that the previous version wrote.
 
-NOTES.md has the open questions and the smaller rules.
+Nothing limits how much work can await confirmation, but the board and the balances read all of it. Measured by hand, 73,000 reported jobs (200 daily chores, unconfirmed for a year) take half a second to list. At five times that, both routes pass a request's memory limit and answer 507, though jobs can still be found through `GET /jobs` and confirmed.
+
+NOTES.md has the smaller rules.
