@@ -27,9 +27,9 @@ fn record_as_newest(edit state: State, id: Str) {
   if not is_unrecorded(state, job) { panic("nothing else runs during an upgrade") }
   var chore = state.chores.get(job.chore) else panic("an unrecorded job has a chore")
 
-  // The time zone may have moved west since it was posted.
-  posted_on = calendar.of_house().day_of(job.posted_at)
-  chore.newest = Posting { job: id, day: max(posted_on, chore.scheduled_for else posted_on) }
+  // The stored day comes first, since the time zone may have moved since the job was posted.
+  day = chore.scheduled_for else calendar.of_house().day_of(job.posted_at)
+  chore.newest = Posting { job: id, day }
   state.chores.put(job.chore, chore)
   house.schedule_if_reported(edit state, id, job)
 }

@@ -9,6 +9,9 @@ const held: [u8] = embed "old_houses/held.journal"
 // The same, after she had reported them that day.
 const reported: [u8] = embed "old_houses/reported.journal"
 
+// The same again, but with the chore added at 12:00 UTC and not at 09:00.
+const reported_at_noon: [u8] = embed "old_houses/reported_at_noon.journal"
+
 // Starts today's server on that data, this long after 09:00 on March 1.
 fn with_old_house(journal: [u8], later: Duration, scene: fn()) {
   scenarios.run(main.main, autostart: false, files: [("data/state.1", journal)], () => {
@@ -67,6 +70,16 @@ test "but not before the day after that report" with scenarios {
   with_old_house(reported, 14h, () => {
     expect statuses(steward()) == "reported"
     pass(1h)
+    expect statuses(steward()) == "reported open"
+  })
+}
+
+test "and no turn is skipped if the time zone moves east at the upgrade" with scenarios {
+  // The job was posted on March 1 in the old zone, at what's March 2 in the new one.
+  scenarios.run(main.main, autostart: false, files: [("data/state.1", reported_at_noon)], () => {
+    move_clock(4h)
+    start(["TIME_ZONE=Pacific/Kiritimati"])
+    pass(0s)
     expect statuses(steward()) == "reported open"
   })
 }
