@@ -4,7 +4,7 @@ A *chore* is something that keeps needing to be done. Each time that it comes ro
 
 ## Open questions
 
-None.
+- While the house's date is back in a closed month, which month's standings decide who gets a leftover? The ticket doesn't say. We use the first month after the closed ones, since that's where the work will count, and where a cleared member has started afresh. Who's at home still goes by the house's date.
 
 ## Rules that must always hold
 
@@ -20,6 +20,9 @@ None.
 10. A chore never waits for a confirmation.
 11. Only a chore's newest job is ever open.
 12. Once anyone has taken a job, nothing that the steward does changes its start or their reward.
+13. In every month the standings add up to exactly 0, and so does what's carried forward.
+14. Once a month is closed, nothing in its balances ever changes.
+15. What I carry out of one month is exactly what I bring into the next.
 
 ## Other rules
 
@@ -31,7 +34,13 @@ None.
 - A chore that an earlier version left waiting on a reported job comes round again when the server starts.
 - When the steward adds, changes or removes a chore, or sets the pool, each open job that was posted today and has never been taken gets the start that the plan now gives its chore for today, if it gives one. Its other terms, its wait and the moment when it's urgent stay.
 - The plan's starts add up to the pool. The starts that are really posted needn't, and nor need payouts.
-- Each month stands alone, and one with nobody at home has a pool of 0.
+- A month with nobody at home has a pool of 0, and each member's fair share in it is what they earned.
+- Standings run from the month in which the house opened, which is the earliest in which anyone moved in. An earlier month is never closed.
+- Members who have moved out by a month's last day, and those whom the steward clears, carry 0. The total of their standings is divided among the other listed members by days at home, or equally if none of them has any. A negative total is divided as if positive, and then subtracted.
+- Furthest behind means the lowest standing this month, plus all of that member's pending work, from whichever month.
+- Only the steward closes a month, and never reopens one. Months close in order, once they've ended and all the work reported in them has been judged.
+- Marking days away or home is refused whole if any of them is in a closed month. Someone who may not mark those days at all gets 403, and days that are too far off get 400.
+- If the house's date goes back into a closed month, or to before one, any report, joining, moving out or new pool is recorded as of the first day after the closed months. A held job is pending in that day's month. `?month=` still defaults to the month of the house's date.
 - A reward stops at three times its start.
 - A drop binds that job only, and not the chore's next turn.
 - An assignment can be refused without penalty, and members are trusted about today's absence.
@@ -51,7 +60,7 @@ None.
 - Learning never takes a chore's value below a tenth of its effort.
 - Removing a chore withdraws its open job. Someone who has taken the job can still finish it and be paid.
 - The steward owes a share like anyone else. The day of joining is a day at home, and the day of moving out isn't.
-- A leaver's held jobs go back on the board, unless a newer job has replaced them, and their reported work can still be confirmed. Their name stays taken. They're in the balances of any month in which they lived here or have points.
+- A leaver's held jobs go back on the board, unless a newer job has replaced them, and their reported work can still be confirmed. Their name stays taken. They're in the balances of any month in which they lived here, have points or bring points forward.
 - A steward has to hand over before moving out, and a handover withdraws all invitations.
 - Passwords can't be changed or reset. A member who loses theirs is moved out and invited under a new name. A lost steward is replaced by starting the server with a new `STEWARD_NAME`, which is a handover too, even in a full house. The old steward stays a member until they're moved out.
 - A house has at most 500 members, 500 unused invitations and 200 chores. Days away are within 731 days of today, and a chore's first day within the next 366.
