@@ -6,6 +6,7 @@ import ./calendar { Now }
 import ./facts
 import ./job { Job }
 import ./points { Pool }
+import ./standings
 import ./state { Resident, State }
 
 const default_pool: Pool = 10_000
@@ -44,11 +45,11 @@ pub data Balance is Json {
   earned: Int,
   pending: Int,  // the rewards of jobs that they've taken and that aren't confirmed yet
   balance: Int,
+  fair_share: Int,  // their part of what the house has earned, where `share` is of the pool
 }
 
-fn Balance.with_share(self, share: Int) -> Balance {
-  Balance { ..self, share, balance: @earned - share }
-}
+// What the stored rows say of one member's month, before anything is divided.
+data Entry { member: Text, name: Text, days_at_home: Size, earned: Int, pending: Int }
 
 pub data Statement is Json { month: YearMonth, pool: Int, balances: List<Balance> }
 
@@ -105,31 +106,53 @@ pub fn statement(state: State, month: YearMonth, now: Now) -> Statement {
     balance.share >= 0 and (balance.days_at_home > 0 or balance.share == 0)
   }
 
-  unshared = balances_before_sharing(state, month, now)
-  pool = pool_of(state, month)
-  shares = points.divide(pool, unshared.map(balance => Int(balance.days_at_home)))
-    else return Statement { month, pool: 0, balances: unshared }
+  entries = entries_for(state, month, now)
+  days = entries.map(entry => Int(entry.days_at_home))
+  pool = if days.sum() == 0 { 0 } else { Int(pool_of(state, month)) }
+  shares = points.divide(pool, days) else List.filled(entries.size, 0)
+  fair_shares = standings.fair_shares(entries.map(entry => entry.earned), days)
 
-  balances = List.filled_by(unshared.size, at => unshared[at].with_share(shares[at]))
+  balances = List.filled_by(entries.size, at => Balance {
+    member: entries[at].member,
+    name: entries[at].name,
+    days_at_home: entries[at].days_at_home,
+    share: shares[at],
+    earned: entries[at].earned,
+    pending: entries[at].pending,
+    balance: entries[at].earned - shares[at],
+    fair_share: fair_shares[at],
+  })
+
   Statement { month, pool, balances }
 }
 
-fn balances_before_sharing(state: State, month: YearMonth, now: Now) -> List<Balance> {
-  claim lists_the_house(result, state, month, now)
-  claim every row in result { row.share == 0 and is_true_to_record(row, state, month, now) }
+fn entries_for(state: State, month: YearMonth, now: Now) -> List<Entry> {
+  claim result.all_distinct(entry => entry.member)
+  claim every (member, _) in state.residents.entries() {
+    if has_part_in(state, member, month, now) {
+      any entry in result { entry.member == member }
+    }
+  }
+
+  claim every entry in result {
+    state.residents.row(entry.member)?.name == some(entry.name)
+      and entry.days_at_home == facts.days_at_home(state, entry.member, month)
+      and entry.earned == facts.earned(state, entry.member, month)
+      and entry.pending == facts.pending(state, entry.member, month, now)
+  }
 
   days = calendar.days_of(month)
   all_pending = pending_by_member(state, month, now)
   residents = state.residents.all().to_list()
-  var balances = List<Balance>()
+  var entries = List<Entry>()
   for at, (member, resident) in residents {
-    invariant every row in balances {
-      every i in at..residents.size { row.member != residents[i].0 }
+    invariant every entry in entries {
+      every i in at..residents.size { entry.member != residents[i].0 }
     }
 
     invariant every (done, _) in residents[..at] {
       if has_part_in(state, done, month, now) {
-        any row in balances { row.member == done }
+        any entry in entries { entry.member == done }
       }
     }
 
@@ -143,18 +166,10 @@ fn balances_before_sharing(state: State, month: YearMonth, now: Now) -> List<Bal
       continue
     }
 
-    balances.push(Balance {
-      member,
-      name: resident.name,
-      days_at_home,
-      share: 0,
-      earned,
-      pending,
-      balance: earned,
-    })
+    entries.push(Entry { member, name: resident.name, days_at_home, earned, pending })
   }
 
-  balances
+  entries
 }
 
 fn pending_by_member(state: State, month: YearMonth, now: Now) -> Map<Text, Int> {

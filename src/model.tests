@@ -70,6 +70,7 @@ pub data Row is Json {
   earned: Int = 0,
   pending: Int = 0,
   balance: Int = 0,
+  fair_share: Int = 0,
 }
 
 pub fn House.balances(self, month: YearMonth) -> List<Row> {
@@ -90,10 +91,13 @@ pub fn House.balances(self, month: YearMonth) -> List<Row> {
     if days.any(day => person.lives_here(day)) or row.earned + row.pending > 0 { rows.push(row) }
   }
 
-  shares = divide(@pool(month), rows.map(row => row.days_at_home))
+  weights = rows.map(row => row.days_at_home)
+  shares = divide(@pool(month), weights)
+  fair_shares = divide(rows.sum(row => row.earned), weights)
   for at, edit row in rows {
     row.share = shares[at]
     row.balance = row.earned - row.share
+    row.fair_share = if weights.sum() == 0 { row.earned } else { fair_shares[at] }
   }
 
   rows

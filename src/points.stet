@@ -11,16 +11,18 @@ pub spec fn is_proportional(part: Int, total: Int, weight: Int, all_weights: Int
   (part - 1) * all_weights < total * weight < (part + 1) * all_weights
 }
 
-// Divides the pool in proportion to the weights. Returns none if they're all 0.
-pub fn divide(pool: Pool, weights: [Int]) -> List<Int>? {
+// Divides the total in proportion to the weights. Returns none if they're all 0.
+pub fn divide(total: Int, weights: [Int]) -> List<Int>? {
   require every weight in weights { weight >= 0 }
   claim (result is none) == (weights.sum() == 0)
-  claim if result is some(parts) { parts.size == weights.size and parts.sum() == pool }
+  claim if result is some(parts) { parts.size == weights.size and parts.sum() == total }
   claim if result is some(parts) {
-    every at in 0..weights.size { is_proportional(parts[at], pool, weights[at], weights.sum()) }
+    every at in 0..weights.size {
+      is_proportional(parts[at], total, weights[at], weights.sum())
+    }
   }
 
-  parts = try WholeAmount.units(pool).split_by_weights(weights)
+  parts = try WholeAmount.units(total).split_by_weights(weights)
   parts.map(part => part.units)
 }
 

@@ -111,6 +111,35 @@ pub fn finish(worker: TestClient, judge: TestClient, name: Str) {
   expect act(judge, report(worker, name), "confirm").status() == 200
 }
 
+// Sam, Ann and Bo share a pool of 900, and it all goes on the Drains, which come round on March 1,
+// April 1 and May 2. This ends a day after the first is posted, when it's worth 1,800.
+pub fn with_three_and_drains(scene: fn()) {
+  with_server(() => {
+    for name in ["ann", "bo"] { _ = housemate(name) }
+    expect steward().put("/pool", `{"points":900}`).status() == 204
+    _ = add_for_today("Drains", 5, 31)
+    pass(24h)
+    scene()
+  })
+}
+
+// The same, once Ann has done that job and Bo has confirmed it.
+pub fn with_drains_done(scene: fn()) {
+  with_three_and_drains(() => {
+    finish(log_in("ann"), log_in("bo"), "Drains")
+    scene()
+  })
+}
+
+// One figure from each row of a month's balances.
+pub fn column(month: Str, figure: Str) -> List<Int> {
+  statement = steward().get("/balances?month={month}")
+  List.filled_by(
+    statement.int_at("balances.size"),
+    at => statement.int_at("balances.{at}.{figure}"),
+  )
+}
+
 pub fn earned_and_pending(member: TestClient) -> (Int, Int) {
   own = member.get("/me/balance")
   (own.int_at("earned"), own.int_at("pending"))
