@@ -32,6 +32,8 @@ pub fn days_after(day: Date, count: Int) -> Date {
   day.plus_days(count) else panic("the clock is nowhere near the year 9999")
 }
 
+pub const first_month = YearMonth { year: 0, month: 1 }
+
 pub fn days_of(month: YearMonth) -> List<Date> {
   claim result.size == time.days_in_month(month.year, month.month)
   claim every at, day in result { day.year_month() == month and day.day == at + 1 }

@@ -4,7 +4,7 @@ import json { Json }
 import time { Date, YearMonth }
 import ./calendar { Now }
 import ./facts
-import ./job { Job }
+import ./pending { Pending }
 import ./points { Pool }
 import ./standings
 import ./state { Resident, State }
@@ -46,10 +46,21 @@ pub data Balance is Json {
   pending: Int,  // the rewards of jobs that they've taken and that aren't confirmed yet
   balance: Int,
   fair_share: Int,  // their part of what the house has earned, where `share` is of the pool
+  brought_forward: Int,
+  standing: Int,
+  carried_forward: Int,
 }
 
 // What the stored rows say of one member's month, before anything is divided.
-data Entry { member: Text, name: Text, days_at_home: Size, earned: Int, pending: Int }
+data Entry {
+  member: Text,
+  name: Text,
+  days_at_home: Size,
+  earned: Int,
+  pending: Int,
+  brought_forward: Int,
+  starts_afresh: Bool,
+}
 
 pub data Statement is Json { month: YearMonth, pool: Int, balances: List<Balance> }
 
@@ -58,7 +69,7 @@ spec fn total_days(balances: [Balance]) -> Int { balances.sum(balance => balance
 // Nobody is listed twice, and nobody on record is left out who was at home or has points.
 spec fn lists_the_house(balances: [Balance], state: State, month: YearMonth, now: Now) -> Bool {
   has_no_repeats(balances) and every (member, _) in state.residents.entries() {
-    if has_part_in(state, member, month, now) {
+    if has_part_in(state, member, month, facts.pending(state, member, month, now)) {
       any row in balances { row.member == member }
     }
   }
@@ -70,10 +81,10 @@ spec fn has_no_repeats(balances: [Balance]) -> Bool {
   }
 }
 
-spec fn has_part_in(state: State, member: Text, month: YearMonth, now: Now) -> Bool {
+spec fn has_part_in(state: State, member: Text, month: YearMonth, pending: Int) -> Bool {
   facts.days_at_home(state, member, month) > 0
     or facts.earned(state, member, month) != 0
-    or facts.pending(state, member, month, now) != 0
+    or pending != 0
 }
 
 spec fn is_true_to_record(row: Balance, state: State, month: YearMonth, now: Now) -> Bool {
@@ -84,7 +95,8 @@ spec fn is_true_to_record(row: Balance, state: State, month: YearMonth, now: Now
     and row.balance == row.earned - row.share
 }
 
-// Has a balance for everyone who lives here for any of the month, or has points in it.
+// Has a balance for everyone who lives here for any of the month, or has points in it, or brings
+// any into it.
 pub fn statement(state: State, month: YearMonth, now: Now) -> Statement {
   claim result.balances.sum(balance => balance.share) == result.pool
   claim if total_days(result.balances) > 0 {
@@ -106,11 +118,54 @@ pub fn statement(state: State, month: YearMonth, now: Now) -> Statement {
     balance.share >= 0 and (balance.days_at_home > 0 or balance.share == 0)
   }
 
-  entries = entries_for(state, month, now)
+  pending = Pending(state, now)
+  work_out(state, month, pending, brought_into(state, month, pending))
+}
+
+// What each member carries out of the month before this one.
+fn brought_into(state: State, month: YearMonth, pending: Pending) -> Map<Text, Int> {
+  var brought = Map<Text, Int>(), since = calendar.first_month
+  while next_busy_month(state, since, brought) is some(busy) and busy < month {
+    brought = carried_by_member(work_out(state, busy, pending, brought).balances)
+    since = busy.plus_months(1) else panic("there's a later month")
+  }
+
+  brought
+}
+
+// The first month from `since` on that has earnings, or by whose end someone who brings points has
+// moved out. Until then, everyone carries out just what they brought in.
+fn next_busy_month(state: State, since: YearMonth, brought: Map<Text, Int>) -> YearMonth? {
+  var months = state.earned.all().from(since).limit(1).keys().map(key => key.0)
+  for member, amount in brought {
+    if amount != 0 and state.residents.get(member)?.moved_out is some(gone) {
+      months.push(max(gone.year_month(), since))
+    }
+  }
+
+  months.min()
+}
+
+fn carried_by_member(balances: [Balance]) -> Map<Text, Int> {
+  Map.of(balances, row => (row.member, row.carried_forward))
+}
+
+fn work_out(
+  state: State,
+  month: YearMonth,
+  pending: Pending,
+  brought: Map<Text, Int>,
+) -> Statement {
+  entries = entries_for(state, month, pending, brought)
   days = entries.map(entry => Int(entry.days_at_home))
   pool = if days.sum() == 0 { 0 } else { Int(pool_of(state, month)) }
   shares = points.divide(pool, days) else List.filled(entries.size, 0)
   fair_shares = standings.fair_shares(entries.map(entry => entry.earned), days)
+  all_standings = List.filled_by(
+    entries.size,
+    at => entries[at].brought_forward + entries[at].earned - fair_shares[at],
+  )
+  carried = standings.carry(all_standings, days, entries.map(entry => entry.starts_afresh))
 
   balances = List.filled_by(entries.size, at => Balance {
     member: entries[at].member,
@@ -121,15 +176,23 @@ pub fn statement(state: State, month: YearMonth, now: Now) -> Statement {
     pending: entries[at].pending,
     balance: entries[at].earned - shares[at],
     fair_share: fair_shares[at],
+    brought_forward: entries[at].brought_forward,
+    standing: all_standings[at],
+    carried_forward: carried[at],
   })
 
   Statement { month, pool, balances }
 }
 
-fn entries_for(state: State, month: YearMonth, now: Now) -> List<Entry> {
+fn entries_for(
+  state: State,
+  month: YearMonth,
+  all_pending: Pending,
+  brought: Map<Text, Int>,
+) -> List<Entry> {
   claim result.all_distinct(entry => entry.member)
   claim every (member, _) in state.residents.entries() {
-    if has_part_in(state, member, month, now) {
+    if has_part_in(state, member, month, all_pending.in_month(member, month)) {
       any entry in result { entry.member == member }
     }
   }
@@ -138,11 +201,10 @@ fn entries_for(state: State, month: YearMonth, now: Now) -> List<Entry> {
     state.residents.row(entry.member)?.name == some(entry.name)
       and entry.days_at_home == facts.days_at_home(state, entry.member, month)
       and entry.earned == facts.earned(state, entry.member, month)
-      and entry.pending == facts.pending(state, entry.member, month, now)
+      and entry.pending == all_pending.in_month(entry.member, month)
   }
 
   days = calendar.days_of(month)
-  all_pending = pending_by_member(state, month, now)
   residents = state.residents.all().to_list()
   var entries = List<Entry>()
   for at, (member, resident) in residents {
@@ -151,79 +213,31 @@ fn entries_for(state: State, month: YearMonth, now: Now) -> List<Entry> {
     }
 
     invariant every (done, _) in residents[..at] {
-      if has_part_in(state, done, month, now) {
+      if has_part_in(state, done, month, all_pending.in_month(done, month)) {
         any entry in entries { entry.member == done }
       }
     }
 
     earned = state.earned.get((month, member)) else 0
-    pending = all_pending.get(member) else 0
+    pending = all_pending.in_month(member, month)
+    brought_forward = brought.get(member) else 0
     days_at_home = days.count(day => is_at_home(state, member, resident, day))
     prove days_at_home == facts.days_at_home(state, member, month)
 
     // Someone can work on the day that they move out, which isn't a day of living here.
-    if earned == 0 and pending == 0 and not days.any(day => resident.lives_here_on(day)) {
-      continue
-    }
+    has_points = earned != 0 or pending != 0 or brought_forward != 0
+    if not has_points and not days.any(day => resident.lives_here_on(day)) { continue }
 
-    entries.push(Entry { member, name: resident.name, days_at_home, earned, pending })
+    entries.push(Entry {
+      member,
+      name: resident.name,
+      days_at_home,
+      earned,
+      pending,
+      brought_forward,
+      starts_afresh: resident.moved_out is some(gone) and gone <= month.last_day(),
+    })
   }
 
   entries
-}
-
-fn pending_by_member(state: State, month: YearMonth, now: Now) -> Map<Text, Int> {
-  claim every member: Text {
-    (result.get(member) else 0) == facts.pending(state, member, month, now)
-  }
-
-  live = state.live_jobs()
-  var pending = Map<Text, Int>()
-  for at, (_, job) in live {
-    invariant every member: Text {
-      (pending.get(member) else 0)
-        == live[..at].sum(((_, done)) => facts.pending_on(done, member, month, now))
-    }
-
-    worker = awaiting_pay(job, month, now) else continue
-    pending.get_or_insert(worker, 0) += job.accepted_by(worker).reward
-  }
-
-  prove every member: Text {
-    live.sum(((_, job)) => facts.pending_on(job, member, month, now))
-      == facts.pending(state, member, month, now)
-  } by {
-    same_sum(live, state.jobs.entries(), job => facts.pending_on(job, member, month, now))
-  }
-
-  pending
-}
-
-// Adding up some of the jobs gives the same as adding up all, if the others add nothing.
-proof fn same_sum(part: [(Text, Job)], whole: [(Text, Job)], amount: fn(Job) -> Int) {
-  require part.all_distinct(row => row.0), whole.all_distinct(row => row.0)
-  require every row in part {
-    any other in whole { identical(other, row) }
-  }
-
-  require every other in whole {
-    amount(other.1) == 0 or any row in part { row.0 == other.0 }
-  }
-
-  claim part.sum(row => amount(row.1)) == whole.sum(row => amount(row.1))
-  decreases part.size
-
-  last = part.last() else return
-  at = whole.find_where(other => other.0 == last.0) else return
-  same_sum(part[..part.size - 1], whole.without(at), amount)
-}
-
-// Work counts in the month that it's done, so a job that's still held counts in the current one.
-// It stops counting when its time runs out, even if the house hasn't taken it back yet.
-fn awaiting_pay(job: Job, month: YearMonth, now: Now) -> Text? {
-  match job.status {
-    :held(hold) if now.moment < hold.finish_by and now.day.year_month() == month => hold.member
-    :reported(report) if report.done_on.year_month() == month => report.member
-    else => none
-  }
 }

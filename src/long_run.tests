@@ -261,6 +261,8 @@ fn Run.check_balances(self, month: YearMonth) {
   is_empty = shown.balances.all(row => row.days_at_home == 0)
   expect shown.pool == if is_empty { 0 } else { @house.pool(month) }
   expect shown.balances.sum(row => row.share) == shown.pool
+  expect shown.balances.sum(row => row.standing) == 0
+  expect shown.balances.sum(row => row.carried_forward) == 0
 }
 
 test "the server agrees with a plain house through months of mixed events" (seed: sim.Seed)
@@ -282,8 +284,11 @@ test "the server agrees with a plain house through months of mixed events" (seed
       run.check_balances(run.house.month())
     }
 
-    // Nothing that happened later may have spoiled an earlier month.
-    for month in first_month.through(run.house.month()) { run.check_balances(month) }
+    // Nothing that happened later may have spoiled an earlier month, and standings last.
+    for month in first_month.through(run.house.day_in(70).year_month()) {
+      run.check_balances(month)
+    }
+
     expect run.house.jobs.count(job => job.status is :confirmed) >= 10
   })
 }

@@ -71,13 +71,28 @@ pub data Row is Json {
   pending: Int = 0,
   balance: Int = 0,
   fair_share: Int = 0,
+  brought_forward: Int = 0,
+  standing: Int = 0,
+  carried_forward: Int = 0,
 }
 
+// Goes through every month since the house opened.
 pub fn House.balances(self, month: YearMonth) -> List<Row> {
+  var rows = List<Row>()
+  for next in @people[0].first_day.year_month().through(month) {
+    rows = @balances_after(rows, next)
+  }
+
+  rows
+}
+
+fn House.balances_after(self, month_before: [Row], month: YearMonth) -> List<Row> {
   days = month.first_day().through(month.last_day())
   var rows = List<Row>()
   for person in @people {
     var row = Row { member: person.id, days_at_home: days.count(day => person.is_home(day)) }
+    row.brought_forward =
+      month_before.first_where(earlier => earlier.member == person.id)?.carried_forward else 0
     for job in @jobs {
       work_day = if job.status is :held { some(@today()) } else { job.done_on }
       if job.worker != person.id or work_day?.year_month() != month { continue }
@@ -88,7 +103,8 @@ pub fn House.balances(self, month: YearMonth) -> List<Row> {
       }
     }
 
-    if days.any(day => person.lives_here(day)) or row.earned + row.pending > 0 { rows.push(row) }
+    has_points = row.earned + row.pending > 0 or row.brought_forward != 0
+    if has_points or days.any(day => person.lives_here(day)) { rows.push(row) }
   }
 
   weights = rows.map(row => row.days_at_home)
@@ -98,9 +114,23 @@ pub fn House.balances(self, month: YearMonth) -> List<Row> {
     row.share = shares[at]
     row.balance = row.earned - row.share
     row.fair_share = if weights.sum() == 0 { row.earned } else { fair_shares[at] }
+    row.standing = row.brought_forward + row.earned - row.fair_share
   }
 
+  leavers = @people.filter(person => person.left_on is some(left) and left <= month.last_day())
+  carry_forward(edit rows, leavers.map(person => person.id))
   rows
+}
+
+fn carry_forward(edit rows: List<Row>, starting_afresh: [Text]) {
+  total = rows.filter(row => starting_afresh.has(row.member)).sum(row => row.standing)
+  others =
+    List.filled_by(rows.size, at => at).filter(at => not starting_afresh.has(rows[at].member))
+  days = others.map(at => rows[at].days_at_home)
+  parts = divide(total.abs(), if days.sum() > 0 { days } else { days.map(_ => 1) })
+  for nth, at in others {
+    rows[at].carried_forward = rows[at].standing + total.sign() * parts[nth]
+  }
 }
 
 // Rounds each part down, and gives what's left to those that lost the most by it.

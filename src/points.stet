@@ -11,7 +11,8 @@ pub spec fn is_proportional(part: Int, total: Int, weight: Int, all_weights: Int
   (part - 1) * all_weights < total * weight < (part + 1) * all_weights
 }
 
-// Divides the total in proportion to the weights. Returns none if they're all 0.
+// Divides the total in proportion to the weights. Returns none if they're all 0. A negative total
+// is divided as if it were positive.
 pub fn divide(total: Int, weights: [Int]) -> List<Int>? {
   require every weight in weights { weight >= 0 }
   claim (result is none) == (weights.sum() == 0)
@@ -27,6 +28,7 @@ pub fn divide(total: Int, weights: [Int]) -> List<Int>? {
 }
 
 expect divide(100, [1, 1, 1]) == some([34, 33, 33])
+expect divide(-100, [1, 1, 1]) == some([-34, -33, -33])
 expect divide(10, [31, 0, 14]) == some([7, 0, 3])
 expect divide(10, [0, 0]) is none
 expect divide(10, []) is none

@@ -12,3 +12,23 @@ pub fn fair_shares(earned: [Int], days_at_home: [Int]) -> List<Int> {
 expect fair_shares([0, 1800, 0], [16, 31, 31]) == [369, 716, 715]
 expect fair_shares([0, 1800, 0], [0, 0, 0]) == [0, 1800, 0]
 expect fair_shares([], []).is_empty()
+
+// What each member carries into the next month. Those who start afresh carry 0, and the total of
+// their standings is divided among the others by days at home, or equally if they have none.
+pub fn carry(standings: [Int], days_at_home: [Int], starts_afresh: [Bool]) -> List<Int> {
+  require days_at_home.size == standings.size, starts_afresh.size == standings.size
+
+  size = standings.size
+  left_behind = List.filled_by(size, at => if starts_afresh[at] { standings[at] } else { 0 })
+  by_days = List.filled_by(size, at => if starts_afresh[at] { 0 } else { days_at_home[at] })
+  equally = List.filled_by(size, at => if starts_afresh[at] { 0 } else { 1 })
+  weights = if by_days.sum() > 0 { by_days } else { equally }
+  parts = points.divide(left_behind.sum(), weights) else return List.filled(size, 0)
+  List.filled_by(size, at => standings[at] - left_behind[at] + parts[at])
+}
+
+expect carry([-716, 1085, -369], [31, 31, 16], [false, false, true]) == [-901, 901, 0]
+expect carry([-1, -4, 5], [31, 31, 16], [false, false, true]) == [2, -2, 0]
+expect carry([0, 9, -9], [0, 31, 31], [false, false, true]) == [0, 0, 0]
+expect carry([0, 9, -9], [0, 0, 31], [false, false, true]) == [-5, 5, 0]
+expect carry([9, -9], [31, 31], [true, true]) == [0, 0]

@@ -1,0 +1,69 @@
+// The rewards of jobs that members have taken, and that aren't confirmed yet.
+import time { YearMonth }
+import ./calendar { Now }
+import ./facts
+import ./job { Job }
+import ./state { State }
+
+// One pass over the board serves every month that a request has to work out.
+pub type Pending { by_month: Map<(YearMonth, Text), Int> = Map() }
+
+pub fn Pending.in_month(self, member: Str, month: YearMonth) -> Int {
+  @by_month.get((month, member)) else 0
+}
+
+pub fn Pending.new(state: State, now: Now) -> Pending {
+  claim every member: Text, month: YearMonth {
+    result.in_month(member, month) == facts.pending(state, member, month, now)
+  }
+
+  live = state.live_jobs()
+  var pending = Pending {}
+  for at, (_, job) in live {
+    invariant every member: Text, month: YearMonth {
+      pending.in_month(member, month)
+        == live[..at].sum(((_, done)) => facts.pending_on(done, member, month, now))
+    }
+
+    (counts_in, worker) = awaiting_pay(job, now) else continue
+    pending.by_month.get_or_insert((counts_in, worker), 0) += job.accepted_by(worker).reward
+  }
+
+  prove every member: Text, month: YearMonth {
+    live.sum(((_, job)) => facts.pending_on(job, member, month, now))
+      == facts.pending(state, member, month, now)
+  } by {
+    same_sum(live, state.jobs.entries(), job => facts.pending_on(job, member, month, now))
+  }
+
+  pending
+}
+
+// Adding up some of the jobs gives the same as adding up all, if the others add nothing.
+proof fn same_sum(part: [(Text, Job)], whole: [(Text, Job)], amount: fn(Job) -> Int) {
+  require part.all_distinct(row => row.0), whole.all_distinct(row => row.0)
+  require every row in part {
+    any other in whole { identical(other, row) }
+  }
+
+  require every other in whole {
+    amount(other.1) == 0 or any row in part { row.0 == other.0 }
+  }
+
+  claim part.sum(row => amount(row.1)) == whole.sum(row => amount(row.1))
+  decreases part.size
+
+  last = part.last() else return
+  at = whole.find_where(other => other.0 == last.0) else return
+  same_sum(part[..part.size - 1], whole.without(at), amount)
+}
+
+// Work counts in the month that it's done, so a job that's still held counts in the current one.
+// It stops counting when its time runs out, even if the house hasn't taken it back yet.
+fn awaiting_pay(job: Job, now: Now) -> (YearMonth, Text)? {
+  match job.status {
+    :held(hold) if now.moment < hold.finish_by => (now.day.year_month(), hold.member)
+    :reported(report) => (report.done_on.year_month(), report.member)
+    else => none
+  }
+}
