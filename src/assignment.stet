@@ -3,6 +3,7 @@ import ./calendar { Now }
 import ./facts
 import ./job { Job }
 import ./ledger { Balance }
+import ./pending { Pending }
 import ./state { State }
 
 const wait_for_someone_home = 1h
@@ -25,8 +26,9 @@ pub fn assign(state: State, edit job: Job, now: Now) {
       and every (member, _) in state.residents.entries() { not can_be_asked(state, member, now) }
   }
 
-  balances = ledger.statement(state, now.day.year_month(), now).balances
-  candidates = balances.map(row => as_candidate(row, state, job, now))
+  pending = Pending(state, now)
+  balances = ledger.statement_with(state, now.day.year_month(), pending).balances
+  candidates = balances.map(row => as_candidate(row, pending, state, job, now))
 
   // Whoever is at home today has a balance this month, and so is a candidate.
   prove calendar.days_of(now.day.year_month())[now.day.day - 1] == now.day
@@ -50,7 +52,7 @@ spec fn can_be_asked(state: State, member: Text, now: Now) -> Bool {
 }
 
 // `chosen` is at home, and nobody else at home has been assigned the job less often, or as often
-// and is further behind. Only the shares come from `balances`.
+// and is further behind. Only the standings come from `balances`.
 spec fn is_next_in_line(
   chosen: Text,
   balances: [Balance],
@@ -65,22 +67,21 @@ spec fn is_next_in_line(
           (job.times_assigned.get(chosen) else 0, job.times_assigned.get(other.member) else 0)
         own_times < other_times
           or (own_times == other_times
-            and true_standing(own, state, now) <= true_standing(other, state, now))
+            and once_paid(own, state, now) <= once_paid(other, state, now))
       }
     }
   }
 }
 
-spec fn true_standing(row: Balance, state: State, now: Now) -> Int {
-  month = now.day.year_month()
-  facts.earned(state, row.member, month) + facts.pending(state, row.member, month, now) - row.share
+spec fn once_paid(row: Balance, state: State, now: Now) -> Int {
+  row.standing + facts.all_pending(state, row.member, now)
 }
 
-// `standing` is this month's balance once the member's pending work is paid. Counting that work
-// keeps a whole night's leftovers from landing on one person.
+// `standing` has all of the member's pending work added. Counting that work keeps a whole night's
+// leftovers from landing on one person.
 data Candidate { member: Text, is_at_home: Bool, times_assigned: Int, standing: Int }
 
-fn as_candidate(row: Balance, state: State, job: Job, now: Now) -> Candidate {
+fn as_candidate(row: Balance, pending: Pending, state: State, job: Job, now: Now) -> Candidate {
   claim result.is_at_home == can_be_asked(state, row.member, now)
 
   // A leaver could seem to be at home if the clock were set back, but they're locked out.
@@ -89,7 +90,8 @@ fn as_candidate(row: Balance, state: State, job: Job, now: Now) -> Candidate {
     and ledger.is_at_home(state, row.member, resident, now.day)
 
   times_assigned = job.times_assigned.get(row.member) else 0
-  Candidate { member: row.member, is_at_home, times_assigned, standing: row.balance + row.pending }
+  standing = row.standing + pending.in_all(row.member)
+  Candidate { member: row.member, is_at_home, times_assigned, standing }
 }
 
 // Someone who has been assigned the job is passed over until everyone else at home has been as

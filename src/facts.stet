@@ -40,3 +40,13 @@ pub spec fn pending_on(job: Job, member: Text, month: YearMonth, now: Now) -> In
 
   if counts { job.accepted.get(member)?.reward else 0 } else { 0 }
 }
+
+// The same as `pending`, from whichever month.
+pub spec fn all_pending(state: State, member: Text, now: Now) -> Int {
+  state.jobs.entries().sum(((_, job)) => unpaid_on(job, member, now))
+}
+
+pub spec fn unpaid_on(job: Job, member: Text, now: Now) -> Int {
+  day = if job.status is :reported(report) { report.done_on } else { now.day }
+  pending_on(job, member, day.year_month(), now)
+}

@@ -118,7 +118,11 @@ pub fn statement(state: State, month: YearMonth, now: Now) -> Statement {
     balance.share >= 0 and (balance.days_at_home > 0 or balance.share == 0)
   }
 
-  pending = Pending(state, now)
+  statement_with(state, month, Pending(state, now))
+}
+
+// The same, for a caller that needs the pending work too.
+pub fn statement_with(state: State, month: YearMonth, pending: Pending) -> Statement {
   work_out(state, month, pending, brought_into(state, month, pending))
 }
 

@@ -187,10 +187,14 @@ pub fn House.take_back_jobs(edit self) {
   }
 }
 
+fn House.unpaid(self, member: Str) -> Int {
+  @jobs.filter(job => job.is_live() and job.worker == member).sum(job => job.reward())
+}
+
 fn House.next_in_line(self, job: Job) -> Text? {
   at_home = @balances(@month()).filter(row => @person(row.member).is_home(@today()))
   at_home.min_by(
-    row => (job.assignees.count(id => id == row.member), row.balance + row.pending)
+    row => (job.assignees.count(id => id == row.member), row.standing + @unpaid(row.member))
   )?.member
 }
 

@@ -6,15 +6,24 @@ import ./job { Job }
 import ./state { State }
 
 // One pass over the board serves every month that a request has to work out.
-pub type Pending { by_month: Map<(YearMonth, Text), Int> = Map() }
+pub type Pending {
+  by_month: Map<(YearMonth, Text), Int> = Map(),
+  by_member: Map<Text, Int> = Map(),
+}
 
 pub fn Pending.in_month(self, member: Str, month: YearMonth) -> Int {
   @by_month.get((month, member)) else 0
 }
 
+pub fn Pending.in_all(self, member: Str) -> Int { @by_member.get(member) else 0 }
+
 pub fn Pending.new(state: State, now: Now) -> Pending {
   claim every member: Text, month: YearMonth {
     result.in_month(member, month) == facts.pending(state, member, month, now)
+  }
+
+  claim every member: Text {
+    result.in_all(member) == facts.all_pending(state, member, now)
   }
 
   live = state.live_jobs()
@@ -25,8 +34,14 @@ pub fn Pending.new(state: State, now: Now) -> Pending {
         == live[..at].sum(((_, done)) => facts.pending_on(done, member, month, now))
     }
 
+    invariant every member: Text {
+      pending.in_all(member) == live[..at].sum(((_, done)) => facts.unpaid_on(done, member, now))
+    }
+
     (counts_in, worker) = awaiting_pay(job, now) else continue
-    pending.by_month.get_or_insert((counts_in, worker), 0) += job.accepted_by(worker).reward
+    reward = job.accepted_by(worker).reward
+    pending.by_month.get_or_insert((counts_in, worker), 0) += reward
+    pending.by_member.get_or_insert(worker, 0) += reward
   }
 
   prove every member: Text, month: YearMonth {
@@ -34,6 +49,13 @@ pub fn Pending.new(state: State, now: Now) -> Pending {
       == facts.pending(state, member, month, now)
   } by {
     same_sum(live, state.jobs.entries(), job => facts.pending_on(job, member, month, now))
+  }
+
+  prove every member: Text {
+    live.sum(((_, job)) => facts.unpaid_on(job, member, now))
+      == facts.all_pending(state, member, now)
+  } by {
+    same_sum(live, state.jobs.entries(), job => facts.unpaid_on(job, member, now))
   }
 
   pending

@@ -8,11 +8,21 @@ fn is_assigned(asker: TestClient, job: Str, name: Str) -> Bool {
   shown.text_at("held_because") == "assigned" and shown.text_at("worker") == id_of(asker, name)
 }
 
-// Leaves Ann with the largest share, and so furthest behind, then Bo, and then Sam.
+// Sam earns 30 points for a chore that's then removed, so that there's something to be behind on.
+fn put_sam_ahead(sam: TestClient, judge: TestClient) {
+  expect sam.put("/pool", `{"points":30}`).status() == 204
+  chore = scenes.add_for_today("plants", 1, 31)
+  scenes.finish(sam, judge, "plants")
+  expect sam.delete("/chores/{chore}").status() == 204
+  expect sam.put("/pool", `{"points":10000}`).status() == 204
+}
+
+// Leaves Ann with the largest fair share, and so furthest behind, then Bo, and then Sam.
 fn uneven_house() -> (TestClient, TestClient, TestClient) {
   (sam, bo, ann) = (steward(), housemate("bo"), housemate("ann"))
   expect set_days(bo, "bo", "away", "2027-03-25", "2027-03-31").status() == 204
   expect set_days(sam, "sam", "away", "2027-03-20", "2027-03-31").status() == 204
+  put_sam_ahead(sam, bo)
   (ann, bo, sam)
 }
 
@@ -121,7 +131,9 @@ test "a claim that races with the assignment either stands or is refused" with s
 test "a job that's being taken from someone doesn't count as their pending work" with scenarios {
   ending = each("dropped", "out of time")
   with_server(() => {
-    (sam, ann, job) = (steward(), housemate("ann"), post_drains())
+    (sam, ann) = (steward(), housemate("ann"))
+    put_sam_ahead(sam, ann)
+    job = post_drains()
     expect set_days(sam, "sam", "away", "2027-03-22", "2027-03-31").status() == 204
     expect set_days(ann, "ann", "away", "2027-03-02", "2027-03-02").status() == 204
     pass(20h)
@@ -130,7 +142,7 @@ test "a job that's being taken from someone doesn't count as their pending work"
     pass(0s)
     expect is_assigned(sam, job, "ann") and ann.get("/me/balance").int_at("pending") == 300
 
-    // Each has now been assigned it once. Ann owes 60 and Sam 40.
+    // Each has now been assigned it once. Ann's standing is -18, and Sam's is 18.
     if ending == "dropped" { expect act(ann, job, "drop").status() == 200 }
     pass(if ending == "dropped" { 0s } else { 24h })
     expect is_assigned(sam, job, "ann")

@@ -92,3 +92,26 @@ test "work from before the house opened changes nobody's standing" with scenario
     expect column("2027-03", "standing") == [0, 0, 0]
   })
 }
+
+// Lets April's Drains go unclaimed until April 3, and returns who was assigned them.
+fn aprils_assignee() -> Text {
+  for days in [30, 2] { pass(day * days) }
+  job = steward().get("/jobs/{scenes.job_for(steward(), "Drains")}")
+  expect job.text_at("held_because") == "assigned"
+  job.text_at("worker")
+}
+
+test "a leftover goes to the lowest standing, with what was brought forward" with scenarios {
+  with_drains_done(() => {
+    mark_away(["sam"], "2027-03-17", "2027-03-31")
+    expect aprils_assignee() == id_of(steward(), "bo")
+  })
+}
+
+test "work that's pending from an earlier month counts toward that" with scenarios {
+  scenes.with_three_and_drains(() => {
+    _ = scenes.report(steward(), "Drains")
+    expect column("2027-03", "standing") == [0, 0, 0]
+    expect aprils_assignee() == id_of(steward(), "ann")
+  })
+}
