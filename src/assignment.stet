@@ -1,8 +1,9 @@
 // Giving an urgent job that nobody has claimed to whoever is furthest behind.
 import ./calendar { Now }
 import ./facts
+import ./figures { Balance }
 import ./job { Job }
-import ./ledger { Balance }
+import ./ledger
 import ./pending { Pending }
 import ./state { State }
 
@@ -27,7 +28,7 @@ pub fn assign(state: State, edit job: Job, now: Now) {
   }
 
   pending = Pending(state, now)
-  balances = ledger.statement_with(state, now.day.year_month(), pending).balances
+  balances = ledger.figures_for(state, now.day.year_month(), pending).balances
   candidates = balances.map(row => as_candidate(row, pending, state, job, now))
 
   // Whoever is at home today has a balance this month, and so is a candidate.

@@ -4,8 +4,9 @@ import json { Json }
 import server/http { Request, Response, SignedIn, Staff }
 import server/verbs { Verbs }
 import ./calendar { WhichMonth }
+import ./figures { Balance }
 import ./house
-import ./ledger { Balance, Statement }
+import ./ledger { Statement }
 import ./points { Pool }
 import ./state { database }
 

@@ -4,9 +4,9 @@ import json { Json }
 import time { Date, YearMonth }
 import ./calendar { Now }
 import ./facts
+import ./figures { Balance, Entry, Figures }
 import ./pending { Pending }
 import ./points { Pool }
-import ./standings
 import ./state { Resident, State }
 
 const default_pool: Pool = 10_000
@@ -35,31 +35,6 @@ spec fn is_latest_pool(state: State, set_on: Date, day: Date) -> Bool {
 
 pub fn is_at_home(state: State, member: Str, resident: Resident, day: Date) -> Bool {
   resident.lives_here_on(day) and not state.days_away.has((member, day))
-}
-
-pub data Balance is Json {
-  member: Text,
-  name: Text,
-  days_at_home: Size,
-  share: Int,
-  earned: Int,
-  pending: Int,  // the rewards of jobs that they've taken and that aren't confirmed yet
-  balance: Int,
-  fair_share: Int,  // their part of what the house has earned, where `share` is of the pool
-  brought_forward: Int,
-  standing: Int,
-  carried_forward: Int,
-}
-
-// What the stored rows say of one member's month, before anything is divided.
-data Entry {
-  member: Text,
-  name: Text,
-  days_at_home: Size,
-  earned: Int,
-  pending: Int,
-  brought_forward: Int,
-  starts_afresh: Bool,
 }
 
 pub data Statement is Json { month: YearMonth, pool: Int, balances: List<Balance> }
@@ -118,11 +93,11 @@ pub fn statement(state: State, month: YearMonth, now: Now) -> Statement {
     balance.share >= 0 and (balance.days_at_home > 0 or balance.share == 0)
   }
 
-  statement_with(state, month, Pending(state, now))
+  figures = figures_for(state, month, Pending(state, now))
+  Statement { month, pool: figures.pool, balances: figures.balances }
 }
 
-// The same, for a caller that needs the pending work too.
-pub fn statement_with(state: State, month: YearMonth, pending: Pending) -> Statement {
+pub fn figures_for(state: State, month: YearMonth, pending: Pending) -> Figures {
   work_out(state, month, pending, brought_into(state, month, pending))
 }
 
@@ -130,7 +105,7 @@ pub fn statement_with(state: State, month: YearMonth, pending: Pending) -> State
 fn brought_into(state: State, month: YearMonth, pending: Pending) -> Map<Text, Int> {
   var brought = Map<Text, Int>(), since = calendar.first_month
   while next_busy_month(state, since, brought) is some(busy) and busy < month {
-    brought = carried_by_member(work_out(state, busy, pending, brought).balances)
+    brought = work_out(state, busy, pending, brought).carried_by_member()
     since = busy.plus_months(1) else panic("there's a later month")
   }
 
@@ -150,42 +125,8 @@ fn next_busy_month(state: State, since: YearMonth, brought: Map<Text, Int>) -> Y
   months.min()
 }
 
-fn carried_by_member(balances: [Balance]) -> Map<Text, Int> {
-  Map.of(balances, row => (row.member, row.carried_forward))
-}
-
-fn work_out(
-  state: State,
-  month: YearMonth,
-  pending: Pending,
-  brought: Map<Text, Int>,
-) -> Statement {
-  entries = entries_for(state, month, pending, brought)
-  days = entries.map(entry => Int(entry.days_at_home))
-  pool = if days.sum() == 0 { 0 } else { Int(pool_of(state, month)) }
-  shares = points.divide(pool, days) else List.filled(entries.size, 0)
-  fair_shares = standings.fair_shares(entries.map(entry => entry.earned), days)
-  all_standings = List.filled_by(
-    entries.size,
-    at => entries[at].brought_forward + entries[at].earned - fair_shares[at],
-  )
-  carried = standings.carry(all_standings, days, entries.map(entry => entry.starts_afresh))
-
-  balances = List.filled_by(entries.size, at => Balance {
-    member: entries[at].member,
-    name: entries[at].name,
-    days_at_home: entries[at].days_at_home,
-    share: shares[at],
-    earned: entries[at].earned,
-    pending: entries[at].pending,
-    balance: entries[at].earned - shares[at],
-    fair_share: fair_shares[at],
-    brought_forward: entries[at].brought_forward,
-    standing: all_standings[at],
-    carried_forward: carried[at],
-  })
-
-  Statement { month, pool, balances }
+fn work_out(state: State, month: YearMonth, pending: Pending, brought: Map<Text, Int>) -> Figures {
+  Figures(entries_for(state, month, pending, brought), pool_of(state, month))
 }
 
 fn entries_for(
