@@ -34,6 +34,10 @@ pub fn days_after(day: Date, count: Int) -> Date {
 
 pub const first_month = YearMonth { year: 0, month: 1 }
 
+pub fn month_after(month: YearMonth) -> YearMonth {
+  month.plus_months(1) else panic("that's never asked of the last month of 9999")
+}
+
 pub fn days_of(month: YearMonth) -> List<Date> {
   claim result.size == time.days_in_month(month.year, month.month)
   claim every at, day in result { day.year_month() == month and day.day == at + 1 }

@@ -1,5 +1,6 @@
 // One month's figures, and how they follow from each member's days and points.
 import json { Json }
+import server/store
 import ./points { Pool }
 import ./standings
 
@@ -29,6 +30,9 @@ pub data Entry {
 }
 
 pub type Figures { pub readonly pool: Int, pub readonly balances: List<Balance> }
+
+pub Figures is store.Row
+pub Figures is Equal
 
 pub fn Figures.new(entries: [Entry], full_pool: Pool) -> Figures {
   days = entries.map(entry => Int(entry.days_at_home))

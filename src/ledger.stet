@@ -1,5 +1,6 @@
-// What each member owes and has earned in a month. It's worked out afresh from the stored rows, so
-// a change to anyone's days at home moves everyone's shares at once.
+// What each member owes and has earned in a month. Until the month is closed, it's worked out
+// afresh from the stored rows, so a change to anyone's days at home moves everyone's shares at
+// once.
 import json { Json }
 import time { Date, YearMonth }
 import ./calendar { Now }
@@ -37,7 +38,7 @@ pub fn is_at_home(state: State, member: Str, resident: Resident, day: Date) -> B
   resident.lives_here_on(day) and not state.days_away.has((member, day))
 }
 
-pub data Statement is Json { month: YearMonth, pool: Int, balances: List<Balance> }
+pub data Statement is Json { month: YearMonth, closed: Bool, pool: Int, balances: List<Balance> }
 
 spec fn total_days(balances: [Balance]) -> Int { balances.sum(balance => balance.days_at_home) }
 
@@ -94,19 +95,40 @@ pub fn statement(state: State, month: YearMonth, now: Now) -> Statement {
   }
 
   figures = figures_for(state, month, Pending(state, now))
-  Statement { month, pool: figures.pool, balances: figures.balances }
+  Statement {
+    month,
+    closed: state.is_closed(month),
+    pool: figures.pool,
+    balances: figures.balances,
+  }
 }
 
 pub fn figures_for(state: State, month: YearMonth, pending: Pending) -> Figures {
-  work_out(state, month, pending, brought_into(state, month, pending))
+  state.closed_months.get(month) else open_figures(state, month, pending, cleared: Set())
+}
+
+// The figures of a month that isn't closed yet, if these members were cleared.
+pub fn open_figures(
+  state: State,
+  month: YearMonth,
+  pending: Pending,
+  cleared: Set<Text>,
+) -> Figures {
+  work_out(state, month, pending, brought_into(state, month, pending), cleared)
 }
 
 // What each member carries out of the month before this one.
 fn brought_into(state: State, month: YearMonth, pending: Pending) -> Map<Text, Int> {
   var brought = Map<Text, Int>(), since = calendar.first_month
+  if state.closed_months.all().before(month).keys().max() is some(closed) {
+    figures = state.closed_months.get(closed) else panic("it's one of the table's keys")
+    brought = figures.carried_by_member()
+    since = calendar.month_after(closed)
+  }
+
   while next_busy_month(state, since, brought) is some(busy) and busy < month {
-    brought = work_out(state, busy, pending, brought).carried_by_member()
-    since = busy.plus_months(1) else panic("there's a later month")
+    brought = work_out(state, busy, pending, brought, cleared: Set()).carried_by_member()
+    since = calendar.month_after(busy)
   }
 
   brought
@@ -125,8 +147,14 @@ fn next_busy_month(state: State, since: YearMonth, brought: Map<Text, Int>) -> Y
   months.min()
 }
 
-fn work_out(state: State, month: YearMonth, pending: Pending, brought: Map<Text, Int>) -> Figures {
-  Figures(entries_for(state, month, pending, brought), pool_of(state, month))
+fn work_out(
+  state: State,
+  month: YearMonth,
+  pending: Pending,
+  brought: Map<Text, Int>,
+  cleared: Set<Text>,
+) -> Figures {
+  Figures(entries_for(state, month, pending, brought, cleared), pool_of(state, month))
 }
 
 fn entries_for(
@@ -134,6 +162,7 @@ fn entries_for(
   month: YearMonth,
   all_pending: Pending,
   brought: Map<Text, Int>,
+  cleared: Set<Text>,
 ) -> List<Entry> {
   claim result.all_distinct(entry => entry.member)
   claim every (member, _) in state.residents.entries() {
@@ -173,6 +202,7 @@ fn entries_for(
     has_points = earned != 0 or pending != 0 or brought_forward != 0
     if not has_points and not days.any(day => resident.lives_here_on(day)) { continue }
 
+    has_left = resident.moved_out is some(gone) and gone <= month.last_day()
     entries.push(Entry {
       member,
       name: resident.name,
@@ -180,7 +210,7 @@ fn entries_for(
       earned,
       pending,
       brought_forward,
-      starts_afresh: resident.moved_out is some(gone) and gone <= month.last_day(),
+      starts_afresh: has_left or cleared.has(member),
     })
   }
 

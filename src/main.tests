@@ -35,6 +35,7 @@ fn set_up_member(name: Str) -> Customer {
       "/invitations",
       "/pool",
       "/balances",
+      "/months/:month/close",
       "POST PATCH DELETE /chores/*",
       "/members/:id/move-out",
     ],

@@ -54,6 +54,23 @@ pub fn set_days(by: TestClient, name: Str, place: Str, first_day: Str, last_day:
   by.post("/members/{id_of(by, name)}/{place}", stay.finish())
 }
 
+pub fn mark_away(names: [Str], first_day: Str, last_day: Str) {
+  for name in names {
+    expect set_days(steward(), name, "away", first_day, last_day).status() == 204
+  }
+}
+
+pub fn move_out(name: Str) {
+  expect steward().post("/members/{id_of(steward(), name)}/move-out", "").status() == 204
+}
+
+// The steward closes a month, and clears these members.
+pub fn close(month: Str, names: [Str] = []) -> Reply {
+  sam = steward()
+  body = json.object().put("clear", names.map(name => id_of(sam, name))).finish()
+  sam.post("/months/{month}/close", if names.is_empty() { "" } else { body })
+}
+
 // Moves the clock on, and gives the server a moment to do what has come due.
 pub fn pass(time: Duration) {
   move_clock(time)

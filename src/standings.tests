@@ -1,11 +1,7 @@
 // Figures are for Sam, Ann and Bo, in that order.
 import server/scenarios { day }
-import ./scenes { column, housemate, id_of, log_in, pass, set_days, steward, with_drains_done }
-
-fn mark_away(names: [Str], first_day: Str, last_day: Str) {
-  for name in names {
-    expect set_days(steward(), name, "away", first_day, last_day).status() == 204
-  }
+import ./scenes {
+  column, housemate, id_of, log_in, mark_away, move_out, pass, steward, with_drains_done,
 }
 
 test "fair shares divide what was earned, and shares still divide the pool" with scenarios {
@@ -55,10 +51,6 @@ test "standings are carried into every later month" with scenarios {
   })
 }
 
-fn move_out(name: Str) {
-  expect steward().post("/members/{id_of(steward(), name)}/move-out", "").status() == 204
-}
-
 test "a leaver's standing is divided among those who stay" with scenarios {
   with_drains_done(() => {
     pass(day * 15)
@@ -93,17 +85,20 @@ test "work from before the house opened changes nobody's standing" with scenario
   })
 }
 
-// Lets April's Drains go unclaimed until April 3, and returns who was assigned them.
+// Lets the Drains go unclaimed from April 1 to April 3, and returns who was assigned them.
 fn aprils_assignee() -> Text {
-  for days in [30, 2] { pass(day * days) }
+  pass(day * 2)
   job = steward().get("/jobs/{scenes.job_for(steward(), "Drains")}")
   expect job.text_at("held_because") == "assigned"
   job.text_at("worker")
 }
 
 test "a leftover goes to the lowest standing, with what was brought forward" with scenarios {
+  closes_march = each(false, true)
   with_drains_done(() => {
     mark_away(["sam"], "2027-03-17", "2027-03-31")
+    pass(day * 30)
+    if closes_march { expect scenes.close("2027-03").status() == 200 }
     expect aprils_assignee() == id_of(steward(), "bo")
   })
 }
@@ -112,6 +107,7 @@ test "work that's pending from an earlier month counts toward that" with scenari
   scenes.with_three_and_drains(() => {
     _ = scenes.report(steward(), "Drains")
     expect column("2027-03", "standing") == [0, 0, 0]
+    pass(day * 30)
     expect aprils_assignee() == id_of(steward(), "ann")
   })
 }

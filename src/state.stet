@@ -2,7 +2,9 @@
 import time { Date, YearMonth }
 import server/saved_state { Tx }
 import server/store
+import ./calendar
 import ./chore { Chore }
+import ./figures { Figures }
 import ./job { Job, Status }
 import ./points { Pool }
 
@@ -38,6 +40,7 @@ pub type State {
   pub chores: store.Table<Text, Chore, store.InMemory, ChoreIndexes> = store.Table(),
   pub jobs: store.Table<Text, Job, store.InMemory, JobIndexes> = store.Table(),
   pub earned: store.Table<(YearMonth, Text), Int> = store.Table(),  // by month and member
+  pub closed_months: store.Table<YearMonth, Figures> = store.Table(),
 }
 
 pub State is store.Tables
@@ -70,11 +73,39 @@ pub fn State.live_jobs(self) -> List<(Text, Job)> {
   @jobs.all_by(it => it.live_for_chore).to_map().map((id, job) => (id, job))
 }
 
+pub fn State.reports_awaiting_judgment(self, month: YearMonth) -> Int {
+  @live_jobs()
+    .count(((_, job)) => job.status is :reported(report) and report.done_on.year_month() == month)
+}
+
+pub fn State.opening_month(self) -> YearMonth {
+  first_day = @residents.all().values().map(resident => resident.moved_in).min()
+    else panic("a house has a steward")
+  first_day.year_month()
+}
+
+pub fn State.is_closed(self, month: YearMonth) -> Bool { @closed_months.has(month) }
+
+pub fn State.last_closed_month(self) -> YearMonth? { @closed_months.all().keys().max() }
+
+pub fn State.next_month_to_close(self) -> YearMonth {
+  calendar.month_after(@last_closed_month() else return @opening_month())
+}
+
 pub State is saved_state.Stored {
   keeps_members = true
 
   fn rules(before: State, after: State, edit tx: Tx) {
-    State { residents, invitations: _, days_away: _, pools: _, chores: _, jobs, earned: _ } = after
+    State {
+      residents,
+      invitations: _,
+      days_away: _,
+      pools: _,
+      chores: _,
+      jobs,
+      earned: _,
+      closed_months,
+    } = after
 
     // Earlier months' shares are worked out from these rows.
     stays_on_record = residents.all_changes(before.residents, (_, was, now) => {
@@ -190,6 +221,17 @@ pub State is saved_state.Stored {
     earnings_add_up = after.earnings_follow_jobs(before)
     kept_earnings = tx.keeps_rule("earnings are the sum of confirmed rewards", earnings_add_up)
     proved require kept_earnings
+
+    closed_for_good = closed_months.all_old_rows(before.closed_months, _ => false)
+    kept_closed = tx.keeps_rule("a closed month's figures never change", closed_for_good)
+    proved require kept_closed
+
+    closes_in_turn = closed_months.all_changes(before.closed_months, (month, _, _) => {
+      month == before.next_month_to_close() and before.reports_awaiting_judgment(month) == 0
+    })
+
+    kept_turn = tx.keeps_rule("months close in order, once their work is judged", closes_in_turn)
+    proved require kept_turn
 
     if not tx.skips_proof {
       proved require if before.knows_its_workers() { after.knows_its_workers() }

@@ -263,3 +263,44 @@ test "a chore never waits for a confirmation" {
   reported.jobs.put("job", job)
   expect not is_allowed(reported, "", state => state.chores.put("drains", drains("job", none)))
 }
+
+const march = first_day.year_month()
+const april = YearMonth { year: 2027, month: 4 }
+
+fn figures_of(name: Str) -> Figures {
+  entry = figures.Entry {
+    member: name,
+    name,
+    days_at_home: 31,
+    earned: 0,
+    pending: 0,
+    brought_forward: 0,
+    starts_afresh: false,
+  }
+
+  Figures([entry], 900)
+}
+
+fn close_month(edit state: State, month: YearMonth) {
+  state.closed_months.put(month, figures_of("ann"))
+}
+
+test "a closed month's figures never change" {
+  var before = house()
+  close_month(edit before, march)
+  rule = "a closed month's figures never change"
+  expect refusal(before, "ann", state => state.closed_months.put(march, figures_of("bo"))) == rule
+  expect refusal(before, "ann", state => state.closed_months.remove(march)) == rule
+}
+
+test "months close in order, once their work is judged" {
+  var before = house(), job = claimed_by_ann(1h)
+  expect is_allowed(before, "ann", state => close_month(edit state, march))
+  expect not is_allowed(before, "ann", state => close_month(edit state, april))
+
+  close_month(edit before, march)
+  expect is_allowed(before, "ann", state => close_month(edit state, april))
+  job.report_done("ann", april.last_day())
+  before.jobs.put("job", job)
+  expect not is_allowed(before, "ann", state => close_month(edit state, april))
+}
