@@ -58,7 +58,12 @@ fn mark(
       )
     }
 
-    for day in stay.days(today) {
+    days = stay.days(today)
+    if days.any(day => state.is_closed(day.year_month())) {
+      fail error.conflict("some of those days are in a closed month", code: "month_closed")
+    }
+
+    for day in days {
       match whereabouts {
         :away => state.days_away.put((member, day), ())
         :home => state.days_away.remove((member, day))

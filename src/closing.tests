@@ -1,7 +1,9 @@
 // Figures are for Sam, Ann and Bo, in that order. Each scene begins on March 2.
-import server/scenarios { Reply, day }
+import json
+import tasks
+import server/scenarios { Reply, day, power_loss, start }
 import ./scenes {
-  act, close, column, housemate, log_in, mark_away, pass, steward, with_drains_done,
+  act, close, column, housemate, log_in, mark_away, pass, set_days, steward, with_drains_done,
 }
 
 fn conflict(reply: Reply) -> Text {
@@ -102,5 +104,51 @@ test "if the others were all away, they take on equal parts" with scenarios {
     pass(day * 30)
     expect close("2027-03", ["bo"]).status() == 200
     expect column("2027-03", "carried_forward") == [-900, 900, 0]
+  })
+}
+
+test "a month's days can be corrected until it's closed, and then nothing changes it"
+    with scenarios {
+  with_drains_done(() => {
+    pass(day * 30)
+    sam = steward()
+    mark_away(["bo"], "2027-03-30", "2027-03-31")
+    expect column("2027-03", "standing") == [-613, 1187, -574]
+    expect column("2027-04", "brought_forward") == [-613, 1187, -574]
+
+    closed = close("2027-03")
+    expect conflict(set_days(sam, "bo", "away", "2027-03-29", "2027-04-02")) == "month_closed"
+    expect conflict(set_days(sam, "bo", "away", "2027-02-28", "2027-04-01")) == "month_closed"
+    expect column("2027-04", "days_at_home") == [30, 30, 30]
+    expect conflict(set_days(sam, "bo", "home", "2027-03-30", "2027-03-30")) == "month_closed"
+
+    expect sam.put("/pool", `{"points":500}`).status() == 204
+    scenes.move_out("bo")
+    power_loss()
+    start([])
+    expect sam.get("/balances?month=2027-03").body == closed.body
+  })
+}
+
+test "whatever fails while a month is closed twice and corrected, it has one set of figures"
+    with scenarios {
+  with_drains_done(() => {
+    pass(day * 30)
+    (sam, bo) = (steward(), scenes.id_of(steward(), "bo"))
+    requests: List<(Text, Text)> = [
+      ("/months/2027-03/close", ""),
+      ("/months/2027-03/close", json.object().put("clear", [bo]).finish()),
+      ("/members/{bo}/away", `{"first_day":"2027-03-30","last_day":"2027-03-31"}`),
+    ]
+    replies = simulate(() => tasks.map_index(3, at => sam.post(requests[at].0, requests[at].1)))
+
+    march = sam.get("/balances?month=2027-03")
+    closings = replies.filter(reply => reply.end is :status(200))
+    expect closings.size <= 1 and closings.all(reply => reply.body == march.body)
+
+    days_away = sam.get("/members/{bo}/away?month=2027-03").int_at("days.size")
+    expect march.int_at("balances.2.days_at_home") == 31 - days_away
+    if replies[2].end is :status(204) { expect days_away == 2 }
+    expect column("2027-04", "brought_forward") == column("2027-03", "carried_forward")
   })
 }

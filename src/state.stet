@@ -99,7 +99,7 @@ pub State is saved_state.Stored {
     State {
       residents,
       invitations: _,
-      days_away: _,
+      days_away,
       pools: _,
       chores: _,
       jobs,
@@ -232,6 +232,13 @@ pub State is saved_state.Stored {
 
     kept_turn = tx.keeps_rule("months close in order, once their work is judged", closes_in_turn)
     proved require kept_turn
+
+    days_are_open = days_away.all_changes(
+      before.days_away,
+      (key, _, _) => not after.is_closed(key.1.year_month()),
+    )
+    kept_days = tx.keeps_rule("a closed month's days away never change", days_are_open)
+    proved require kept_days
 
     if not tx.skips_proof {
       proved require if before.knows_its_workers() { after.knows_its_workers() }

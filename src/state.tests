@@ -304,3 +304,12 @@ test "months close in order, once their work is judged" {
   before.jobs.put("job", job)
   expect not is_allowed(before, "ann", state => close_month(edit state, april))
 }
+
+test "a closed month's days away never change" {
+  var before = house()
+  before.days_away.put(("ann", first_day), ())
+  close_month(edit before, march)
+  expect is_allowed(before, "ann", state => state.days_away.put(("ann", april.first_day()), ()))
+  expect not is_allowed(before, "ann", state => state.days_away.put(("ann", march.last_day()), ()))
+  expect not is_allowed(before, "ann", state => state.days_away.remove(("ann", first_day)))
+}
