@@ -17,13 +17,14 @@ pub fn add_routes(edit router: http.Router<Text>) {
 
 // The steward lives in the house, and owes a share like anyone else.
 pub fn add_steward_from_settings() {
-  moved_in = calendar.today()
+  today = calendar.today()
   members.add_admin_from_env_with(
     "STEWARD_NAME",
     "STEWARD_PASSWORD",
     database,
     steward_role,
     (Draft { state, tx }, steward) => {
+      moved_in = state.day_to_record(today)
       state.residents.insert(steward.id, Resident { name: steward.name, moved_in })
       appoint_steward(edit state, edit tx, steward.id)
     },

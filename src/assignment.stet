@@ -17,7 +17,7 @@ pub fn assign(state: State, edit job: Job, now: Now) {
   claim if job.status is :held(hold) {
     is_next_in_line(
       hold.member,
-      ledger.statement(state, now.day.year_month(), now).balances,
+      ledger.statement(state, state.working_month(now), now).balances,
       state,
       old job,
       now,
@@ -28,7 +28,7 @@ pub fn assign(state: State, edit job: Job, now: Now) {
   }
 
   pending = Pending(state, now)
-  balances = ledger.figures_for(state, now.day.year_month(), pending).balances
+  balances = ledger.figures_for(state, state.working_month(now), pending).balances
   candidates = balances.map(row => as_candidate(row, pending, state, job, now))
 
   // Whoever is at home today has a balance this month, and so is a candidate.

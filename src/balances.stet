@@ -24,7 +24,7 @@ data NewPool is Json { points: Pool }
 
 fn set_pool(steward: Staff<Text>, request: Request, new: NewPool) -> Response {
   database.write(request, steward, (state, tx) => {
-    month = calendar.of_house().day_of(tx.now).year_month()
+    month = state.day_to_record(calendar.of_house().day_of(tx.now)).year_month()
     state.pools.put(month.first_day(), new.points)
     house.reprice_todays_jobs(edit state, tx.now)
     http.empty(204)

@@ -87,21 +87,21 @@ fn show_job(caller: SignedIn<Text>, request: Request, id: Str) -> JobView {
 }
 
 fn claim_job(caller: SignedIn<Text>, request: Request, id: Str) -> Response {
-  change_job(caller, request, id, (job, tx) => job.claim_for(tx.user_id, tx.now))
+  change_job(caller, request, id, (job, _, tx) => job.claim_for(tx.user_id, tx.now))
 }
 
 fn drop_job(caller: SignedIn<Text>, request: Request, id: Str) -> Response {
-  change_job(caller, request, id, (job, tx) => job.drop_by(tx.user_id, tx.now))
+  change_job(caller, request, id, (job, _, tx) => job.drop_by(tx.user_id, tx.now))
 }
 
 fn report_done(caller: SignedIn<Text>, request: Request, id: Str) -> Response {
-  change_job(caller, request, id, (job, tx) => {
-    job.report_done(tx.user_id, calendar.of_house().day_of(tx.now))
+  change_job(caller, request, id, (job, state, tx) => {
+    job.report_done(tx.user_id, state.day_to_record(calendar.of_house().day_of(tx.now)))
   })
 }
 
 fn send_back(caller: SignedIn<Text>, request: Request, id: Str) -> Response {
-  change_job(caller, request, id, (job, tx) => job.send_back(tx.user_id, tx.now))
+  change_job(caller, request, id, (job, _, tx) => job.send_back(tx.user_id, tx.now))
 }
 
 fn confirm(caller: SignedIn<Text>, request: Request, id: Str) -> Response {
@@ -116,12 +116,12 @@ fn change_job(
   caller: SignedIn<Text>,
   request: Request,
   id: Str,
-  change: fn(edit Job, Tx) fails error.Error,
+  change: fn(edit Job, State, Tx) fails error.Error,
 ) -> Response {
   database.write(request, caller, (state, tx) => {
     check_lives_here(state, tx.user_id)
     var job = error.found(state.jobs.get(id))
-    change(edit job, tx)
+    change(edit job, state, tx)
     house.tidy(state, id, edit job, tx.now)
     state.jobs.put(id, job)
     house.schedule_if_reported(edit state, id, job)

@@ -152,3 +152,71 @@ test "whatever fails while a month is closed twice and corrected, it has one set
     expect column("2027-04", "brought_forward") == column("2027-03", "carried_forward")
   })
 }
+
+fn moved(name: Str, way: Str) -> Text {
+  listed = log_in("ann").get("/members")
+  listed.text_at("{scenes.path_to(listed, "members", name)}.moved_{way}")
+}
+
+test "if the date goes back past a closing, what's done counts from the day after it"
+    with scenarios {
+  setback = each("time zone", "clock, to before the house opened")
+  with_drains_done(() => {
+    pass(day * 29 + 15h + 30m)
+    job = scenes.job_for(steward(), "Drains")
+    reward = act(log_in("bo"), job, "claim").int_at("reward")
+    march = close("2027-03").body
+    if setback == "time zone" { start(["TIME_ZONE=America/New_York"]) } else { pass(day * -40) }
+
+    (sam, ann, bo) = (steward(), log_in("ann"), log_in("bo"))
+    expect sam.get("/balances").text_at("month") < "2027-04"
+    expect conflict(close("2027-03")) == "already_closed"
+    expect conflict(set_days(bo, "bo", "away", "2027-03-31", "2027-03-31")) == "month_closed"
+    expect column("2027-04", "pending") == [0, 0, reward]
+
+    for step in 0..5 {
+      expect sam.get("/balances?month=2027-03").body == march
+      match step {
+        0 => expect act(bo, job, "done").text_at("done_on") == "2027-04-01"
+        1 => expect act(ann, job, "confirm").status() == 200
+        2 => expect sam.put("/pool", `{"points":500}`).status() == 204
+        3 => _ = housemate("cy")
+        else => scenes.move_out("bo")
+      }
+    }
+
+    expect sam.get("/balances?month=2027-03").body == march
+    expect moved("cy", "in") == "2027-04-01" and moved("bo", "out") == "2027-04-01"
+    april = sam.get("/balances?month=2027-04")
+    expect april.int_at("pool") == 500 and april.int_at("balances.size") == 4
+    for (name, brought, earned) in [
+      ("sam", -600, 0),
+      ("ann", 1200, 0),
+      ("bo", -600, reward),
+      ("cy", 0, 0),
+    ] {
+      row = scenes.path_to(april, "balances", name)
+      expect (april.int_at("{row}.brought_forward"), april.int_at("{row}.earned"))
+        == (brought, earned)
+    }
+
+    start(["STEWARD_NAME=tess", "STEWARD_PASSWORD=tess password"])
+    expect moved("tess", "in") == "2027-04-01"
+  })
+}
+
+test "and a leftover then goes by the standings after that closing" with scenarios {
+  with_drains_done(() => {
+    pass(day * 29 + 15h + 30m)
+    expect close("2027-03", ["sam"]).status() == 200
+    start(["TIME_ZONE=America/New_York"])
+    bins =
+      `{"name":"Bins","effort":1,"every_days":31,"hours_until_urgent":1,"first_day":"2027-03-31"}`
+    expect steward().post("/chores", bins).status() == 201
+    for time in [0s, 1h] { pass(time) }
+
+    // Sam and Bo were level in March, but Sam has started afresh.
+    job = steward().get("/jobs/{scenes.job_for(steward(), "Bins")}")
+    expect job.text_at("worker") == scenes.id_of(steward(), "bo")
+  })
+}

@@ -24,29 +24,35 @@ pub spec fn earned(state: State, member: Text, month: YearMonth) -> Int {
   state.earned.row((month, member)) else 0
 }
 
-// The rewards of all the jobs that they've reported in this month, or that they hold in it and
+// The rewards of all the jobs that they've reported and nobody has judged, or that they hold and
 // still have time for.
-pub spec fn pending(state: State, member: Text, month: YearMonth, now: Now) -> Int {
-  state.jobs.entries().sum(((_, job)) => pending_on(job, member, month, now))
+pub spec fn all_pending(state: State, member: Text, now: Now) -> Int {
+  state.jobs.entries().sum(((_, job)) => unpaid_on(job, member, now.moment))
 }
 
-pub spec fn pending_on(job: Job, member: Text, month: YearMonth, now: Now) -> Int {
+// The part of that which was reported in this month, or is held in it.
+pub spec fn pending(state: State, member: Text, month: YearMonth, now: Now) -> Int {
+  this_month = state.working_month(now)
+  state.jobs.entries().sum(((_, job)) => pending_on(job, member, month, this_month, now.moment))
+}
+
+pub spec fn unpaid_on(job: Job, member: Text, now: Moment) -> Int {
   counts = match job.status {
-    :held(hold) =>
-      hold.member == member and hold.finish_by > now.moment and now.day.year_month() == month
-    :reported(report) => report.member == member and report.done_on.year_month() == month
+    :held(hold) => hold.member == member and hold.finish_by > now
+    :reported(report) => report.member == member
     :open(_) | :confirmed(_) | :withdrawn => false
   }
 
   if counts { job.accepted.get(member)?.reward else 0 } else { 0 }
 }
 
-// The same as `pending`, from whichever month.
-pub spec fn all_pending(state: State, member: Text, now: Now) -> Int {
-  state.jobs.entries().sum(((_, job)) => unpaid_on(job, member, now))
-}
-
-pub spec fn unpaid_on(job: Job, member: Text, now: Now) -> Int {
-  day = if job.status is :reported(report) { report.done_on } else { now.day }
-  pending_on(job, member, day.year_month(), now)
+pub spec fn pending_on(
+  job: Job,
+  member: Text,
+  month: YearMonth,
+  this_month: YearMonth,
+  now: Moment,
+) -> Int {
+  counts_in = if job.status is :reported(report) { report.done_on.year_month() } else { this_month }
+  if counts_in == month { unpaid_on(job, member, now) } else { 0 }
 }

@@ -73,7 +73,7 @@ fn join(_: Anyone<NoLimit>, request: Request, form: Joining) -> Response {
     state.invitations.remove(key_of(form.invitation))
     state.residents.insert(member.id, Resident {
       name: member.name,
-      moved_in: calendar.of_house().day_of(tx.now),
+      moved_in: state.day_to_record(calendar.of_house().day_of(tx.now)),
     })
 
     member.to_member().to_response(201)

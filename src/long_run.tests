@@ -11,7 +11,12 @@ import ./scenes { with_server_in }
 const max_people = 5
 const max_chores = 4
 
-type Run { house: House, clients: Map<Text, TestClient> = Map(), dice: random.Rng }
+type Run {
+  house: House,
+  clients: Map<Text, TestClient> = Map(),
+  read_out: Map<YearMonth, Text> = Map(),  // the reply to each closing
+  dice: random.Rng,
+}
 
 fn clock() -> Moment { Moment.from_ms(checkpoint().at) }
 
@@ -51,8 +56,11 @@ fn Run.move_out(edit self) {
 fn Run.mark_days(edit self, people: [Person], place: Str, first: Int, last: Int) {
   (first_day, last_day) = (@house.day_in(first), @house.day_in(last))
   stay = json.object().put("first_day", "{first_day}").put("last_day", "{last_day}").finish()
+  is_closed = first_day.through(last_day).any(date => @house.closed.has(date.year_month()))
   for person in people {
-    expect @steward().post("/members/{person.id}/{place}", stay).status() == 204
+    expect @steward().post("/members/{person.id}/{place}", stay).status()
+      == if is_closed { 409 } else { 204 }
+    if is_closed { continue }
     edit away = @house.person(person.id).away
     for date in first_day.through(last_day) {
       if place == "away" { _ = away.add(date) } else { _ = away.swap_remove(date) }
@@ -70,6 +78,21 @@ fn Run.set_pool(edit self) {
   expect @steward().put("/pool", json.object().put("points", points).finish()).status() == 204
   @house.pools.push((@house.month(), points))
   @reprice_jobs()
+}
+
+// It's usually the first month that's open, and now and then one on either side of it.
+fn Run.close_month(edit self) {
+  offset = @house.closed.size + [0, 0, 0, -1, 1][@dice.below(5)]
+  month = @house.people[0].first_day.year_month().plus_months(offset) else panic("it's in 2027")
+  cleared = List.filled_by(@dice.below(3), _ => @house.people[@dice.below(@house.people.size)].id)
+  reply = @steward().post("/months/{month}/close", json.object().put("clear", cleared).finish())
+
+  (status, code) = @house.answer_to_closing(month, cleared)
+  expect reply.status() == status and (status != 409 or reply.text_at("error") == code)
+  if status == 200 {
+    @house.closed[month] = cleared
+    @read_out[month] = reply.body
+  }
 }
 
 fn Run.any_terms(edit self, first_day: Date? = none) -> Text {
@@ -165,6 +188,7 @@ table Event     | weight: F64 {
   early_return  | 1
   house_holiday | 0.5
   new_pool      | 1
+  closing       | 4
 }
 
 fn Run.have_event(edit self) {
@@ -185,6 +209,7 @@ fn Run.have_event(edit self) {
     :early_return => @change_plans("home")
     :house_holiday => @mark_days(@house.current_people(), "away", 0, 2)
     :new_pool => @set_pool()
+    :closing => @close_month()
   }
 
   @settle()
@@ -253,10 +278,13 @@ fn Run.check_board(edit self) {
   }
 }
 
-data Statement is Json { pool: Int, balances: List<Row> }
+data Statement is Json { closed: Bool, pool: Int, balances: List<Row> }
 
 fn Run.check_balances(self, month: YearMonth) {
-  shown = json.decode<Statement>(@steward().get("/balances?month={month}").body)
+  body = @steward().get("/balances?month={month}").body
+  if @read_out.get(month) is some(at_closing) { expect body == at_closing }
+  shown = json.decode<Statement>(body)
+  expect shown.closed == @house.closed.has(month)
   expect shown.balances == @house.balances(month)
   is_empty = shown.balances.all(row => row.days_at_home == 0)
   expect shown.pool == if is_empty { 0 } else { @house.pool(month) }

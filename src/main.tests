@@ -60,3 +60,22 @@ test "no sequence of requests breaks a rule" (seed: request_search.Seed) with sc
   set_time_limit(5m)
   request_search.run(with_server, seed, set_up_member)
 }
+
+// It's still February 28 there, so the house opens in February.
+const far_west = "Pacific/Honolulu"
+
+// This leaves the house's date back in a closed month, which is where a route could spoil it.
+fn set_up_and_close(name: Str) -> Customer {
+  scenarios.start(["TIME_ZONE=UTC"])
+  customer = set_up_member(name)
+  _ = scenes.close("2027-02")
+  scenarios.start(["TIME_ZONE={far_west}"])
+  customer
+}
+
+fn with_server_far_west(scene: fn()) { scenes.with_server_in(far_west, scene) }
+
+test "nor does any once a month is closed" (seed: request_search.Seed) with scenarios {
+  set_time_limit(5m)
+  request_search.run(with_server_far_west, seed, set_up_and_close)
+}

@@ -24,6 +24,7 @@ pub data House {
   pools: List<(YearMonth, Int)> = [],  // in the order that they were set
   chores: List<Chore> = [],
   jobs: List<Job> = [],
+  closed: Map<YearMonth, List<Text>> = Map(),  // who was cleared in each
 }
 
 // The house is nine hours ahead of UTC all year, which shows up a day that's taken from UTC.
@@ -76,7 +77,7 @@ pub data Row is Json {
   carried_forward: Int = 0,
 }
 
-// Goes through every month since the house opened.
+// Goes through every month since the house opened, and works out the closed ones afresh too.
 pub fn House.balances(self, month: YearMonth) -> List<Row> {
   var rows = List<Row>()
   for next in @people[0].first_day.year_month().through(month) {
@@ -118,7 +119,7 @@ fn House.balances_after(self, month_before: [Row], month: YearMonth) -> List<Row
   }
 
   leavers = @people.filter(person => person.left_on is some(left) and left <= month.last_day())
-  carry_forward(edit rows, leavers.map(person => person.id))
+  carry_forward(edit rows, leavers.map(person => person.id) + (@closed.get(month) else []))
   rows
 }
 
@@ -131,6 +132,24 @@ fn carry_forward(edit rows: List<Row>, starting_afresh: [Text]) {
   for nth, at in others {
     rows[at].carried_forward = rows[at].standing + total.sign() * parts[nth]
   }
+}
+
+// The status that the server should answer a closing with, and its error code if that's 409.
+pub fn House.answer_to_closing(self, month: YearMonth, cleared: [Text]) -> (Int, Text) {
+  opened = @people[0].first_day.year_month()
+  if month < opened { return (404, "") }
+  if @closed.has(month) { return (409, "already_closed") }
+  if month >= @month() { return (409, "month_not_over") }
+  if opened.through(month).any(earlier => earlier < month and not @closed.has(earlier)) {
+    return (409, "earlier_month_open")
+  }
+
+  if @jobs.any(job => job.status is :reported and job.done_on?.year_month() == month) {
+    return (409, "unconfirmed_work")
+  }
+
+  listed = @balances(month).map(row => row.member)
+  (if cleared.all(id => listed.has(id)) { 200 } else { 400 }, "")
 }
 
 // Rounds each part down, and gives what's left to those that lost the most by it.

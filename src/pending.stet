@@ -27,35 +27,42 @@ pub fn Pending.new(state: State, now: Now) -> Pending {
   }
 
   live = state.live_jobs()
+  this_month = state.working_month(now)
   var pending = Pending {}
   for at, (_, job) in live {
     invariant every member: Text, month: YearMonth {
-      pending.in_month(member, month)
-        == live[..at].sum(((_, done)) => facts.pending_on(done, member, month, now))
+      pending.in_month(member, month) == live[..at].sum(
+        ((_, done)) => facts.pending_on(done, member, month, this_month, now.moment)
+      )
     }
 
     invariant every member: Text {
-      pending.in_all(member) == live[..at].sum(((_, done)) => facts.unpaid_on(done, member, now))
+      pending.in_all(member)
+        == live[..at].sum(((_, done)) => facts.unpaid_on(done, member, now.moment))
     }
 
-    (counts_in, worker) = awaiting_pay(job, now) else continue
+    (counts_in, worker) = awaiting_pay(job, this_month, now.moment) else continue
     reward = job.accepted_by(worker).reward
     pending.by_month.get_or_insert((counts_in, worker), 0) += reward
     pending.by_member.get_or_insert(worker, 0) += reward
   }
 
   prove every member: Text, month: YearMonth {
-    live.sum(((_, job)) => facts.pending_on(job, member, month, now))
+    live.sum(((_, job)) => facts.pending_on(job, member, month, this_month, now.moment))
       == facts.pending(state, member, month, now)
   } by {
-    same_sum(live, state.jobs.entries(), job => facts.pending_on(job, member, month, now))
+    same_sum(
+      live,
+      state.jobs.entries(),
+      job => facts.pending_on(job, member, month, this_month, now.moment),
+    )
   }
 
   prove every member: Text {
-    live.sum(((_, job)) => facts.unpaid_on(job, member, now))
+    live.sum(((_, job)) => facts.unpaid_on(job, member, now.moment))
       == facts.all_pending(state, member, now)
   } by {
-    same_sum(live, state.jobs.entries(), job => facts.unpaid_on(job, member, now))
+    same_sum(live, state.jobs.entries(), job => facts.unpaid_on(job, member, now.moment))
   }
 
   pending
@@ -82,9 +89,9 @@ proof fn same_sum(part: [(Text, Job)], whole: [(Text, Job)], amount: fn(Job) -> 
 
 // Work counts in the month that it's done, so a job that's still held counts in the current one.
 // It stops counting when its time runs out, even if the house hasn't taken it back yet.
-fn awaiting_pay(job: Job, now: Now) -> (YearMonth, Text)? {
+fn awaiting_pay(job: Job, this_month: YearMonth, now: Moment) -> (YearMonth, Text)? {
   match job.status {
-    :held(hold) if now.moment < hold.finish_by => (now.day.year_month(), hold.member)
+    :held(hold) if now < hold.finish_by => (this_month, hold.member)
     :reported(report) => (report.done_on.year_month(), report.member)
     else => none
   }

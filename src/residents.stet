@@ -47,7 +47,7 @@ fn move_out(steward: Staff<Text>, request: Request, id: Str) -> Response {
 
     // This refuses a steward, so the house is never left without one.
     members.disable(edit tx, id, members.as_staff(steward), database)
-    resident.moved_out = calendar.of_house().day_of(tx.now)
+    resident.moved_out = state.day_to_record(calendar.of_house().day_of(tx.now))
     state.residents.put(id, resident)
     house.tidy_board(edit state, tx.now)
     http.empty(204)

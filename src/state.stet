@@ -2,7 +2,7 @@
 import time { Date, YearMonth }
 import server/saved_state { Tx }
 import server/store
-import ./calendar
+import ./calendar { Now }
 import ./chore { Chore }
 import ./figures { Figures }
 import ./job { Job, Status }
@@ -91,6 +91,16 @@ pub fn State.last_closed_month(self) -> YearMonth? { @closed_months.all().keys()
 pub fn State.next_month_to_close(self) -> YearMonth {
   calendar.month_after(@last_closed_month() else return @opening_month())
 }
+
+// The day that a report, a move or a new pool counts from. That's today, unless the house's date
+// has gone back past the end of a closed month.
+pub fn State.day_to_record(self, today: Date) -> Date {
+  closed = @last_closed_month() else return today
+  max(today, calendar.month_after(closed).first_day())
+}
+
+// The month that work counts in if it's done today.
+pub fn State.working_month(self, now: Now) -> YearMonth { @day_to_record(now.day).year_month() }
 
 pub State is saved_state.Stored {
   keeps_members = true
@@ -240,6 +250,11 @@ pub State is saved_state.Stored {
     kept_days = tx.keeps_rule("a closed month's days away never change", days_are_open)
     proved require kept_days
 
+    dates_are_open = after.records_only_open_days(before)
+    kept_dates =
+      tx.keeps_rule("a report, a move or a pool is dated after the closed months", dates_are_open)
+    proved require kept_dates
+
     if not tx.skips_proof {
       proved require if before.knows_its_workers() { after.knows_its_workers() }
     }
@@ -311,6 +326,28 @@ fn State.waits_only_for_work(self, before: State) -> Bool {
     if not (is_just_done and @is_newest(id, later)) { return true }
     @chores.get(later.chore)?.next_post is not none
   })
+}
+
+fn State.records_only_open_days(self, before: State) -> Bool {
+  reports = @jobs.all_changes(before.jobs, (_, was, now) => {
+    some(:reported(report)) = now?.status else return true
+    was?.status == now?.status or @is_after_closed_months(report.done_on)
+  })
+
+  moves = @residents.all_changes(before.residents, (_, was, now) => {
+    later = now else return true
+    if was is none and not @is_after_closed_months(later.moved_in) { return false }
+    gone = later.moved_out else return true
+    was?.moved_out == later.moved_out or @is_after_closed_months(gone)
+  })
+
+  reports
+    and moves
+    and @pools.all_changes(before.pools, (day, _, _) => @is_after_closed_months(day))
+}
+
+fn State.is_after_closed_months(self, day: Date) -> Bool {
+  not (@last_closed_month() is some(closed) and day.year_month() <= closed)
 }
 
 // Whether each total in `earned` has moved by just what its confirmed jobs have since `before`.

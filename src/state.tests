@@ -313,3 +313,21 @@ test "a closed month's days away never change" {
   expect not is_allowed(before, "ann", state => state.days_away.put(("ann", march.last_day()), ()))
   expect not is_allowed(before, "ann", state => state.days_away.remove(("ann", first_day)))
 }
+
+test "a report, a move or a pool is dated after the closed months" {
+  day = each(Date { ..first_day, month: 2 }, march.last_day(), april.first_day())
+  var before = house(), job = claimed_by_ann(1h)
+  before.jobs.put("job", job)
+  close_month(edit before, march)
+  job.report_done("ann", day)
+  (newcomer, leaver) = (
+    Resident { name: "cy", moved_in: day },
+    Resident { name: "bo", moved_in: first_day, moved_out: day },
+  )
+
+  is_open = day > march.last_day()
+  expect is_allowed(before, "ann", state => state.jobs.put("job", job)) == is_open
+  expect is_allowed(before, "ann", state => state.residents.put("cy", newcomer)) == is_open
+  expect is_allowed(before, "ann", state => state.residents.put("bo", leaver)) == is_open
+  expect is_allowed(before, "ann", state => state.pools.put(day, 500)) == is_open
+}
