@@ -5,6 +5,7 @@ import ./figures { Balance }
 import ./job { Job }
 import ./ledger
 import ./pending { Pending }
+import ./presence
 import ./state { State }
 
 const wait_for_someone_home = 1h
@@ -88,7 +89,7 @@ fn as_candidate(row: Balance, pending: Pending, state: State, job: Job, now: Now
   // A leaver could seem to be at home if the clock were set back, but they're locked out.
   is_at_home = state.residents.get(row.member) is some(resident)
     and not resident.has_left()
-    and ledger.is_at_home(state, row.member, resident, now.day)
+    and presence.is_at_home(state, row.member, resident, now.day)
 
   times_assigned = job.times_assigned.get(row.member) else 0
   standing = row.standing + pending.in_all(row.member)

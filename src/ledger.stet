@@ -8,7 +8,8 @@ import ./facts
 import ./figures { Balance, Entry, Figures }
 import ./pending { Pending }
 import ./points { Pool }
-import ./state { Resident, State }
+import ./presence
+import ./state { State }
 
 const default_pool: Pool = 10_000
 
@@ -32,10 +33,6 @@ spec fn is_latest_pool(state: State, set_on: Date, day: Date) -> Bool {
   set_on <= day and state.pools.row(set_on) is not none and every later: Date {
     if set_on < later <= day { state.pools.row(later) is none }
   }
-}
-
-pub fn is_at_home(state: State, member: Str, resident: Resident, day: Date) -> Bool {
-  resident.lives_here_on(day) and not state.days_away.has((member, day))
 }
 
 pub data Statement is Json { month: YearMonth, closed: Bool, pool: Int, balances: List<Balance> }
@@ -195,8 +192,6 @@ fn entries_for(
     earned = state.earned.get((month, member)) else 0
     pending = all_pending.in_month(member, month)
     brought_forward = brought.get(member) else 0
-    days_at_home = days.count(day => is_at_home(state, member, resident, day))
-    prove days_at_home == facts.days_at_home(state, member, month)
 
     // Someone can work on the day that they move out, which isn't a day of living here.
     has_points = earned != 0 or pending != 0 or brought_forward != 0
@@ -206,7 +201,7 @@ fn entries_for(
     entries.push(Entry {
       member,
       name: resident.name,
-      days_at_home,
+      days_at_home: presence.days_at_home(state, member, resident, month),
       earned,
       pending,
       brought_forward,

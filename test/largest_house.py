@@ -1,43 +1,17 @@
 #!/usr/bin/env python3
 """Runs the built server with the most members and chores that it allows, and the largest pool."""
 import datetime
-import json
-import os
-import subprocess
 import time
-import urllib.error
-import urllib.request
 from concurrent.futures import ThreadPoolExecutor
 
+from built_server import PASSWORD, call, start
+
 MEMBERS, CHORES, POOL, FURTHEST_DAY = 500, 200, 1_000_000_000, 731
-PASSWORD = "a long password"
 
 # The house is put where it's about noon, so that the day can't end during the run.
 utc_now = datetime.datetime.now(datetime.timezone.utc)
 today = utc_now.date()
 TIME_ZONE = f"Etc/GMT{utc_now.hour - 12:+d}"
-
-
-def start():
-    settings = dict(os.environ, STEWARD_NAME="sam", STEWARD_PASSWORD=PASSWORD, TIME_ZONE=TIME_ZONE)
-    server = subprocess.Popen([os.environ["PROGRAM"]], env=settings, stdout=subprocess.PIPE)
-    assert server.stdout.readline(), "the server didn't start"
-    return server
-
-
-def call(member, method, path, body=None, status=200):
-    headers = {"content-type": "application/json"}
-    if member:
-        headers["authorization"] = f"Bearer {member['token']}"
-    data = None if body is None else json.dumps(body).encode()
-    request = urllib.request.Request(os.environ["URL"] + path, data, headers, method=method)
-    try:
-        reply = urllib.request.urlopen(request, timeout=60)
-    except urllib.error.HTTPError as refusal:
-        reply = refusal
-    text = reply.read()
-    assert reply.status == status, (method, path, reply.status, text)
-    return json.loads(text) if text else None
 
 
 def day(offset):
@@ -100,7 +74,7 @@ def do_job(steward, member, job):
 
 
 def main():
-    server = start()
+    server = start(TIME_ZONE)
     try:
         steward = call(None, "POST", "/login", {"name": "sam", "password": PASSWORD})
         members, jobs = fill_house(steward), fill_board(steward)
@@ -112,7 +86,7 @@ def main():
 
         server.kill()
         server.wait()
-        server = start()
+        server = start(TIME_ZONE)
         balances = call(steward, "GET", "/balances")["balances"]
         assert len(balances) == MEMBERS
         assert sum(row["share"] for row in balances) == POOL
