@@ -6,7 +6,7 @@ import time { Date }
 import server/http { MaybeStaff, Request, Response, SignedIn }
 import server/verbs { Verbs }
 import ./calendar { WhichMonth }
-import ./state { database }
+import ./state { State, database }
 
 // This bounds how much one member can store, and catches a mistyped year.
 const max_days_from_today = 731
@@ -58,20 +58,28 @@ fn mark(
       )
     }
 
-    days = stay.days(today)
-    if days.any(day => state.is_closed(day.year_month())) {
-      fail error.conflict("some of those days are in a closed month", code: "month_closed")
-    }
-
-    for day in days {
-      match whereabouts {
-        :away => state.days_away.put((member, day), ())
-        :home => state.days_away.remove((member, day))
-      }
-    }
-
+    mark_days(edit state, member, stay.days(today), whereabouts)
     http.empty(204)
   })
+}
+
+fn mark_days(edit state: State, member: Str, days: [Date], whereabouts: Whereabouts) {
+  claim every key: (Text, Date) {
+    if (old state).is_closed(key.1.year_month()) {
+      state.days_away.row(key) == (old state).days_away.row(key)
+    }
+  }
+
+  if days.any(day => state.is_closed(day.year_month())) {
+    fail error.conflict("some of those days are in a closed month", code: "month_closed")
+  }
+
+  for day in days {
+    match whereabouts {
+      :away => state.days_away.put((member, day), ())
+      :home => state.days_away.remove((member, day))
+    }
+  }
 }
 
 fn Stay.days(self, today: Date) -> List<Date> {

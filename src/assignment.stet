@@ -32,11 +32,12 @@ pub fn assign(state: State, edit job: Job, now: Now) {
   balances = ledger.figures_for(state, state.working_month(now), pending).balances
   candidates = balances.map(row => as_candidate(row, pending, state, job, now))
 
-  // Whoever is at home today has a balance this month, and so is a candidate.
-  prove calendar.days_of(now.day.year_month())[now.day.day - 1] == now.day
+  // Whoever is at home today lives here in the month that counts, and so is a candidate.
+  spec day = state.day_to_record(now.day)
+  prove calendar.days_of(day.year_month())[day.day - 1] == day
   prove every (member, _) in state.residents.entries() {
     if can_be_asked(state, member, now) {
-      facts.days_at_home(state, member, now.day.year_month()) > 0
+      facts.days_lived_here(state, member, day.year_month()) > 0
     }
   }
 

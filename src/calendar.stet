@@ -34,7 +34,17 @@ pub fn days_after(day: Date, count: Int) -> Date {
 
 pub const first_month = YearMonth { year: 0, month: 1 }
 
+pub spec fn number_of(month: YearMonth) -> Int { month.year * 12 + month.month - 1 }
+
+pub spec fn month_before(month: YearMonth) -> YearMonth {
+  claim if month > first_month { number_of(result) == number_of(month) - 1 }
+
+  month.plus_months(-1) else month
+}
+
 pub fn month_after(month: YearMonth) -> YearMonth {
+  claim number_of(result) == number_of(month) + 1
+
   month.plus_months(1) else panic("that's never asked of the last month of 9999")
 }
 

@@ -8,6 +8,17 @@ import ./state { State }
 
 // Those who are `cleared` carry 0 out of the month.
 pub fn close_month(edit state: State, month: YearMonth, cleared: Set<Text>, now: Now) {
+  claim if fails { identical(state, old state) }
+  claim if succeeds {
+    now.day.year_month() > month
+      and state.closed_months.row(month) is some(saved)
+      and saved == ledger.open_figures(old state, month, Pending(old state, now), cleared)
+      and ledger.are_true(saved.pool, saved.balances, old state, month, Pending(old state, now))
+      and every row in saved.balances {
+        if cleared.has(row.member) { row.carried_forward == 0 }
+      }
+  }
+
   if month < state.opening_month() { fail error.not_found() }
   if state.is_closed(month) {
     fail error.conflict("this month is already closed", code: "already_closed")

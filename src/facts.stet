@@ -9,11 +9,22 @@ pub spec fn is_current_member(state: State, member: Text) -> Bool {
   state.residents.row(member) is some(resident) and resident.moved_out is none
 }
 
-pub spec fn is_home_on(state: State, member: Text, day: Date) -> Bool {
+pub spec fn lives_here_on(state: State, member: Text, day: Date) -> Bool {
   resident = state.residents.row(member) else return false
   if day < resident.moved_in { return false }
-  if resident.moved_out is some(gone) and day >= gone { return false }
-  state.days_away.row((member, day)) is none
+  not (resident.moved_out is some(gone) and day >= gone)
+}
+
+pub spec fn is_home_on(state: State, member: Text, day: Date) -> Bool {
+  lives_here_on(state, member, day) and state.days_away.row((member, day)) is none
+}
+
+pub spec fn has_left_by(state: State, member: Text, month: YearMonth) -> Bool {
+  state.residents.row(member)?.moved_out is some(gone) and gone.year_month() <= month
+}
+
+pub spec fn days_lived_here(state: State, member: Text, month: YearMonth) -> Int {
+  calendar.days_of(month).count(day => lives_here_on(state, member, day))
 }
 
 pub spec fn days_at_home(state: State, member: Text, month: YearMonth) -> Int {

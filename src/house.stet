@@ -94,6 +94,8 @@ pub fn tidy_board(edit state: State, now: Moment) {
 // Call this after a change to the chores or the pool. It gives each job that was posted today, and
 // that nobody has taken, the start that the plan now has for its chore today.
 pub fn reprice_todays_jobs(edit state: State, now: Moment) {
+  claim identical(state.pools, old state.pools)
+
   today = calendar.of_house().day_of(now)
   month = today.year_month()
   for turn in plan(state.chores.all().to_list(), month, ledger.pool_of(state, month)) {

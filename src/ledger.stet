@@ -5,11 +5,11 @@ import json { Json }
 import time { Date, YearMonth }
 import ./calendar { Now }
 import ./facts
-import ./figures { Balance, Entry, Figures }
+import ./figures { Balance, Entry, Figures, carried_by }
 import ./pending { Pending }
 import ./points { Pool }
 import ./presence
-import ./state { State }
+import ./state { Resident, State }
 
 const default_pool: Pool = 10_000
 
@@ -37,67 +37,76 @@ spec fn is_latest_pool(state: State, set_on: Date, day: Date) -> Bool {
 
 pub data Statement is Json { month: YearMonth, closed: Bool, pool: Int, balances: List<Balance> }
 
-spec fn total_days(balances: [Balance]) -> Int { balances.sum(balance => balance.days_at_home) }
-
-// Nobody is listed twice, and nobody on record is left out who was at home or has points.
-spec fn lists_the_house(balances: [Balance], state: State, month: YearMonth, now: Now) -> Bool {
-  has_no_repeats(balances) and every (member, _) in state.residents.entries() {
-    if has_part_in(state, member, month, facts.pending(state, member, month, now)) {
+// Nobody is listed twice, and nobody on record is left out who lived here or has points.
+spec fn lists_the_house(
+  balances: [Balance],
+  state: State,
+  month: YearMonth,
+  pending: Pending,
+) -> Bool {
+  balances.all_distinct(row => row.member) and every (member, _) in state.residents.entries() {
+    if has_part_in(state, member, month, pending) {
       any row in balances { row.member == member }
     }
   }
 }
 
-spec fn has_no_repeats(balances: [Balance]) -> Bool {
-  every i in 0..balances.size {
-    every j in 0..i { balances[i].member != balances[j].member }
-  }
-}
-
-spec fn has_part_in(state: State, member: Text, month: YearMonth, pending: Int) -> Bool {
-  facts.days_at_home(state, member, month) > 0
+spec fn has_part_in(state: State, member: Text, month: YearMonth, pending: Pending) -> Bool {
+  facts.days_lived_here(state, member, month) > 0
     or facts.earned(state, member, month) != 0
-    or pending != 0
+    or pending.in_month(member, month) != 0
 }
 
-spec fn is_true_to_record(row: Balance, state: State, month: YearMonth, now: Now) -> Bool {
+spec fn is_true_to_record(row: Balance, state: State, month: YearMonth, pending: Pending) -> Bool {
   state.residents.row(row.member)?.name == some(row.name)
     and row.days_at_home == facts.days_at_home(state, row.member, month)
     and row.earned == facts.earned(state, row.member, month)
-    and row.pending == facts.pending(state, row.member, month, now)
-    and row.balance == row.earned - row.share
+    and row.pending == pending.in_month(row.member, month)
+    and (row.carried_forward == 0 or not facts.has_left_by(state, row.member, month))
+}
+
+// These are the month's figures by the rows that are stored now.
+pub spec fn are_true(
+  pool: Int,
+  balances: [Balance],
+  state: State,
+  month: YearMonth,
+  pending: Pending,
+) -> Bool {
+  lists_the_house(balances, state, month, pending)
+    and figures.are_divided_by_days(balances, pool, pool_of(state, month))
+    and every row in balances {
+      is_true_to_record(row, state, month, pending)
+        and figures.adds_up(row)
+        and figures.has_harmless_share(row)
+    }
+}
+
+// Each row brings forward what its member carried, and nobody who carried anything is left out.
+pub spec fn follows_on(later: [Balance], earlier: [Balance]) -> Bool {
+  (every row in later { row.brought_forward == carried_by(earlier, row.member) })
+    and every member: Text {
+      if carried_by(earlier, member) != 0 {
+        any row in later { row.member == member }
+      }
+    }
 }
 
 // Has a balance for everyone who lives here for any of the month, or has points in it, or brings
 // any into it.
 pub fn statement(state: State, month: YearMonth, now: Now) -> Statement {
-  claim result.balances.sum(balance => balance.share) == result.pool
-  claim if total_days(result.balances) > 0 {
-    result.pool == pool_of(state, month) and every balance in result.balances {
-      points.is_proportional(
-        balance.share,
-        result.pool,
-        balance.days_at_home,
-        total_days(result.balances),
-      )
-    }
+  claim result.balances.sum(row => row.share) == result.pool
+  claim result.balances.sum(row => row.standing) == 0
+  claim result.balances.sum(row => row.carried_forward) == 0
+  claim result.balances == figures_for(state, month, Pending(state, now)).balances
+  claim match state.closed_months.row(month) {
+    some(saved) => result.closed and result.pool == saved.pool and result.balances == saved.balances
+    none => not result.closed
+      and are_true(result.pool, result.balances, state, month, Pending(state, now))
   }
 
-  claim lists_the_house(result.balances, state, month, now)
-  claim every row in result.balances { is_true_to_record(row, state, month, now) }
-
-  // Nobody owes for a month that they spent away, or is owed points just for living here.
-  claim every balance in result.balances {
-    balance.share >= 0 and (balance.days_at_home > 0 or balance.share == 0)
-  }
-
-  figures = figures_for(state, month, Pending(state, now))
-  Statement {
-    month,
-    closed: state.is_closed(month),
-    pool: figures.pool,
-    balances: figures.balances,
-  }
+  found = figures_for(state, month, Pending(state, now))
+  Statement { month, closed: state.is_closed(month), pool: found.pool, balances: found.balances }
 }
 
 pub fn figures_for(state: State, month: YearMonth, pending: Pending) -> Figures {
@@ -111,59 +120,266 @@ pub fn open_figures(
   pending: Pending,
   cleared: Set<Text>,
 ) -> Figures {
-  work_out(state, month, pending, brought_into(state, month, pending), cleared)
+  claim are_true(result.pool, result.balances, state, month, pending)
+  claim every row in result.balances {
+    if cleared.has(row.member) { row.carried_forward == 0 }
+  }
+
+  claim month_by_month(state, month, pending) is some(earlier)
+    and follows_on(result.balances, earlier)
+  claim if identical(cleared, Set<Text>()) and state.closed_months.row(month) is none {
+    every next: YearMonth {
+      if next > month and calendar.month_before(next) == month {
+        month_by_month(state, next, pending) is some(last) and every member: Text {
+          carried_by(last, member) == carried_by(result.balances, member)
+        }
+      }
+    }
+  }
+
+  earlier = last_balances_before(state, month, pending)
+  found = work_out(state, month, pending, earlier, cleared)
+  prove if identical(cleared, Set<Text>()) {
+    identical(worked_out(state, month, pending, earlier), some(found.balances))
+  }
+
+  prove every member: Text {
+    if cleared.is_empty() and is_quiet(state, month, earlier) {
+      carried_by(found.balances, member) == carried_by(earlier, member)
+    }
+  } by {
+    one_row_each(found.balances, member)
+  }
+
+  found
 }
 
-// What each member carries out of the month before this one.
-fn brought_into(state: State, month: YearMonth, pending: Pending) -> Map<Text, Int> {
-  var brought = Map<Text, Int>(), since = calendar.first_month
+// `later` is an open month's figures, or those that are saved when it's closed.
+pub proof fn what_is_carried_out_is_brought_in(
+  state: State,
+  month: YearMonth,
+  pending: Pending,
+  cleared: Set<Text>,
+) {
+  require month > calendar.first_month
+  claim if figures_for(state, calendar.month_before(month), pending) returns earlier {
+    if open_figures(state, month, pending, cleared) returns later {
+      follows_on(later.balances, earlier.balances)
+    }
+  }
+}
+
+proof fn one_row_each(balances: [Balance], member: Text) {
+  require balances.all_distinct(row => row.member)
+  claim every row in balances {
+    if row.member == member { carried_by(balances, member) == row.carried_forward }
+  }
+
+  claim if every row in balances { row.member != member } { carried_by(balances, member) == 0 }
+  decreases balances.size
+
+  if balances.size > 0 { one_row_each(balances[..balances.size - 1], member) }
+}
+
+// Rows whose `carried_forward` can be brought into a month with none of it lost.
+spec fn can_be_carried(balances: [Balance], state: State) -> Bool {
+  balances.sum(row => row.carried_forward) == 0
+    and every row in balances { state.residents.row(row.member) is not none }
+}
+
+// The balances of the last closed or busy month before this one. What they carry forward is what's
+// brought into it.
+fn last_balances_before(state: State, month: YearMonth, pending: Pending) -> List<Balance> {
+  claim can_be_carried(result, state)
+  claim identical(month_by_month(state, month, pending), some(result))
+
+  var balances = List<Balance>(), since = calendar.first_month
   if state.closed_months.all().before(month).keys().max() is some(closed) {
-    figures = state.closed_months.get(closed) else panic("it's one of the table's keys")
-    brought = figures.carried_by_member()
+    balances = state.closed_months.get(closed)?.balances else panic("it's one of the table's keys")
+    if not balances.all(row => state.residents.has(row.member)) {
+      panic("everyone stays on record")
+    }
+
     since = calendar.month_after(closed)
   }
 
-  while next_busy_month(state, since, brought) is some(busy) and busy < month {
-    brought = work_out(state, busy, pending, brought, cleared: Set()).carried_by_member()
+  while next_busy_month(state, since, balances) is some(busy) and busy < month {
+    invariant can_be_carried(balances, state) and since <= month
+    invariant every open: YearMonth {
+      if since <= open < month { state.closed_months.row(open) is none }
+    }
+
+    invariant identical(month_by_month(state, since, pending), some(balances))
+
+    proof quiet_months_change_nothing(state, since, busy, pending, balances)
+    spec earlier = balances
+    balances = work_out(state, busy, pending, balances, cleared: Set()).balances
+    prove identical(worked_out(state, busy, pending, earlier), some(balances))
     since = calendar.month_after(busy)
   }
 
-  brought
+  proof quiet_months_change_nothing(state, since, month, pending, balances)
+  balances
+}
+
+// What `last_balances_before` finds, without skipping ahead.
+spec fn month_by_month(state: State, month: YearMonth, pending: Pending) -> List<Balance>? {
+  claim if result is some(balances) { balances.size <= Size.max_items() }
+  decreases calendar.number_of(month)
+
+  if month == calendar.first_month { return List<Balance>() }
+  previous = calendar.month_before(month)
+  if state.closed_months.row(previous) is some(saved) { return saved.balances }
+  earlier = try month_by_month(state, previous, pending)
+  if is_quiet(state, previous, earlier) { return earlier }
+  if can_be_carried(earlier, state) { worked_out(state, previous, pending, earlier) } else { none }
+}
+
+// A recursive spec can only call code whose result is optional.
+fn worked_out(
+  state: State,
+  month: YearMonth,
+  pending: Pending,
+  earlier: List<Balance>,
+) -> List<Balance>? {
+  proved require can_be_carried(earlier, state)
+
+  work_out(state, month, pending, earlier, cleared: Set()).balances
+}
+
+proof fn quiet_months_change_nothing(
+  state: State,
+  since: YearMonth,
+  until: YearMonth,
+  pending: Pending,
+  earlier: List<Balance>,
+) {
+  require since <= until, identical(month_by_month(state, since, pending), some(earlier))
+  require every month: YearMonth {
+    if since <= month < until {
+      state.closed_months.row(month) is none and is_quiet(state, month, earlier)
+    }
+  }
+
+  claim identical(month_by_month(state, until, pending), some(earlier))
+  decreases calendar.number_of(until)
+
+  if since < until {
+    quiet_months_change_nothing(state, since, calendar.month_before(until), pending, earlier)
+  }
 }
 
 // The first month from `since` on that has earnings, or by whose end someone who brings points has
 // moved out. Until then, everyone carries out just what they brought in.
-fn next_busy_month(state: State, since: YearMonth, brought: Map<Text, Int>) -> YearMonth? {
-  var months = state.earned.all().from(since).limit(1).keys().map(key => key.0)
-  for member, amount in brought {
-    if amount != 0 and state.residents.get(member)?.moved_out is some(gone) {
-      months.push(max(gone.year_month(), since))
+fn next_busy_month(state: State, since: YearMonth, earlier: [Balance]) -> YearMonth? {
+  claim if result is some(busy) { busy >= since and not is_quiet(state, busy, earlier) }
+  claim every month: YearMonth {
+    if month >= since and not (result is some(busy) and busy <= month) {
+      is_quiet(state, month, earlier)
     }
   }
 
-  months.min()
+  earning = first_month_with_earnings(state, since)
+  leaving = earlier.filter_map(row => leaving_month(state, row)).min()
+  prove every row in earlier {
+    if leaving_month(state, row) is some(gone) { leaving is some(first) and first <= gone }
+  }
+
+  prove if leaving is some(first) {
+    any row in earlier { leaving_month(state, row) == some(first) }
+  }
+
+  first_leaving = max(since, leaving else return earning)
+  min(first_leaving, earning else first_leaving)
+}
+
+fn first_month_with_earnings(state: State, since: YearMonth) -> YearMonth? {
+  claim if result is some(first) {
+    first >= since and any member: Text { state.earned.row((first, member)) is not none }
+  }
+
+  claim every month: YearMonth, member: Text {
+    if month >= since and state.earned.row((month, member)) is not none {
+      result is some(first) and first <= month
+    }
+  }
+
+  keys = state.earned.all_by(it => it.month).from(since).limit(1).keys()
+  prove every key: (YearMonth, Text) {
+    if key.0 >= since and state.earned.row(key) is not none {
+      keys.size == 1 and not (key.0 < keys[0].0)
+    }
+  }
+
+  keys.first()?.0
+}
+
+fn leaving_month(state: State, row: Balance) -> YearMonth? {
+  if row.carried_forward == 0 { return none }
+  state.residents.get(row.member)?.moved_out?.year_month()
+}
+
+spec fn is_quiet(state: State, month: YearMonth, earlier: [Balance]) -> Bool {
+  (every member: Text { state.earned.row((month, member)) is none }) and every row in earlier {
+    row.carried_forward == 0 or not facts.has_left_by(state, row.member, month)
+  }
 }
 
 fn work_out(
   state: State,
   month: YearMonth,
   pending: Pending,
-  brought: Map<Text, Int>,
+  earlier: [Balance],
   cleared: Set<Text>,
 ) -> Figures {
-  Figures(entries_for(state, month, pending, brought, cleared), pool_of(state, month))
+  proved require can_be_carried(earlier, state)
+  claim are_true(result.pool, result.balances, state, month, pending)
+  claim follows_on(result.balances, earlier)
+  claim every row in result.balances {
+    if cleared.has(row.member) { row.carried_forward == 0 }
+  }
+
+  claim if is_quiet(state, month, earlier) and cleared.is_empty() {
+    every row in result.balances { row.carried_forward == row.brought_forward }
+  }
+
+  proof nothing_is_dropped(earlier, state.residents.entries())
+  Figures(entries_for(state, month, pending, earlier, cleared), pool_of(state, month))
+}
+
+// Adding up what each resident carries gives the same as adding up the rows.
+proof fn nothing_is_dropped(balances: [Balance], residents: [(Text, Resident)]) {
+  require residents.all_distinct(resident => resident.0)
+  require every row in balances {
+    any resident in residents { resident.0 == row.member }
+  }
+
+  claim residents.sum(resident => carried_by(balances, resident.0))
+    == balances.sum(row => row.carried_forward)
+  decreases balances.size
+
+  last = balances.last() else return
+  rest = balances[..balances.size - 1]
+  at = residents.find_where(resident => resident.0 == last.member) else return
+  nothing_is_dropped(rest, residents)
+  sum_differs_at(
+    residents,
+    at,
+    resident => carried_by(balances, resident.0),
+    resident => carried_by(rest, resident.0),
+  )
 }
 
 fn entries_for(
   state: State,
   month: YearMonth,
   all_pending: Pending,
-  brought: Map<Text, Int>,
+  earlier: [Balance],
   cleared: Set<Text>,
 ) -> List<Entry> {
   claim result.all_distinct(entry => entry.member)
   claim every (member, _) in state.residents.entries() {
-    if has_part_in(state, member, month, all_pending.in_month(member, month)) {
+    if has_part_in(state, member, month, all_pending) or carried_by(earlier, member) != 0 {
       any entry in result { entry.member == member }
     }
   }
@@ -173,9 +389,16 @@ fn entries_for(
       and entry.days_at_home == facts.days_at_home(state, entry.member, month)
       and entry.earned == facts.earned(state, entry.member, month)
       and entry.pending == all_pending.in_month(entry.member, month)
+      and entry.brought_forward == carried_by(earlier, entry.member)
+      and entry.starts_afresh
+        == (cleared.has(entry.member) or facts.has_left_by(state, entry.member, month))
   }
 
+  claim result.sum(entry => entry.brought_forward)
+    == state.residents.entries().sum(resident => carried_by(earlier, resident.0))
+
   days = calendar.days_of(month)
+  brought = figures.carried_by_member(earlier)
   residents = state.residents.all().to_list()
   var entries = List<Entry>()
   for at, (member, resident) in residents {
@@ -184,10 +407,13 @@ fn entries_for(
     }
 
     invariant every (done, _) in residents[..at] {
-      if has_part_in(state, done, month, all_pending.in_month(done, month)) {
+      if has_part_in(state, done, month, all_pending) or carried_by(earlier, done) != 0 {
         any entry in entries { entry.member == done }
       }
     }
+
+    invariant entries.sum(entry => entry.brought_forward)
+      == residents[..at].sum(done => carried_by(earlier, done.0))
 
     earned = state.earned.get((month, member)) else 0
     pending = all_pending.in_month(member, month)

@@ -5,6 +5,18 @@ import ./points
 // they earned themselves.
 pub fn fair_shares(earned: [Int], days_at_home: [Int]) -> List<Int> {
   require earned.size == days_at_home.size
+  claim result.size == earned.size and result.sum() == earned.sum()
+  claim if every amount in earned { amount == 0 } {
+    every part in result { part == 0 }
+  }
+
+  claim if days_at_home.sum() == 0 {
+    result == earned
+  } else {
+    every at, part in result {
+      points.is_proportional(part, earned.sum(), days_at_home[at], days_at_home.sum())
+    }
+  }
 
   points.divide(earned.sum(), days_at_home) else copy earned
 }
@@ -17,6 +29,17 @@ expect fair_shares([], []).is_empty()
 // their standings is divided among the others by days at home, or equally if they have none.
 pub fn carry(standings: [Int], days_at_home: [Int], starts_afresh: [Bool]) -> List<Int> {
   require days_at_home.size == standings.size, starts_afresh.size == standings.size
+  require every days in days_at_home { days >= 0 }
+  claim result.size == standings.size
+  claim if standings.sum() == 0 { result.sum() == 0 }
+  claim every at, carried in result {
+    if starts_afresh[at] { carried == 0 }
+  }
+
+  // Nobody's standing moves unless someone has left one behind.
+  claim if every at, standing in standings { standing == 0 or not starts_afresh[at] } {
+    result == standings
+  }
 
   size = standings.size
   left_behind = List.filled_by(size, at => if starts_afresh[at] { standings[at] } else { 0 })

@@ -32,14 +32,33 @@ pub JobIndexes is store.Indexes<Text, Job> {
   }
 }
 
+// These two repeat part of a row's key, since a proof can't follow a range of those tables' keys.
+pub data AwayIndexes { in_month: store.Index<(Text, YearMonth)> }
+
+pub AwayIndexes is store.Indexes<(Text, Date), ()> {
+  fn add_keys(edit self, key: (Text, Date), _row: ()) { @in_month.add((key.0, key.1.year_month())) }
+}
+
+pub data EarnedIndexes { month: store.Index<YearMonth> }
+
+pub EarnedIndexes is store.Indexes<(YearMonth, Text), Int> {
+  fn add_keys(edit self, key: (YearMonth, Text), _total: Int) { @month.add(key.0) }
+}
+
 pub type State {
-  pub residents: store.Table<Text, Resident> = store.Table(),    // by account id
-  pub invitations: store.Table<Text, Moment> = store.Table(),    // expiry, by the hash of the code
-  pub days_away: store.Table<(Text, Date), ()> = store.Table(),  // by member and day
-  pub pools: store.Table<Date, Pool> = store.Table(),            // by the first day of a month
+  pub residents: store.Table<Text, Resident> = store.Table(),  // by account id
+  pub invitations: store.Table<Text, Moment> = store.Table(),  // expiry, by the hash of the code
+
+  // By member and day.
+  pub days_away: store.Table<(Text, Date), (), store.InMemory, AwayIndexes> = store.Table(),
+
+  pub pools: store.Table<Date, Pool> = store.Table(),  // by the first day of a month
   pub chores: store.Table<Text, Chore, store.InMemory, ChoreIndexes> = store.Table(),
   pub jobs: store.Table<Text, Job, store.InMemory, JobIndexes> = store.Table(),
-  pub earned: store.Table<(YearMonth, Text), Int> = store.Table(),  // by month and member
+
+  // By month and member.
+  pub earned: store.Table<(YearMonth, Text), Int, store.InMemory, EarnedIndexes> = store.Table(),
+
   pub closed_months: store.Table<YearMonth, Figures> = store.Table(),
 }
 
@@ -86,15 +105,33 @@ pub fn State.opening_month(self) -> YearMonth {
 
 pub fn State.is_closed(self, month: YearMonth) -> Bool { @closed_months.has(month) }
 
-pub fn State.last_closed_month(self) -> YearMonth? { @closed_months.all().keys().max() }
+pub fn State.last_closed_month(self) -> YearMonth? {
+  claim if result is some(last) { @closed_months.row(last) is not none }
+  claim every month: YearMonth {
+    if @closed_months.row(month) is not none { result is some(last) and month <= last }
+  }
+
+  @closed_months.all().keys().max()
+}
 
 pub fn State.next_month_to_close(self) -> YearMonth {
   calendar.month_after(@last_closed_month() else return @opening_month())
 }
 
+fn State.is_after_closed_months(self, day: Date) -> Bool {
+  not (@last_closed_month() is some(closed) and day.year_month() <= closed)
+}
+
 // The day that a report, a move or a new pool counts from. That's today, unless the house's date
 // has gone back past the end of a closed month.
 pub fn State.day_to_record(self, today: Date) -> Date {
+  claim result >= today and @is_after_closed_months(result)
+  claim if @is_after_closed_months(today) {
+    result == today
+  } else {
+    result.day == 1 and @last_closed_month()?.months_until(result.year_month()) == some(1)
+  }
+
   closed = @last_closed_month() else return today
   max(today, calendar.month_after(closed).first_day())
 }
@@ -245,17 +282,41 @@ pub State is saved_state.Stored {
 
     days_are_open = days_away.all_changes(
       before.days_away,
-      (key, _, _) => not after.is_closed(key.1.year_month()),
+      (key, _, _) => not before.is_closed(key.1.year_month()),
     )
     kept_days = tx.keeps_rule("a closed month's days away never change", days_are_open)
     proved require kept_days
 
-    dates_are_open = after.records_only_open_days(before)
-    kept_dates =
-      tx.keeps_rule("a report, a move or a pool is dated after the closed months", dates_are_open)
-    proved require kept_dates
+    reports_are_open = jobs.all_changes(before.jobs, (_, was, now) => {
+      some(:reported(report)) = now?.status else return true
+      was?.status == now?.status or before.is_after_closed_months(report.done_on)
+    })
+
+    kept_reports = tx.keeps_rule("a report is dated after the closed months", reports_are_open)
+    proved require kept_reports
+
+    moves_are_open = residents.all_changes(before.residents, (_, was, now) => {
+      later = now else return true
+      if was is none and not before.is_after_closed_months(later.moved_in) { return false }
+      gone = later.moved_out else return true
+      was?.moved_out == later.moved_out or before.is_after_closed_months(gone)
+    })
+
+    kept_moves = tx.keeps_rule("a move is dated after the closed months", moves_are_open)
+    proved require kept_moves
+
+    pools_are_open =
+      after.pools.all_changes(before.pools, (day, _, _) => not before.is_closed(day.year_month()))
+    kept_pools = tx.keeps_rule("a closed month's pool never changes", pools_are_open)
+    proved require kept_pools
+
+    pay_is_open =
+      after.earned.all_changes(before.earned, (key, _, _) => not before.is_closed(key.0))
+    tx.guard_rule("no work is paid in a closed month", pay_is_open)
 
     if not tx.skips_proof {
+      proved require if before.closed_work_is_judged() { after.closed_work_is_judged() }
+      proved require if before.closed_work_is_judged() { pay_is_open }
       proved require if before.knows_its_workers() { after.knows_its_workers() }
     }
   }
@@ -273,6 +334,20 @@ spec fn State.knows_its_workers(self) -> Bool {
 }
 
 pub proof fn a_new_house_knows_its_workers() { claim State {}.knows_its_workers() }
+
+// Otherwise work could be confirmed that its month's saved figures would never show.
+spec fn State.closed_work_is_judged(self) -> Bool {
+  every id: Text {
+    if @jobs.row(id)?.status is some(:reported(report)) {
+      @closed_months.row(report.done_on.year_month()) is none
+    }
+  }
+}
+
+pub proof fn that_holds_until_a_month_is_closed(state: State) {
+  require every month: YearMonth { state.closed_months.row(month) is none }
+  claim state.closed_work_is_judged()
+}
 
 // Who has claimed a job, if that's what this change of status is.
 fn new_claimer(earlier: Status?, later: Status) -> Text? {
@@ -326,28 +401,6 @@ fn State.waits_only_for_work(self, before: State) -> Bool {
     if not (is_just_done and @is_newest(id, later)) { return true }
     @chores.get(later.chore)?.next_post is not none
   })
-}
-
-fn State.records_only_open_days(self, before: State) -> Bool {
-  reports = @jobs.all_changes(before.jobs, (_, was, now) => {
-    some(:reported(report)) = now?.status else return true
-    was?.status == now?.status or @is_after_closed_months(report.done_on)
-  })
-
-  moves = @residents.all_changes(before.residents, (_, was, now) => {
-    later = now else return true
-    if was is none and not @is_after_closed_months(later.moved_in) { return false }
-    gone = later.moved_out else return true
-    was?.moved_out == later.moved_out or @is_after_closed_months(gone)
-  })
-
-  reports
-    and moves
-    and @pools.all_changes(before.pools, (day, _, _) => @is_after_closed_months(day))
-}
-
-fn State.is_after_closed_months(self, day: Date) -> Bool {
-  not (@last_closed_month() is some(closed) and day.year_month() <= closed)
 }
 
 // Whether each total in `earned` has moved by just what its confirmed jobs have since `before`.

@@ -314,7 +314,7 @@ test "a closed month's days away never change" {
   expect not is_allowed(before, "ann", state => state.days_away.remove(("ann", first_day)))
 }
 
-test "a report, a move or a pool is dated after the closed months" {
+test "a report or a move is dated after the closed months" {
   day = each(Date { ..first_day, month: 2 }, march.last_day(), april.first_day())
   var before = house(), job = claimed_by_ann(1h)
   before.jobs.put("job", job)
@@ -329,5 +329,21 @@ test "a report, a move or a pool is dated after the closed months" {
   expect is_allowed(before, "ann", state => state.jobs.put("job", job)) == is_open
   expect is_allowed(before, "ann", state => state.residents.put("cy", newcomer)) == is_open
   expect is_allowed(before, "ann", state => state.residents.put("bo", leaver)) == is_open
-  expect is_allowed(before, "ann", state => state.pools.put(day, 500)) == is_open
+}
+
+test "a closed month's pool never changes" {
+  var before = house()
+  close_month(edit before, march)
+  expect is_allowed(before, "ann", state => state.pools.put(april.first_day(), 500))
+  expect not is_allowed(before, "ann", state => state.pools.put(first_day, 500))
+}
+
+test "no work is paid in a closed month" {
+  var before = house(), job = claimed_by_ann(1h)
+  job.report_done("ann", first_day)
+  before.jobs.put("job", job)
+  close_month(edit before, march)
+  _ = job.confirm("bo")
+  expect refusal(before, "bo", state => save(edit state, job, "ann", 104))
+    == "no work is paid in a closed month"
 }
