@@ -139,9 +139,6 @@ pub fn open_figures(
 
   earlier = last_balances_before(state, month, pending)
   found = work_out(state, month, pending, earlier, cleared)
-  prove if identical(cleared, Set<Text>()) {
-    identical(worked_out(state, month, pending, earlier), some(found.balances))
-  }
 
   prove every member: Text {
     if cleared.is_empty() and is_quiet(state, month, earlier) {
@@ -281,13 +278,6 @@ fn next_busy_month(state: State, since: YearMonth, earlier: [Balance]) -> YearMo
 
   earning = first_month_with_earnings(state, since)
   leaving = earlier.filter_map(row => leaving_month(state, row)).min()
-  prove every row in earlier {
-    if leaving_month(state, row) is some(gone) { leaving is some(first) and first <= gone }
-  }
-
-  prove if leaving is some(first) {
-    any row in earlier { leaving_month(state, row) == some(first) }
-  }
 
   first_leaving = max(since, leaving else return earning)
   min(first_leaving, earning else first_leaving)

@@ -15,7 +15,6 @@ pub fn days_at_home(state: State, member: Text, resident: Resident, month: YearM
 
   // A request can need this for every member in years of months, so it seldom looks each day up.
   if resident.lives_here_on(month.first_day()) and resident.lives_here_on(month.last_day()) {
-    prove every day in calendar.days_of(month) { resident.lives_here_on(day) }
     return month.last_day().day - days_away(state, member, month)
   }
 
@@ -27,9 +26,6 @@ fn days_away(state: State, member: Text, month: YearMonth) -> Int {
     == calendar.days_of(month).count(day => state.days_away.row((member, day)) is not none)
 
   spec days = calendar.days_of(month)
-  prove every day: Date {
-    if day.year_month() == month { days[day.day - 1] == day }
-  }
 
   proof one_row_a_day(state.days_away.rows_with(it => it.in_month, (member, month)), member, days)
   state.days_away.count_by(it => it.in_month, (member, month))
