@@ -1,5 +1,8 @@
 // Writes the data of a full house that hasn't closed a month in five years, for five_years.py. The
 // built server's clock can't be moved, so it can't get there by itself.
+//
+// Don't follow the warning to `stet accept` this file. Its tables would get a history of their own,
+// and the server would refuse them.
 import time { Date, YearMonth }
 import server/rules
 import server/saved_state
