@@ -1,6 +1,8 @@
 // What each member owes and has earned in a month. Until the month is closed, it's worked out
 // afresh from the stored rows, so a change to anyone's days at home moves everyone's shares at
 // once.
+part ledger_proofs
+
 import json { Json }
 import time { Date, YearMonth }
 import ./calendar { Now }
@@ -105,7 +107,9 @@ pub fn statement(state: State, month: YearMonth, now: Now) -> Statement {
       and are_true(result.pool, result.balances, state, month, Pending(state, now))
   }
 
-  found = figures_for(state, month, Pending(state, now))
+  // Unlike `figures_for`, this needn't read the board for a closed month.
+  found = state.closed_months.get(month)
+    else open_figures(state, month, Pending(state, now), cleared: Set())
   Statement { month, closed: state.is_closed(month), pool: found.pool, balances: found.balances }
 }
 
@@ -125,6 +129,7 @@ pub fn open_figures(
     if cleared.has(row.member) { row.carried_forward == 0 }
   }
 
+  // These two are the halves of `what_is_carried_out_is_brought_in`.
   claim month_by_month(state, month, pending) is some(earlier)
     and follows_on(result.balances, earlier)
   claim if identical(cleared, Set<Text>()) and state.closed_months.row(month) is none {
@@ -164,18 +169,6 @@ pub proof fn what_is_carried_out_is_brought_in(
       follows_on(later.balances, earlier.balances)
     }
   }
-}
-
-proof fn one_row_each(balances: [Balance], member: Text) {
-  require balances.all_distinct(row => row.member)
-  claim every row in balances {
-    if row.member == member { carried_by(balances, member) == row.carried_forward }
-  }
-
-  claim if every row in balances { row.member != member } { carried_by(balances, member) == 0 }
-  decreases balances.size
-
-  if balances.size > 0 { one_row_each(balances[..balances.size - 1], member) }
 }
 
 // Rows whose `carried_forward` can be brought into a month with none of it lost.
@@ -219,53 +212,6 @@ fn last_balances_before(state: State, month: YearMonth, pending: Pending) -> Lis
   balances
 }
 
-// What `last_balances_before` finds, without skipping ahead.
-spec fn month_by_month(state: State, month: YearMonth, pending: Pending) -> List<Balance>? {
-  claim if result is some(balances) { balances.size <= Size.max_items() }
-  decreases calendar.number_of(month)
-
-  if month == calendar.first_month { return List<Balance>() }
-  previous = calendar.month_before(month)
-  if state.closed_months.row(previous) is some(saved) { return saved.balances }
-  earlier = try month_by_month(state, previous, pending)
-  if is_quiet(state, previous, earlier) { return earlier }
-  if can_be_carried(earlier, state) { worked_out(state, previous, pending, earlier) } else { none }
-}
-
-// A recursive spec can only call code whose result is optional.
-fn worked_out(
-  state: State,
-  month: YearMonth,
-  pending: Pending,
-  earlier: List<Balance>,
-) -> List<Balance>? {
-  proved require can_be_carried(earlier, state)
-
-  work_out(state, month, pending, earlier, cleared: Set()).balances
-}
-
-proof fn quiet_months_change_nothing(
-  state: State,
-  since: YearMonth,
-  until: YearMonth,
-  pending: Pending,
-  earlier: List<Balance>,
-) {
-  require since <= until, identical(month_by_month(state, since, pending), some(earlier))
-  require every month: YearMonth {
-    if since <= month < until {
-      state.closed_months.row(month) is none and is_quiet(state, month, earlier)
-    }
-  }
-
-  claim identical(month_by_month(state, until, pending), some(earlier))
-  decreases calendar.number_of(until)
-
-  if since < until {
-    quiet_months_change_nothing(state, since, calendar.month_before(until), pending, earlier)
-  }
-}
-
 // The first month from `since` on that has earnings, or by whose end someone who brings points has
 // moved out. Until then, everyone carries out just what they brought in.
 fn next_busy_month(state: State, since: YearMonth, earlier: [Balance]) -> YearMonth? {
@@ -278,7 +224,6 @@ fn next_busy_month(state: State, since: YearMonth, earlier: [Balance]) -> YearMo
 
   earning = first_month_with_earnings(state, since)
   leaving = earlier.filter_map(row => leaving_month(state, row)).min()
-
   first_leaving = max(since, leaving else return earning)
   min(first_leaving, earning else first_leaving)
 }
@@ -335,29 +280,6 @@ fn work_out(
 
   proof nothing_is_dropped(earlier, state.residents.entries())
   Figures(entries_for(state, month, pending, earlier, cleared), pool_of(state, month))
-}
-
-// Adding up what each resident carries gives the same as adding up the rows.
-proof fn nothing_is_dropped(balances: [Balance], residents: [(Text, Resident)]) {
-  require residents.all_distinct(resident => resident.0)
-  require every row in balances {
-    any resident in residents { resident.0 == row.member }
-  }
-
-  claim residents.sum(resident => carried_by(balances, resident.0))
-    == balances.sum(row => row.carried_forward)
-  decreases balances.size
-
-  last = balances.last() else return
-  rest = balances[..balances.size - 1]
-  at = residents.find_where(resident => resident.0 == last.member) else return
-  nothing_is_dropped(rest, residents)
-  sum_differs_at(
-    residents,
-    at,
-    resident => carried_by(balances, resident.0),
-    resident => carried_by(rest, resident.0),
-  )
 }
 
 fn entries_for(

@@ -143,16 +143,8 @@ pub State is saved_state.Stored {
   keeps_members = true
 
   fn rules(before: State, after: State, edit tx: Tx) {
-    State {
-      residents,
-      invitations: _,
-      days_away,
-      pools: _,
-      chores: _,
-      jobs,
-      earned: _,
-      closed_months,
-    } = after
+    State { residents, invitations: _, days_away, pools, chores: _, jobs, earned, closed_months } =
+      after
 
     // Earlier months' shares are worked out from these rows.
     stays_on_record = residents.all_changes(before.residents, (_, was, now) => {
@@ -306,12 +298,11 @@ pub State is saved_state.Stored {
     proved require kept_moves
 
     pools_are_open =
-      after.pools.all_changes(before.pools, (day, _, _) => not before.is_closed(day.year_month()))
+      pools.all_changes(before.pools, (day, _, _) => not before.is_closed(day.year_month()))
     kept_pools = tx.keeps_rule("a closed month's pool never changes", pools_are_open)
     proved require kept_pools
 
-    pay_is_open =
-      after.earned.all_changes(before.earned, (key, _, _) => not before.is_closed(key.0))
+    pay_is_open = earned.all_changes(before.earned, (key, _, _) => not before.is_closed(key.0))
     tx.guard_rule("no work is paid in a closed month", pay_is_open)
 
     if not tx.skips_proof {
