@@ -83,3 +83,14 @@ test "and no turn is skipped if the time zone moves east at the upgrade" with sc
     expect statuses(steward()) == "reported open"
   })
 }
+
+test "an earlier version's house has standings from the month that it opened" with scenarios {
+  with_old_house(reported, 24h * 62, () => {
+    expect scenes.close("2027-02").status() == 404
+    expect scenes.close("2027-03").text_at("error") == "unconfirmed_work"
+    sam = steward()
+    expect act(sam, sam.get("/board").text_at("jobs.0.id"), "confirm").status() == 200
+    expect scenes.column("2027-05", "brought_forward") == [-108, 215, -107]  // Three live here.
+    expect scenes.close("2027-03").status() == 200
+  })
+}
