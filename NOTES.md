@@ -26,7 +26,7 @@ A *chore* is something that keeps needing to be done. Each time that it comes ro
 
 ## Other rules
 
-- Once a chore's newest job is reported, its next turn is the first after the day of that report. If the house's date has gone back, it's the first after the day on which that job was posted. Confirming neither brings a turn forward nor adds one.
+- Once a chore's newest job is reported, its next turn is the first after the day of that report, as it's recorded. If the house's date has gone back, it's the first after the day on which that job was posted. Confirming neither brings a turn forward nor adds one.
 - While a chore's newest job is open or held, even after being sent back, the chore waits.
 - Any number of reported jobs can wait on the board. They count as pending, and can be judged in any order.
 - An older job that's sent back doesn't affect posting. If its worker drops it, runs out of time or moves out, it's withdrawn and pays nothing.
@@ -35,12 +35,13 @@ A *chore* is something that keeps needing to be done. Each time that it comes ro
 - When the steward adds, changes or removes a chore, or sets the pool, each open job that was posted today and has never been taken gets the start that the plan now gives its chore for today, if it gives one. Its other terms, its wait and the moment when it's urgent stay.
 - The plan's starts add up to the pool. The starts that are really posted needn't, and nor need payouts.
 - A month with nobody at home has a pool of 0, and each member's fair share in it is what they earned.
-- Standings run from the month in which the house opened, which is the earliest in which anyone moved in. An earlier month is never closed.
+- Standings run from the month in which the house opened, which is the earliest in which anyone moved in. An earlier month is never closed, and nothing is carried out of it.
 - Members who have moved out by a month's last day, and those whom the steward clears, carry 0. The total of their standings is divided among the other listed members by days at home, or equally if none of them has any. A negative total is divided as if positive, and then subtracted.
 - Furthest behind means the lowest standing this month, plus all of that member's pending work, from whichever month.
 - Only the steward closes a month, and never reopens one. Months close in order, once they've ended and all the work reported in them has been judged.
 - Marking days away or home is refused whole if any of them is in a closed month. Someone who may not mark those days at all gets 403, and days that are too far off get 400.
 - If the house's date goes back into a closed month, or to before one, any report, joining, moving out or new pool is recorded as of the first day after the closed months. A held job is pending in that day's month. `?month=` still defaults to the month of the house's date.
+- A closing's body with an unknown field is malformed.
 - A reward stops at three times its start.
 - A drop binds that job only, and not the chore's next turn.
 - An assignment can be refused without penalty, and members are trusted about today's absence.

@@ -9,6 +9,12 @@
 // - Someone who has lived here vanishes from the record, or their work from the balances.
 //   `State.rules` and the claims on `ledger.statement` rule that out.
 // - Shares miss the pool, or ignore an absence. The claims on `ledger.statement` rule that out.
+// - A month's standings, or what's carried forward, don't add up to 0. The claims on `Figures` rule
+//   that out.
+// - Points appear or vanish between one month and the next.
+//   `ledger.what_is_carried_out_is_brought_in` rules that out.
+// - A closed month's balances change, or work is paid that they don't show. `State.rules` and the
+//   claims on `ledger.statement` rule that out.
 // - A month's starting values miss the pool. The claims on `chore.plan` rule that out.
 // - An urgent job goes to someone who's away, or isn't furthest behind. The claims on
 //   `assignment.assign` rule that out, and package.stet lets no other module assign a job.
