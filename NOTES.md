@@ -4,7 +4,7 @@ A *chore* is something that keeps needing to be done. Each time that it comes ro
 
 ## Open questions
 
-- While the house's date is back in a closed month, which month's standings decide who gets a leftover? The ticket doesn't say. We use the first month after the closed ones, since that's where the work will count, and where a cleared member has started afresh. Who's at home still goes by the house's date.
+- What is a handed-over job worth to someone who has had it before? The ticket says the old holder's `reward`. But if Ann claims at 900 and drops, and Bo claims at 1,800, handing it to her at 1,800 would break rule 2. Handing it to Bo at 900 would break rule 1. Those rules come first, so each gets their own first reward back, and the chore learns from that one. Until they accept, the job shows its holder's reward. Should a handover be able to lower a first reward, as in Bo's case?
 
 ## Rules that must always hold
 
@@ -23,6 +23,8 @@ A *chore* is something that keeps needing to be done. Each time that it comes ro
 13. In every month the standings add up to exactly 0, and so does what's carried forward.
 14. Once a month is closed, nothing in its balances ever changes.
 15. What I carry out of one month is exactly what I bring into the next.
+16. A job is handed over only when its holder and the housemate have both agreed.
+17. Handing a job over never buys more time to finish it.
 
 ## Other rules
 
@@ -38,12 +40,17 @@ A *chore* is something that keeps needing to be done. Each time that it comes ro
 - Standings run from the month in which the house opened, which is the earliest in which anyone moved in. An earlier month is never closed, and nothing is carried out of it.
 - Members who have moved out by a month's last day, and those whom the steward clears, carry 0. The total of their standings is divided among the other listed members by days at home, or equally if none of them has any. A negative total is divided as if positive, and then subtracted.
 - Furthest behind means the lowest standing this month, plus all of that member's pending work, from whichever month.
+- While the house's date is back in a closed month, leftovers go by the first open month's standings. Who's at home still goes by the house's date.
 - Only the steward closes a month, and never reopens one. Months close in order, once they've ended and all the work reported in them has been judged.
 - Marking days away or home is refused whole if any of them is in a closed month. Someone who may not mark those days at all gets 403, and days that are too far off get 400.
 - If the house's date goes back into a closed month, or to before one, any report, joining, moving out or new pool is recorded as of the first day after the closed months. A held job is pending in that day's month. `?month=` still defaults to the month of the house's date.
 - A closing's body with an unknown field is malformed.
 - A reward stops at three times its start.
 - A drop binds that job only, and not the chore's next turn.
+- A holder can offer a job to one other current member at a time, however they came by it. The offer ends when they replace or withdraw it, report or lose the job, or that housemate moves out.
+- An offer can't be accepted once the holder's time has run out, even if the job hasn't been taken back yet.
+- Whoever accepts an offer steps into the holder's place, even if they're away, and it doesn't count as an assignment. The old holder may judge their report. Both keep their first reward if they get the job again.
+- An offer's `"to": null` withdraws it, as `{}` does. No body at all, or an unknown field, is malformed.
 - An assignment can be refused without penalty, and members are trusted about today's absence.
 - The steward can't take a job from its worker. Repeated false reports are for the house meeting.
 - A report counts until the job has been taken back, and an outage doesn't stop the clock.
@@ -62,6 +69,6 @@ A *chore* is something that keeps needing to be done. Each time that it comes ro
 - Removing a chore withdraws its open job. Someone who has taken the job can still finish it and be paid.
 - The steward owes a share like anyone else. The day of joining is a day at home, and the day of moving out isn't.
 - A leaver's held jobs go back on the board, unless a newer job has replaced them, and their reported work can still be confirmed. Their name stays taken. They're in the balances of any month in which they lived here, have points or bring points forward.
-- A steward has to hand over before moving out, and a handover withdraws all invitations.
+- A steward has to hand over before moving out, and handing over the office withdraws all invitations.
 - Passwords can't be changed or reset. A member who loses theirs is moved out and invited under a new name. A lost steward is replaced by starting the server with a new `STEWARD_NAME`, which is a handover too, even in a full house. The old steward stays a member until they're moved out.
 - A house has at most 500 members, 500 unused invitations and 200 chores. Days away are within 731 days of today, and a chore's first day within the next 366.
