@@ -16,6 +16,7 @@ pub fn add_routes(edit router: http.Router<Text>) {
   router.read("GET /jobs/:id", show_job)
   router.write("POST /jobs/:id/claim", claim_job)
   router.write("POST /jobs/:id/drop", drop_job)
+  router.write("POST /jobs/:id/offer", offer_job)
   router.write("POST /jobs/:id/done", report_done)
   router.write("POST /jobs/:id/confirm", confirm)
   router.write("POST /jobs/:id/send-back", send_back)
@@ -31,6 +32,7 @@ data JobView is Json {
   posted_at: Moment,
   urgent_at: Moment,
   worker: Text?,
+  offered_to: Text?,
   finish_by: Moment? = none,
   held_because: HoldReason? = none,
   done_on: Date? = none,
@@ -48,6 +50,7 @@ fn view(id: Str, job: Job, viewer: Str, now: Moment) -> JobView {
     posted_at: job.posted_at,
     urgent_at: job.posted_at + job.terms.time_until_urgent(),
     worker: job.worker(),
+    offered_to: job.offered_to(),
   }
 
   match job.status {
@@ -92,6 +95,19 @@ fn claim_job(caller: SignedIn<Text>, request: Request, id: Str) -> Response {
 
 fn drop_job(caller: SignedIn<Text>, request: Request, id: Str) -> Response {
   change_job(caller, request, id, (job, _, tx) => job.drop_by(tx.user_id, tx.now))
+}
+
+data Handover is Json { to: Text? }
+
+fn offer_job(caller: SignedIn<Text>, request: Request, id: Str, handover: Handover) -> Response {
+  change_job(caller, request, id, (job, state, tx) => {
+    job.offer_handover(tx.user_id, handover.to)
+
+    // This refusal comes after the job's own.
+    if handover.to is some(housemate) {
+      error.check(state.lives_here(housemate), "a job can only be offered to a current member")
+    }
+  })
 }
 
 fn report_done(caller: SignedIn<Text>, request: Request, id: Str) -> Response {

@@ -71,10 +71,11 @@ fn markup_asked(job: Job, worker: Str, usual: Markup) -> Markup {
 
 spec fn value_of(state: State, chore: Text) -> Int { state.chores.row(chore)?.value else 0 }
 
-// Call this before saving a job whose holder may have moved out, that a newer job may have
-// replaced, or whose chore may be gone.
+// Call this before saving a job that's held by or offered to someone who may have moved out, that a
+// newer job may have replaced, or whose chore may be gone.
 pub fn tidy(state: State, id: Str, edit job: Job, now: Moment) {
   if job.status is :held(hold) and not state.lives_here(hold.member) { job.release(now) }
+  if job.offered_to() is some(housemate) and not state.lives_here(housemate) { job.end_offer() }
   if not state.is_newest(id, job) { job.withdraw_if_open() }
 }
 

@@ -6,7 +6,10 @@ import ./chore { Terms }
 import ./climb { Offer, Reward, StartingReward }
 
 pub type HoldReason = claimed | assigned | sent_back
-pub data Hold { member: Text, finish_by: Moment, reason: HoldReason }
+
+// `offered_to` is the housemate who may take the job over. That offer ends with the hold.
+pub data Hold { member: Text, finish_by: Moment, reason: HoldReason, offered_to: Text? = none }
+
 pub data Report { member: Text, done_on: Date }
 pub data Payment { member: Text, done_on: Date, reward: Reward, confirmed_by: Text }
 
@@ -25,6 +28,11 @@ pub fn Status.word(self) -> Str {
     :confirmed(_) => "confirmed"
     :withdrawn => "withdrawn"
   }
+}
+
+// An offer to a housemate can come and go while the rest of a status stays as it is.
+pub fn Status.without_offer(self) -> Status {
+  if self is :held(hold) { :held(Hold { ..hold, offered_to: none }) } else { self }
 }
 
 pub type Job {
@@ -76,6 +84,10 @@ pub fn Job.worker(self) -> Text? {
     :reported(report) => report.member
     :confirmed(payment) => payment.member
   }
+}
+
+pub fn Job.offered_to(self) -> Text? {
+  if @status is :held(hold) { hold.offered_to } else { none }
 }
 
 pub fn Job.accepted_by(self, worker: Str) -> Offer {
@@ -144,8 +156,17 @@ fn Job.new_hold(self, member: Str, reason: HoldReason, now: Moment) -> Hold {
   Hold { member, finish_by: now + 1h * @terms.hours_to_finish, reason }
 }
 
+// Replaces any earlier offer. With no housemate, it just withdraws that.
+pub fn Job.offer_handover(edit self, member: Str, housemate: Text?) {
+  hold = @check_held_by(member)
+  error.check(housemate != member, "you can't offer a job to yourself")
+  @status = :held(Hold { ..hold, offered_to: housemate })
+}
+
+pub fn Job.end_offer(edit self) { @status = @status.without_offer() }
+
 pub fn Job.drop_by(edit self, member: Str, now: Moment) {
-  @check_held_by(member)
+  _ = @check_held_by(member)
   @release(now)
 }
 
@@ -176,15 +197,17 @@ pub fn Job.needs_assigning(self, now: Moment) -> Bool { @status is :open(_) and 
 
 pub fn Job.put_off_assigning(edit self, until: Moment) { @assign_at = until }
 
-fn Job.check_held_by(self, member: Str) {
+fn Job.check_held_by(self, member: Str) -> Hold {
   :held(hold) = @status else fail error.conflict("nobody is holding this job", code: "not_held")
   if hold.member != member {
     fail error.forbidden("this job is someone else's", code: "not_yours")
   }
+
+  hold
 }
 
 pub fn Job.report_done(edit self, member: Str, today: Date) {
-  @check_held_by(member)
+  _ = @check_held_by(member)
   @status = :reported(Report { member, done_on: today })
 }
 

@@ -116,6 +116,11 @@ pub fn act(member: TestClient, job: Str, action: Str) -> Reply {
   member.post("/jobs/{job}/{action}", "")
 }
 
+// The member offers a job to the housemate with this name.
+pub fn offer(member: TestClient, job: Str, name: Str) -> Reply {
+  member.post("/jobs/{job}/offer", json.object().put("to", id_of(member, name)).finish())
+}
+
 // The worker claims this chore's job and reports it. Returns its id.
 pub fn report(worker: TestClient, name: Str) -> Text {
   job = job_for(worker, name)

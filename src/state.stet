@@ -5,7 +5,7 @@ import server/store
 import ./calendar { Now }
 import ./chore { Chore }
 import ./figures { Figures }
-import ./job { Job, Status }
+import ./job { Hold, Job, Status }
 import ./points { Pool }
 
 // Someone who lives in the house, or once did.
@@ -227,6 +227,15 @@ pub State is saved_state.Stored {
     kept_worker = tx.keeps_rule("nobody loses a job that they're entitled to", stays_with_worker)
     proved require kept_worker
 
+    offers_are_holders = jobs.all_changes(before.jobs, (_, was, now) => {
+      some(:held(later)) = now?.status else return true
+      after.keeps_offer_to_holder(was?.status, later, tx.user_id)
+    })
+
+    kept_offering =
+      tx.keeps_rule("only its holder offers a job, to a housemate", offers_are_holders)
+    proved require kept_offering
+
     holder_reports = jobs.all_changes(
       before.jobs,
       (_, was, now) => match (was?.status, now?.status) {
@@ -340,16 +349,21 @@ pub proof fn that_holds_until_a_month_is_closed(state: State) {
   claim state.closed_work_is_judged()
 }
 
+// Whether this hold is a new one, and not the earlier one with a change to its offer.
+fn is_new_hold(earlier: Status?, later: Hold) -> Bool {
+  earlier?.without_offer() != some(Status.held(later).without_offer())
+}
+
 // Who has claimed a job, if that's what this change of status is.
 fn new_claimer(earlier: Status?, later: Status) -> Text? {
   :held(hold) = later else return none
-  if hold.reason is :claimed and earlier != some(later) { hold.member } else { none }
+  if hold.reason is :claimed and is_new_hold(earlier, hold) { hold.member } else { none }
 }
 
 // A holder keeps a job until they give it up, report it, run out of time or move out. Reported work
 // is only confirmed, or sent back to its worker, and by someone else.
 fn State.keeps_worker_safe(self, earlier: Status, later: Status, by: Str, now: Moment) -> Bool {
-  if later == earlier { return true }
+  if later.without_offer() == earlier.without_offer() { return true }
   match earlier {
     :held(hold) => hold.member == by or hold.finish_by <= now or not @lives_here(hold.member)
     :reported(report) => report.member != by and match later {
@@ -358,6 +372,17 @@ fn State.keeps_worker_safe(self, earlier: Status, later: Status, by: Str, now: M
       else => not @lives_here(report.member)
     }
     :open(_) | :confirmed(_) | :withdrawn => true
+  }
+}
+
+// A hold begins with no offer. Only its holder changes that, unless the housemate has moved out.
+fn State.keeps_offer_to_holder(self, earlier: Status?, later: Hold, by: Str) -> Bool {
+  if is_new_hold(earlier, later) { return later.offered_to is none }
+  if earlier == some(:held(later)) { return true }
+  match later.offered_to {
+    some(housemate) => later.member == by and housemate != by and @lives_here(housemate)
+    none => later.member == by
+      or (earlier is some(:held(hold)) and hold.offered_to is some(gone) and not @lives_here(gone))
   }
 }
 

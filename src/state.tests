@@ -120,6 +120,44 @@ test "nobody loses a job that they're entitled to" {
   }
 }
 
+fn offered_by_ann(housemate: Text?) -> Job {
+  var job = claimed_by_ann(1h)
+  job.offer_handover("ann", housemate)
+  job
+}
+
+fn move_out(edit state: State, name: Str) {
+  state.residents.put(name, Resident { name, moved_in: first_day, moved_out: first_day })
+}
+
+test "only its holder offers a job, to a housemate" {
+  var before = house()
+  move_out(edit before, "cy")
+  before.jobs.put("job", claimed_by_ann(1h))
+  (by, name) = (each("ann", "bo", ""), each("bo", "cy", "a stranger"))
+  expect is_allowed(before, by, state => state.jobs.put("job", offered_by_ann(name)))
+    == (by == "ann" and name == "bo")
+
+  // Nobody else withdraws the offer, unless Bo moves out.
+  before.jobs.put("job", offered_by_ann("bo"))
+  expect is_allowed(before, by, state => state.jobs.put("job", offered_by_ann(none)))
+    == (by == "ann")
+  expect is_allowed(before, by, state => {
+    move_out(edit state, "bo")
+    state.jobs.put("job", offered_by_ann(none))
+  })
+}
+
+test "a job doesn't come to its holder already on offer" {
+  var before = house(), job = claimed_by_ann(1h)
+  job.report_done("ann", first_day)
+  before.jobs.put("job", job)
+  job.send_back("bo", Moment.epoch())
+  job.offer_handover("ann", "bo")
+  expect refusal(before, "bo", state => state.jobs.put("job", job))
+    == "only its holder offers a job, to a housemate"
+}
+
 test "reported work only goes back to its worker" {
   var before = house(), job = claimed_by_ann(1h)
   job.report_done("ann", first_day)
