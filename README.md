@@ -88,6 +88,7 @@ All but the first two need `Authorization: Bearer TOKEN`. Those marked † take 
 | `POST /jobs/:id/claim` | members | Takes an open job |
 | `POST /jobs/:id/drop`, `…/done` | its holder | Gives it up, or reports it done |
 | `POST /jobs/:id/offer` | its holder | Offers it `to` another current member, by id, in place of any earlier offer. `{}` withdraws the offer |
+| `POST /jobs/:id/accept` | whoever it's offered to | Takes it over from its holder |
 | `POST /jobs/:id/confirm`, `…/send-back` | other members | Pays for reported work, or returns it to its worker |
 | `GET /me/balance` † | members | Your `days_at_home`, `share`, `earned`, `pending`, `balance`, `fair_share`, `brought_forward`, `standing` and `carried_forward`, and whether the month is `closed` |
 | `GET /chores`, `GET /plan` † | members | The chores, and each turn's starting reward at today's values |

@@ -17,6 +17,7 @@ pub fn add_routes(edit router: http.Router<Text>) {
   router.write("POST /jobs/:id/claim", claim_job)
   router.write("POST /jobs/:id/drop", drop_job)
   router.write("POST /jobs/:id/offer", offer_job)
+  router.write("POST /jobs/:id/accept", accept_job)
   router.write("POST /jobs/:id/done", report_done)
   router.write("POST /jobs/:id/confirm", confirm)
   router.write("POST /jobs/:id/send-back", send_back)
@@ -108,6 +109,10 @@ fn offer_job(caller: SignedIn<Text>, request: Request, id: Str, handover: Handov
       error.check(state.lives_here(housemate), "a job can only be offered to a current member")
     }
   })
+}
+
+fn accept_job(caller: SignedIn<Text>, request: Request, id: Str) -> Response {
+  change_job(caller, request, id, (job, _, tx) => job.accept_handover(tx.user_id, tx.now))
 }
 
 fn report_done(caller: SignedIn<Text>, request: Request, id: Str) -> Response {

@@ -5,7 +5,7 @@ import server/store
 import ./chore { Terms }
 import ./climb { Offer, Reward, StartingReward }
 
-pub type HoldReason = claimed | assigned | sent_back
+pub type HoldReason = claimed | assigned | sent_back | handed_over
 
 // `offered_to` is the housemate who may take the job over. That offer ends with the hold.
 pub data Hold { member: Text, finish_by: Moment, reason: HoldReason, offered_to: Text? = none }
@@ -164,6 +164,21 @@ pub fn Job.offer_handover(edit self, member: Str, housemate: Text?) {
 }
 
 pub fn Job.end_offer(edit self) { @status = @status.without_offer() }
+
+// The member steps into the holder's place. An offer lapses with the holder's time, even if the
+// house hasn't taken the job back yet.
+pub fn Job.accept_handover(edit self, member: Str, now: Moment) {
+  if @offered_to() != member or @is_out_of_time(now) {
+    fail error.conflict("this job isn't on offer to you", code: "not_offered")
+  }
+
+  :held(hold) = @status else panic("only a held job is on offer")
+
+  // Anyone who has had it before keeps their first reward, or they could drop a job and have a
+  // friend hand it back at a higher one.
+  if not @accepted.has(member) { @accepted[member] = @accepted_by(hold.member) }
+  @status = :held(Hold { member, finish_by: hold.finish_by, reason: :handed_over })
+}
 
 pub fn Job.drop_by(edit self, member: Str, now: Moment) {
   _ = @check_held_by(member)

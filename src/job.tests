@@ -39,6 +39,15 @@ test "only its holder can drop a job" {
   expect job.drop_by("bo", hour(1)) fails error.Error { status: 403, .. }
 }
 
+test "an offer can't be accepted once the holder's time has run out" {
+  var job = drains()
+  job.claim_for("ann", hour(1))
+  job.offer_handover("ann", "bo")
+  expect job.accept_handover("bo", hour(25)) fails error.Error { status: 409, .. }
+  job.accept_handover("bo", hour(25) - 1ms)
+  expect job.deadline() == hour(25)
+}
+
 test "a clock that's set back doesn't take a reward below its start" {
   expect drains().offer_to("ann", hour(-5)).reward == 100
 }

@@ -20,9 +20,9 @@ fn set_up_member(name: Str) -> Customer {
   _ = sam.post("/chores", chore.finish())
   scenes.pass(0s)
   job = scenes.job_for(member, name)
-  for action in ["claim", "drop", "claim"] { _ = scenes.act(member, job, action) }
-  _ = scenes.offer(member, job, "sam")
-  _ = scenes.act(member, job, "done")
+  _ = scenes.act(sam, job, "claim")
+  _ = scenes.offer(sam, job, name)
+  for action in ["accept", "drop", "claim", "done"] { _ = scenes.act(member, job, action) }
   _ = scenes.act(sam, job, "send-back")
   _ = scenes.act(member, job, "done")
   _ = scenes.act(sam, job, "confirm")

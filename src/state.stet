@@ -360,12 +360,16 @@ fn new_claimer(earlier: Status?, later: Status) -> Text? {
   if hold.reason is :claimed and is_new_hold(earlier, hold) { hold.member } else { none }
 }
 
-// A holder keeps a job until they give it up, report it, run out of time or move out. Reported work
-// is only confirmed, or sent back to its worker, and by someone else.
+// A holder keeps a job until they give it up, report it, run out of time or move out, or the
+// housemate to whom they've offered it takes it over. Reported work is only confirmed, or sent back
+// to its worker, and by someone else.
 fn State.keeps_worker_safe(self, earlier: Status, later: Status, by: Str, now: Moment) -> Bool {
   if later.without_offer() == earlier.without_offer() { return true }
   match earlier {
-    :held(hold) => hold.member == by or hold.finish_by <= now or not @lives_here(hold.member)
+    :held(hold) => hold.member == by
+      or hold.finish_by <= now
+      or not @lives_here(hold.member)
+      or (hold.offered_to == by and later is :held(next) and next.member == by)
     :reported(report) => report.member != by and match later {
       :confirmed(_) => true
       :held(hold) => hold.member == report.member and hold.finish_by > now

@@ -148,6 +148,15 @@ test "only its holder offers a job, to a housemate" {
   })
 }
 
+test "being offered a job lets a housemate take it over, and do nothing else with it" {
+  var before = house(), job = offered_by_ann("bo")
+  before.jobs.put("job", job)
+  job.accept_handover("bo", Moment.epoch())
+  expect is_allowed(before, "bo", state => state.jobs.put("job", job))
+  job.drop_by("bo", Moment.epoch())
+  expect not is_allowed(before, "bo", state => state.jobs.put("job", job))
+}
+
 test "a job doesn't come to its holder already on offer" {
   var before = house(), job = claimed_by_ann(1h)
   job.report_done("ann", first_day)
