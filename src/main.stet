@@ -1,11 +1,13 @@
 // A cooperative house's job board. One server serves one house.
 //
 // What must never happen, and what stops it:
-// - A reward changes after it's claimed, even by a drop and a second claim. The claims on `Job` and
-//   `State.rules` rule that out.
+// - A reward changes after it's claimed, even if the job is dropped and then claimed again or
+//   handed back. The claims on `Job` and `State.rules` rule that out.
 // - Work is paid twice, or on its own worker's word. The same two rule that out.
 // - A job is taken from someone who's entitled to it, or goes to someone who has moved out.
 //   `State.rules` rules that out.
+// - A job is handed over without its holder's offer or the housemate's acceptance, or with more
+//   time to finish it. `State.rules` rules those out.
 // - Someone who has lived here vanishes from the record, or their work from the balances.
 //   `State.rules` and the claims on `ledger.statement` rule that out.
 // - Shares miss the pool, or ignore an absence. The claims on `ledger.statement` rule that out.

@@ -236,6 +236,27 @@ pub State is saved_state.Stored {
       tx.keeps_rule("only its holder offers a job, to a housemate", offers_are_holders)
     proved require kept_offering
 
+    both_agree = after.all_handovers(before, tx.now, (_, _, from, to) => {
+      from.offered_to == to.member and to.member == tx.user_id
+    })
+
+    kept_agreement = tx.keeps_rule("a job is handed over only when both agree", both_agree)
+    proved require kept_agreement
+
+    time_is_kept =
+      after.all_handovers(before, tx.now, (_, _, from, to) => to.finish_by == from.finish_by)
+    kept_time = tx.keeps_rule("handing a job over buys no time", time_is_kept)
+    proved require kept_time
+
+    place_is_kept = after.all_handovers(before, tx.now, (earlier, later, from, to) => {
+      promised = earlier.accepted.get(to.member) else earlier.accepted.get(from.member)
+      later.accepted.get(to.member) == promised and later.times_assigned == earlier.times_assigned
+    })
+
+    kept_place =
+      tx.keeps_rule("a handover sets no new reward, and isn't an assignment", place_is_kept)
+    proved require kept_place
+
     holder_reports = jobs.all_changes(
       before.jobs,
       (_, was, now) => match (was?.status, now?.status) {
@@ -360,6 +381,10 @@ fn new_claimer(earlier: Status?, later: Status) -> Text? {
   if hold.reason is :claimed and is_new_hold(earlier, hold) { hold.member } else { none }
 }
 
+fn State.has_lapsed(self, hold: Hold, now: Moment) -> Bool {
+  hold.finish_by <= now or not @lives_here(hold.member)
+}
+
 // A holder keeps a job until they give it up, report it, run out of time or move out, or the
 // housemate to whom they've offered it takes it over. Reported work is only confirmed, or sent back
 // to its worker, and by someone else.
@@ -367,8 +392,7 @@ fn State.keeps_worker_safe(self, earlier: Status, later: Status, by: Str, now: M
   if later.without_offer() == earlier.without_offer() { return true }
   match earlier {
     :held(hold) => hold.member == by
-      or hold.finish_by <= now
-      or not @lives_here(hold.member)
+      or @has_lapsed(hold, now)
       or (hold.offered_to == by and later is :held(next) and next.member == by)
     :reported(report) => report.member != by and match later {
       :confirmed(_) => true
@@ -388,6 +412,27 @@ fn State.keeps_offer_to_holder(self, earlier: Status?, later: Hold, by: Str) -> 
     none => later.member == by
       or (earlier is some(:held(hold)) and hold.offered_to is some(gone) and not @lives_here(gone))
   }
+}
+
+// Tests each job that has been handed over, given the job and its hold before and after. Any hold
+// that takes another's place is a handover, whatever its `reason`, unless it's an assignment and
+// the other had lapsed.
+fn State.all_handovers(
+  self,
+  before: State,
+  moment: Moment,
+  is_allowed: fn(Job, Job, Hold, Hold) -> Bool,
+) -> Bool {
+  @jobs.all_changes(before.jobs, (_, was, now) => {
+    later = now else return true
+    :held(to) = later.status else return true
+    if not is_new_hold(was?.status, to) { return true }
+    if was is some(earlier) and earlier.status is :held(from) {
+      (to.reason is :assigned and @has_lapsed(from, moment)) or is_allowed(earlier, later, from, to)
+    } else {
+      to.reason is not :handed_over
+    }
+  })
 }
 
 // A job is posted or reopened only as its chore's newest. It stays the newest until it's no longer

@@ -97,7 +97,8 @@ test "a job is claimed only while it's open and not yet due" {
   before.jobs.put("job", job)
   job.release(posted_at)
   job.claim_for("ann", posted_at + 1h)
-  expect not is_allowed(before, "ann", state => state.jobs.put("job", job))
+  expect refusal(before, "ann", state => state.jobs.put("job", job))
+    == "a job is claimed only while it's open and not yet due"
 }
 
 test "nobody loses a job that they're entitled to" {
@@ -155,6 +156,58 @@ test "being offered a job lets a housemate take it over, and do nothing else wit
   expect is_allowed(before, "bo", state => state.jobs.put("job", job))
   job.drop_by("bo", Moment.epoch())
   expect not is_allowed(before, "bo", state => state.jobs.put("job", job))
+}
+
+// Ann claimed it this long after it was posted, and Bo has accepted her offer.
+fn handed_to_bo(after: Duration) -> Job {
+  var job = claimed_by_ann(after)
+  job.offer_handover("ann", "bo")
+  job.accept_handover("bo", Moment.epoch())
+  job
+}
+
+test "a job is handed over only when both agree" {
+  (by, offered_to) = (each("ann", "bo", "cy", ""), each(some("bo"), some("cy"), none))
+  var before = house()
+  before.jobs.put("job", offered_by_ann(offered_to))
+  expect is_allowed(before, by, state => state.jobs.put("job", handed_to_bo(1h)))
+    == (by == "bo" and offered_to == "bo")
+
+  // Nor can it be passed off as an assignment, or be handed over by nobody.
+  var job = offered_by_ann(offered_to)
+  job.release(Moment.epoch())
+  job.assign_to("bo", Moment.epoch() + 1h)
+  rule = "a job is handed over only when both agree"
+  expect refusal(before, "ann", state => state.jobs.put("job", job)) == rule
+  before.jobs.put("job", untaken())
+  expect refusal(before, by, state => state.jobs.put("job", handed_to_bo(1h))) == rule
+}
+
+test "handing a job over buys no time" {
+  var before = house()
+  before.jobs.put("job", offered_by_ann("bo"))
+  expect refusal(before, "bo", state => state.jobs.put("job", handed_to_bo(1h + 1ms)))
+    == "handing a job over buys no time"
+}
+
+test "a handover sets no new reward, and isn't an assignment" {
+  var before = house(), job = offered_by_ann("bo")
+  before.jobs.put("job", job)
+
+  // Bo takes it at a later climb, or is assigned it, and it comes back to him through Ann.
+  job.release(Moment.epoch())
+  if each(true, false) {
+    job.claim_for("bo", Moment.epoch() + 9h)
+  } else {
+    job.assign_to("bo", Moment.epoch())
+  }
+
+  job.release(Moment.epoch())
+  job.claim_for("ann", Moment.epoch() + 1h)
+  job.offer_handover("ann", "bo")
+  job.accept_handover("bo", Moment.epoch())
+  expect refusal(before, "bo", state => state.jobs.put("job", job))
+    == "a handover sets no new reward, and isn't an assignment"
 }
 
 test "a job doesn't come to its holder already on offer" {
