@@ -132,6 +132,8 @@ fn Run.remove_chore(edit self) {
 table route(action: Action) -> Str {
   :claims     => "claim"
   :drops      => "drop"
+  :offers     => "offer"
+  :accepts    => "accept"
   :reports    => "done"
   :confirms   => "confirm"
   :sends_back => "send-back"
@@ -148,10 +150,24 @@ fn Run.work(edit self, action: Action) {
   }
 
   (at, member) = @dice.choice(choices.last_items(max_chores * max_people)) else return
+  if action is :offers { return @offer(at, member) }
   job = @house.jobs[at]
   reply = scenes.act(@client(member), job.id, route(action))
   expect reply.status() == job.answer(action, member)
   if reply.status() == 200 { @house.act(at, action, member, reply.int_at("reward")) }
+}
+
+// It's usually to a current member, and now and then to nobody or to anyone who has lived here.
+fn Run.offer(edit self, at: Int, member: Str) {
+  to: Text? = match @dice.below(8) {
+    0 => none
+    1 => @dice.choice(@house.people)?.id
+    else => @anyone().id
+  }
+
+  body = if to is some(id) { json.object().put("to", id).finish() } else { `{}` }
+  reply = @client(member).post("/jobs/{@house.jobs[at].id}/{route(:offers)}", body)
+  expect reply.status() == @house.offer(at, member, to)
 }
 
 fn Run.skip_hours(edit self, hours: Int) {
@@ -175,6 +191,8 @@ table Event     | weight: F64 {
   hours_pass    | 25
   claiming      | 12
   dropping      | 6
+  offering      | 10
+  accepting     | 10
   reporting     | 14
   confirming    | 12
   sending_back  | 3
@@ -196,6 +214,8 @@ fn Run.have_event(edit self) {
     :hours_pass => @skip_hours(@dice.between(1, 36))
     :claiming => @work(:claims)
     :dropping => @work(:drops)
+    :offering => @work(:offers)
+    :accepting => @work(:accepts)
     :reporting => @work(:reports)
     :confirming => @work(:confirms)
     :sending_back => @work(:sends_back)
@@ -272,8 +292,8 @@ fn Run.check_board(edit self) {
   expect board.size == live.size
   for job in live {
     shown = board.first_where(other => other.id == job.id) else panic("a job is missing")
-    expect (shown.status, shown.worker, shown.starting_reward)
-      == (job.status, job.worker, job.start)
+    expect (shown.status, shown.worker, shown.offered_to, shown.starting_reward)
+      == (job.status, job.worker, job.offered_to, job.start)
     expect job.is_fair_offer(job.worker else viewer, shown.reward, @house.now)
   }
 }

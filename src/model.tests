@@ -46,7 +46,12 @@ pub fn House.person(self, id: Str) -> edit Person {
   @people.first_where(person => person.id == id) else panic("nobody has that id")
 }
 
-pub fn House.move_out(edit self, id: Str) { @person(id).left_on = @today() }
+pub fn House.move_out(edit self, id: Str) {
+  @person(id).left_on = @today()
+  for edit job in @jobs {
+    if job.offered_to == id { job.offered_to = none }
+  }
+}
 
 // A job that's already on the board keeps its own copy of the old terms.
 pub fn House.change_chore(edit self, at: Int, changed: Chore) {
@@ -174,10 +179,13 @@ pub fn House.act(edit self, at: Int, action: Action, member: Str, reward: Int) {
   match action {
     :claims => job.give_to(member, reward, now)
     :drops => job.drop(now)
+    :offers => panic("an offer also says who it's to")
+    :accepts => job.hand_over(member, reward)
     :sends_back => job.hold(now)
     :reports => {
       job.status = :reported
       job.done_on = today
+      job.offered_to = none
     }
     :confirms => {
       expect reward == job.reward()
@@ -190,6 +198,15 @@ pub fn House.act(edit self, at: Int, action: Action, member: Str, reward: Int) {
     if action is :reports { chore.next_post = chore.nearest_turn(tomorrow, 1) }
     if action is :sends_back { chore.next_post = none }
   }
+}
+
+// Makes or withdraws an offer, and returns the status that the server should answer with.
+pub fn House.offer(edit self, at: Int, member: Str, to: Text?) -> Int {
+  status = @jobs[at].answer(:offers, member)
+  if status != 200 { return status }
+  if to is some(other) and (other == member or @person(other).left_on is not none) { return 400 }
+  @jobs[at].offered_to = to
+  200
 }
 
 // Takes jobs back from those who are late or gone, and withdraws those that have been replaced or

@@ -32,6 +32,7 @@ pub data Shown is Json {
   starting_reward: Int,
   reward: Int,
   worker: Text?,
+  offered_to: Text?,
 }
 
 pub data Job {
@@ -40,9 +41,10 @@ pub data Job {
   start: Int,
   posted_on: Date,
   assign_at: Moment,
-  since: Moment,  // when it was last put on the board, or in someone's hands
+  since: Moment,  // when it was last put on the board, taken from it or sent back
   status: Status = :open,
   worker: Text? = none,
+  offered_to: Text? = none,
   done_on: Date? = none,
   waited: Duration = 0s,
   promised: Map<Text, Int> = Map(),  // what each member was told when they first took it
@@ -88,17 +90,27 @@ pub fn Job.is_late(self, now: Moment) -> Bool { now >= @since + 1h * @chore.hour
 pub fn Job.drop(edit self, now: Moment) {
   @status = :open
   @worker = none
+  @offered_to = none
   @since = now
 }
 
-pub type Action = claims | drops | reports | confirms | sends_back
+// Its time runs on, and rules 1 and 2 hold the member to any reward that they had before.
+pub fn Job.hand_over(edit self, member: Str, reward: Int) {
+  expect reward == (@promised.get(member) else @reward())
+  @promised[member] = reward
+  @worker = member
+  @offered_to = none
+}
+
+pub type Action = claims | drops | offers | accepts | reports | confirms | sends_back
 
 // The status that the server should answer with.
 pub fn Job.answer(self, action: Action, member: Str) -> Int {
   is_own = @worker == member
   match (action, @status) {
     (:claims, :open) => 200
-    (:drops | :reports, :held) => if is_own { 200 } else { 403 }
+    (:drops | :offers | :reports, :held) => if is_own { 200 } else { 403 }
+    (:accepts, :held) if @offered_to == member => 200
     (:confirms | :sends_back, :reported) => if is_own { 403 } else { 200 }
     else => 409
   }
