@@ -94,3 +94,14 @@ test "an earlier version's house has standings from the month that it opened" wi
     expect scenes.close("2027-03").status() == 200
   })
 }
+
+test "a job that was claimed under an earlier version can be handed over" with scenarios {
+  with_old_house(held, 1h, () => {
+    (sam, ann) = (steward(), log_in("ann"))
+    (job, board) = (scenes.job_for(ann, "Dishes"), ann.get("/board"))
+    expect not board.contains("offered_to") and scenes.offer(ann, job, "sam").status() == 200
+    accepted = act(sam, job, "accept")
+    expect accepted.int_at("reward") == 323
+    expect accepted.text_at("finish_by") == board.text_at("jobs.0.finish_by")
+  })
+}

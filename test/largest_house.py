@@ -66,9 +66,11 @@ def reprice_board(steward, chore):
     check_starts(steward)
 
 
-def do_job(steward, member, job):
+def do_job(steward, member, housemate, job):
     reward = call(member, "POST", f"/jobs/{job['id']}/claim")["reward"]
-    call(member, "POST", f"/jobs/{job['id']}/done")
+    call(member, "POST", f"/jobs/{job['id']}/offer", {"to": housemate["id"]})
+    call(housemate, "POST", f"/jobs/{job['id']}/accept")
+    call(housemate, "POST", f"/jobs/{job['id']}/done")
     call(steward, "POST", f"/jobs/{job['id']}/confirm")
     return reward
 
@@ -81,8 +83,9 @@ def main():
         turns = call(steward, "GET", f"/plan?month={day(31)[:7]}")["turns"]
         assert sum(turn["starting_reward"] for turn in turns) == POOL
         reprice_board(steward, jobs[0]["chore"])
+        handovers = zip(members, members[1:], jobs)
         with ThreadPoolExecutor(8) as threads:
-            promised = sum(threads.map(lambda pair: do_job(steward, *pair), zip(members, jobs)))
+            promised = sum(threads.map(lambda handover: do_job(steward, *handover), handovers))
 
         server.kill()
         server.wait()
