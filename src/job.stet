@@ -168,6 +168,13 @@ pub fn Job.end_offer(edit self) { @status = @status.without_offer() }
 // The member steps into the holder's place. An offer lapses with the holder's time, even if the
 // house hasn't taken the job back yet.
 pub fn Job.accept_handover(edit self, member: Str, now: Moment) {
+  claim succeeds
+    == (old @status is :held(offered) and offered.offered_to == member and now < offered.finish_by)
+  claim if succeeds { @status is :held(taken) and taken.member == member }
+
+  // Changing hands moves neither its climb nor the moment when it's urgent.
+  claim identical(self, Job { ..old self, status: @status, accepted: @accepted })
+
   if @offered_to() != member or @is_out_of_time(now) {
     fail error.conflict("this job isn't on offer to you", code: "not_offered")
   }
