@@ -29,6 +29,23 @@ api $sam /jobs/$job/confirm -X POST
 api $sam /balances
 ```
 
+## Handing a job over
+
+If a housemate says that they'll do a job that you hold, offer it to them by their `id` from `GET /members`, and have them accept it. Both routes return the job.
+
+```sh
+api $ann /jobs/$job/offer --json '{"to":"MEMBER_ID"}'
+api $sam /jobs/$job/accept -X POST
+```
+
+Until they accept, it's still yours, and shows `offered_to`. A later offer replaces that one, and `{}` withdraws it. It also ends if you report or lose the job, or they move out.
+
+They can accept even if they're away. They step into your place, with the same `reward` and `finish_by`, and `held_because` is `handed_over`. It's then theirs to report, drop or offer on, and you may judge their report. Accepting doesn't count as being assigned the job, and the chore learns from the climb at which the reward was fixed.
+
+**Someone who has had the job before gets their own first reward back,** whether that's lower or higher than yours. Otherwise they could drop a job, and have a friend hand it back for more.
+
+A refusal changes nothing. An offer with a malformed body is 400, and otherwise it's the first of these that applies: 404 for an unknown job, 409 `not_held`, 403 `not_yours`, and 400 if `to` isn't another current member. Accepting gives 404 for an unknown job, and 409 `not_offered` for one that isn't on offer to you.
+
 ## Balance or standing?
 
 **Watch your `standing`.** It says whether you're doing your part, it decides who gets the leftovers, and it follows you into the next month.
@@ -105,13 +122,14 @@ All but the first two need `Authorization: Bearer TOKEN`. Those marked † take 
 
 ## What's proved, and what's tested
 
-The proofs trust the library's store, sign-in, dates and division of points. They take the time and the house's day as given, and cover calls that don't panic. The first seven rows hold for every route and timer.
+The proofs trust the library's store, sign-in, dates and division of points. They take the time and the house's day as given, and cover calls that don't panic. The first eight rows hold for every route and timer.
 
 | Proved | Where the proof stops, and tests take over |
 |-|-|
 | The reward at which you first took a job never changes, even if you drop it and get it back, and it's what you're paid. Once anyone has taken a job, its start never changes. | That the routes and replies show that reward. |
 | Only you can claim a job for yourself, at the reward that's on offer to you at that moment. Nobody can claim one that's due to be assigned. | That it falls due `hours_until_urgent` after posting. |
-| A job that you hold stays yours until you drop it, report it, run out of time or move out, and only you can report it. Only someone who lives here is given a job. | That your time is `hours_to_finish`, and that a late holder or a leaver does lose the job. |
+| A job that you hold stays yours until you drop it, hand it over, report it, run out of time or move out, and only you can report it. Only someone who lives here is given a job. | That your time is `hours_to_finish`, and that a late holder or a leaver does lose the job. |
+| Only its holder offers a job, and only to another current member. An offer never outlasts the hold in which it was made. A job is handed over only when the housemate to whom it's on offer accepts it. It keeps its `finish_by`, nobody's count of assignments changes, and they take the old holder's reward unless they have a first reward of their own. | That the offer goes to the member whom you named, and ends when they move out. Which refusal comes first, and what the replies show. |
 | A job is confirmed once, after it's reported, by a current member other than its worker. Every change keeps each member's earnings for a month in step with their confirmed rewards. Nobody leaves the record, and their days of moving in and out never change once set. | That the right days are recorded for a report, a move or an absence. Crashes, disk faults, and members who act at once. |
 | A job is posted or reopened only as its chore's newest, and isn't replaced while it's open or held. | That an older job is withdrawn when its worker loses it, and that a chore saved by an earlier version learns which job is its newest. |
 | A chore stops only while its newest job is open or held, and has a next turn as soon as that job is reported. | That the turn is counted from the day of the report, and is posted on time. Restarting a chore that an earlier version left waiting. |
@@ -129,10 +147,10 @@ The proofs trust the library's store, sign-in, dates and division of points. The
 
 These are only tested:
 
-- **The rules together.** src/long_run.tests runs the real server through 100 days of random claims, drops, timeouts, absences, moves, pools, changed chores, closings and crashes, from up to 128 seeds. After each event, the board, every assignment and the balances have to match a plain model. The model takes each turn's start from the server's plan, so it doesn't check what's learned. Its date never goes back, which src/closing.tests tries.
+- **The rules together.** src/long_run.tests runs the real server through 100 days of random claims, drops, handovers, timeouts, absences, moves, pools, changed chores, closings and crashes, from up to 128 seeds. After each event, the board, every assignment and the balances have to match a plain model. The model takes each turn's start from the server's plan, so it doesn't check what's learned. Its date never goes back, which src/closing.tests tries.
 - **Settling.** src/settling.tests runs the server for 32 weeks, with assignments and skipped turns.
 - **Access.** Who may use each route, that a leaver may use none, that there's one steward, that a stranger can't tell who lives here, and that invitation codes and passwords reach neither the log nor the disk.
-- **Size.** test/largest_house.py runs the built server with 500 members and 200 chores, and reprices the whole board. test/five_years.py gives it 500 rooms that change hands every year and five years of open months, requires balances and the average assignment to take under a second, and then closes every month. They take about 0.2 s. Neither builds up unconfirmed work.
+- **Size.** test/largest_house.py runs the built server with 500 members and 200 chores, reprices the whole board and hands every job over. test/five_years.py gives it 500 rooms that change hands every year and five years of open months, requires balances and the average assignment to take under a second, and then closes every month. They take about 0.2 s. Neither builds up unconfirmed work.
 - **Old data.** src/upgrade.tests starts the server on journals that an earlier version wrote.
 
 Nothing limits how much work can await confirmation, but the board and the balances read all of it. Measured by hand, 73,000 reported jobs (200 daily chores, unconfirmed for a year) take half a second to list. At five times that, both routes pass a request's memory limit and answer 507, though jobs can still be found through `GET /jobs` and confirmed.
