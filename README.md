@@ -122,36 +122,49 @@ All but the first two need `Authorization: Bearer TOKEN`. Those marked † take 
 
 ## What's proved, and what's tested
 
-The proofs trust the library's store, sign-in, dates and division of points. They take the time and the house's day as given, and cover calls that don't panic. The first eight rows hold for every route and timer.
+The proofs trust the library's store, sign-in, dates and division of points. They take the time and the house's day as given, and cover calls that don't panic.
 
-| Proved | Where the proof stops, and tests take over |
+Three things are only tested, for all the rules below: that each route does the action that it's named for, that its reply or refusal is the right one, and that things still work after a crash or a disk fault, or when members act at once.
+
+**No route or timer can break these rules:**
+
+| Proved | Only tested |
 |-|-|
-| The reward at which you first took a job never changes, even if you drop it and get it back, and it's what you're paid. Once anyone has taken a job, its start never changes. | That the routes and replies show that reward. |
-| Only you can claim a job for yourself, at the reward that's on offer to you at that moment. Nobody can claim one that's due to be assigned. | That it falls due `hours_until_urgent` after posting. |
-| A job that you hold stays yours until you drop it, hand it over, report it, run out of time or move out, and only you can report it. Only someone who lives here is given a job. | That your time is `hours_to_finish`, and that a late holder or a leaver does lose the job. |
-| Only its holder offers a job, and only to another current member. An offer never outlasts the hold in which it was made. A job is handed over only when the housemate to whom it's on offer accepts it. It keeps its `finish_by`, nobody's count of assignments changes, and they take the old holder's reward unless they have a first reward of their own. | That the offer goes to the member whom you named, and ends when they move out. Which refusal comes first, and what the replies show. |
-| A job is confirmed once, after it's reported, by a current member other than its worker. Every change keeps each member's earnings for a month in step with their confirmed rewards. Nobody leaves the record, and their days of moving in and out never change once set. | That the right days are recorded for a report, a move or an absence. Crashes, disk faults, and members who act at once. |
-| A job is posted or reopened only as its chore's newest, and isn't replaced while it's open or held. | That an older job is withdrawn when its worker loses it, and that a chore saved by an earlier version learns which job is its newest. |
-| A chore stops only while its newest job is open or held, and has a next turn as soon as that job is reported. | That the turn is counted from the day of the report, and is posted on time. Restarting a chore that an earlier version left waiting. |
-| A closed month's saved figures never change, and nor do its days away, its pool or its earnings. A month closes only when no work reported in it awaits judgment. Every later report and move is dated after it. | That months close in order from the house's first, and which refusal comes first. That each route records the first open day, and no later one. |
-| The next turn after a given day is the first that's due after both that day and the one on which the newest job was posted. Confirming a job moves no chore's next turn. | Recording the day of posting, and so that no turn is posted twice. |
-| Giving a job a new start changes nothing else about it. | Which untaken jobs get one, and that it's the plan's. |
-| An assignment records the reward that's on offer to you. That's your first reward if you've had the job before, and otherwise it's within the job's climb. From the same start, a longer wait never lowers a reward, which goes from its start to three times that (or from 0 to 2). | Measuring the wait, and that the climb is even. |
-| An open month's balances list, once each, everyone on record who lived here for a day of it, has points in it or brings any forward. Their days at home, earnings and pending points are those of the stored rows, and a balance is earnings less the share. Everyone with earnings is on record, so no confirmed work is left out. Closing saves figures of which all that is true, only once the month is over, and a closed month shows just what was saved. | That the routes ask for the right month, and show you your own row. That nobody else is listed. |
-| A standing is what's brought forward, plus earnings, less the fair share. Each fair share is within a point of its exact part of the month's earnings, or is the member's own earnings if nobody was at home. In every month, open or closed, the standings add up to 0, and so does what's carried forward. Leavers and cleared members carry 0. | How their standings are divided among the rest, and that the rest otherwise carry just their standing. That a closed month's members are still on record is checked whenever a later month starts from it. |
-| What you bring into an open month, or into one as it's closed, is exactly what you carry out of the month before. | That nothing is carried out of the months before the house opened. |
-| Shares add up exactly to the pool, each within a point of its exact proportion by days at home. The pool is the last one stored for that month or before. Someone with no days at home owes nothing, and if that's everyone, the pool is 0. | Who gets the points left over by rounding, and that a new pool is stored for the current month. |
-| A month's plan has every turn that's due in it, and no others. If it has any, their starting rewards add up exactly to the pool, in proportion to the chores' values. | Posting them once, on time and at those rewards. |
-| A quicker claim than usual never raises a chore's value, and a slower one never lowers it. Confirming a job that had to be assigned never lowers it, and confirming one that was posted at another `effort` leaves it alone. A confirmation that changes a value notes the chore's newest job, and while that note stands, no job up to that one changes the value. | That jobs' ids are in the order of posting, which claim is learned from, what counts as usual, the value that a new `effort` gives, and that values move and settle at what the house asks. |
-| An urgent job's assignee lives here, is at home, and has the lowest standing plus pending work of those at home who have been assigned it least. There's one whenever anyone is at home. Who's at home and what's pending come from the stored rows, and a job whose time has run out counts for nobody. | Counting those assignments, breaking a tie, and handing the job over on time. |
+| You're paid the reward at which you first took a job, even if you drop it and get it back. Once anyone has taken a job, its start never changes. | |
+| Nobody else can claim a job for you. A claim fixes the reward that's on offer to you at that moment. Nobody can claim a job that's due to be assigned. | That it falls due `hours_until_urgent` after posting. |
+| A job that you hold stays yours until you drop it, hand it over, report it, run out of time or move out. Only you can report it. Only someone who lives here is given a job. | That your time is `hours_to_finish`, and that you do lose the job if you're late or move out. |
+| A job is handed over only when its holder has offered it to another current member, and that member accepts. An offer ends when its holder reports or loses the job. | That the offer goes to the member whom you named, and ends when they move out. |
+| A handover keeps `finish_by`, and doesn't count as an assignment. The new holder gets the old holder's reward, or their own first one if they've had the job before. | |
+| A job is confirmed only once, after it's reported, by a current member other than its worker. Your earnings for a month are the sum of your confirmed rewards for it. | That the report is dated on the right day. |
+| Everyone who has lived here stays on record, and their days of moving in and out never change once set. | That the right days are recorded for a move or an absence. |
+| Only a chore's newest job is ever opened, and no newer one is posted while it's open or held. | That an older job is withdrawn when its worker loses it. |
+| A chore waits only while its newest job is open or held. It has a next turn as soon as that job is reported. | That the turn is the right one, and is posted on time. |
+| A closed month's figures, days away, pool and earnings never change. A month closes only when all the work reported in it has been judged. Every later report and move is dated after it. | That months close in order from the house's first. That a report or a move is dated no later than it has to be. |
 
-These are only tested:
+**These are proved of the code that works out each answer.** That the routes and timers give it the right month, chores and day is only tested.
+
+| Proved | Only tested |
+|-|-|
+| If you haven't had a job before, its reward is between its start and three times that (or 0 and 2). The climb begins at the start, never falls, and ends at the top. | That a job's reward follows that climb, evenly, by the time that it has waited. |
+| A chore's next turn is the first that's due after a given day, and after the day on which its newest job was posted. Confirming a job never moves a turn. | That no turn is posted twice. |
+| A month's plan has every turn that's due in it, and no others. If it has any, their starts add up exactly to the pool, in proportion to the chores' values. | That jobs are posted at those starts. |
+| Repricing a job changes only its start. | Which jobs are repriced, and that they get the plan's start. |
+| A quicker claim than usual never raises a chore's value, and a slower one never lowers it. A job that had to be assigned never lowers it, and one that was posted at another `effort` leaves it alone. | Which claim is learned from, and what counts as usual. That values do move, and settle at what the house asks. The value that a new `effort` gives. |
+| When a confirmation changes a chore's value, it marks all the chore's jobs so far as learned from. A marked job never changes the value. | That the mark is kept, and covers just the jobs that had been posted. |
+| An assignment goes to a current member who's at home, if there is one, at the reward that's on offer to them. Of those at home who have been assigned that job least, they have the lowest standing plus pending work. A job whose time has run out isn't anyone's pending work. | That a job is assigned when it's urgent, and not before. Counting assignments, and breaking a tie. |
+| An open month's balances list, once each, everyone who lived here for a day of it, has points in it or brings any forward. Their days at home, earnings and pending points match the records, so no confirmed work is left out. A balance is earnings less the share. | That nobody else is listed. |
+| Shares add up exactly to the pool, and each is within a point of its exact part by days at home. Someone with no days at home owes nothing, and if that's everyone, the pool is 0. Otherwise it's the last one set for that month or before. | Who gets the points left over by rounding. That a new pool is set for the current month. |
+| A standing is what's brought forward, plus earnings, less the fair share. A fair share is within a point of its exact part of the month's earnings, or is your own earnings if nobody was at home. In every month, the standings add up to 0. | |
+| What's carried forward adds up to 0, and leavers and cleared members carry 0. What you carry out of one month is exactly what you bring into the next. (That a closed month's members are still on record is checked each time.) | How those members' standings are divided among the rest, and that the rest otherwise carry just their own. That nothing is carried out of the months before the house opened. |
+| A month closes only once it's over. Closing saves figures that follow all the rules above, and the month shows just those from then on. | |
+
+The wider tests cover:
 
 - **The rules together.** src/long_run.tests runs the real server through 100 days of random claims, drops, handovers, timeouts, absences, moves, pools, changed chores, closings and crashes, from up to 128 seeds. After each event, the board, every assignment and the balances have to match a plain model. The model takes each turn's start from the server's plan, so it doesn't check what's learned. Its date never goes back, which src/closing.tests tries.
 - **Settling.** src/settling.tests runs the server for 32 weeks, with assignments and skipped turns.
 - **Access.** Who may use each route, that a leaver may use none, that there's one steward, that a stranger can't tell who lives here, and that invitation codes and passwords reach neither the log nor the disk.
-- **Size.** test/largest_house.py runs the built server with 500 members and 200 chores, reprices the whole board and hands every job over. test/five_years.py gives it 500 rooms that change hands every year and five years of open months, requires balances and the average assignment to take under a second, and then closes every month. They take about 0.2 s. Neither builds up unconfirmed work.
-- **Old data.** src/upgrade.tests starts the server on journals that an earlier version wrote.
+- **Size.** test/largest_house.py runs the built server with 500 members and 200 chores, reprices the whole board and hands every job over. test/five_years.py gives it 500 rooms that change hands every year and five years of open months, requires balances and the average assignment to take under a second, and then closes every month. Balances and an assignment each take about 0.2 s. Neither script builds up unconfirmed work.
+- **Old data.** src/upgrade.tests starts the server on journals that an earlier version wrote, and checks that their chores keep coming round, with no turn posted twice.
 
 Nothing limits how much work can await confirmation, but the board and the balances read all of it. Measured by hand, 73,000 reported jobs (200 daily chores, unconfirmed for a year) take half a second to list. At five times that, both routes pass a request's memory limit and answer 507, though jobs can still be found through `GET /jobs` and confirmed.
 
