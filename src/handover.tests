@@ -234,6 +234,28 @@ test "nor does dropping a job that was handed over earn more" with scenarios {
   })
 }
 
+test "an offer shows everyone what the housemate would get by accepting it" with scenarios {
+  with_new_chores(["Drains"], (sam, ann, bo) => {
+    job = scenes.job_for(ann, "Drains")
+    for action in ["claim", "drop"] { expect act(ann, job, action).status() == 200 }
+    pass(24h)
+    expect act(bo, job, "claim").int_at("reward") == 1800
+    expect offer(bo, job, "ann").int_at("offered_reward") == 900
+    for viewer in [sam, ann, bo] {
+      for (path, at) in [("/board", "jobs.0."), ("/jobs", "jobs.0."), ("/jobs/{job}", "")] {
+        reply = viewer.get(path)
+        expect (reply.int_at("{at}reward"), reply.int_at("{at}offered_reward")) == (1800, 900)
+      }
+    }
+
+    expect offer(bo, job, "sam").int_at("offered_reward") == 1800
+    withdrawn = bo.post("/jobs/{job}/offer", `{}`)
+    expect withdrawn.status() == 200 and not withdrawn.contains("offered_reward")
+    expect hand_over(job, "bo", "ann") == 900
+    expect not ann.get("/jobs/{job}").contains("offered_reward")
+  })
+}
+
 test "when accepting races with the holder's change of mind, just one succeeds" with scenarios {
   (action, body) = each(("offer", `{}`), ("drop", ""), ("done", ""))
   with_anns_drains((job, _, ann, bo) => {
