@@ -294,6 +294,7 @@ fn Run.check_board(edit self) {
     shown = board.first_where(other => other.id == job.id) else panic("a job is missing")
     expect (shown.status, shown.worker, shown.offered_to, shown.starting_reward)
       == (job.status, job.worker, job.offered_to, job.start)
+    expect shown.offered_reward == job.offered_reward()
     expect job.is_fair_offer(job.worker else viewer, shown.reward, @house.now)
   }
 }

@@ -33,6 +33,7 @@ pub data Shown is Json {
   reward: Int,
   worker: Text?,
   offered_to: Text?,
+  offered_reward: Int?,
 }
 
 pub data Job {
@@ -94,9 +95,12 @@ pub fn Job.drop(edit self, now: Moment) {
   @since = now
 }
 
-// Its time runs on, and rules 1 and 2 hold the member to any reward that they had before.
+// Rules 1 and 2 hold the housemate to any reward that they had before.
+pub fn Job.offered_reward(self) -> Int? { @promised.get(try @offered_to) else @reward() }
+
+// Its time runs on, and it pays what the board has been showing.
 pub fn Job.hand_over(edit self, member: Str, reward: Int) {
-  expect reward == (@promised.get(member) else @reward())
+  expect reward == @offered_reward()
   @promised[member] = reward
   @worker = member
   @offered_to = none
