@@ -4,7 +4,7 @@ A *chore* is something that keeps needing to be done. Each time that it comes ro
 
 ## Open questions
 
-- What is a handed-over job worth to someone who has had it before? The ticket says the old holder's `reward`. But if Ann claims at 900 and drops, and Bo claims at 1,800, handing it to her at 1,800 would break rule 2. Handing it to Bo at 900 would break rule 1. Those rules come first, so each gets their own first reward back, and the chore learns from that one. Until they accept, the job shows its holder's reward. Should a handover be able to lower a first reward, as in Bo's case?
+None.
 
 ## Rules that must always hold
 
@@ -25,6 +25,7 @@ A *chore* is something that keeps needing to be done. Each time that it comes ro
 15. What I carry out of one month is exactly what I bring into the next.
 16. A job is handed over only when its holder and the housemate have both agreed.
 17. Handing a job over never buys more time to finish it.
+18. Accepting a job pays exactly the `offered_reward` that it showed.
 
 ## Other rules
 
@@ -50,6 +51,7 @@ A *chore* is something that keeps needing to be done. Each time that it comes ro
 - A holder can offer a job to one other current member at a time, however they came by it. The offer ends when they replace or withdraw it, report or lose the job, or that housemate moves out.
 - An offer can't be accepted once the holder's time has run out, even if the job hasn't been taken back yet.
 - Whoever accepts an offer steps into the holder's place, even if they're away, and it doesn't count as an assignment. The old holder may judge their report. Both keep their first reward if they get the job again.
+- A handover neither raises nor lowers a first reward, and the chore learns from the worker's own first one.
 - An offer's `"to": null` withdraws it, as `{}` does. No body at all, or an unknown field, is malformed.
 - An assignment can be refused without penalty, and members are trusted about today's absence.
 - The steward can't take a job from its worker. Repeated false reports are for the house meeting.

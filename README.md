@@ -38,11 +38,11 @@ api $ann /jobs/$job/offer --json '{"to":"MEMBER_ID"}'
 api $sam /jobs/$job/accept -X POST
 ```
 
-Until they accept, it's still yours, and shows `offered_to`. A later offer replaces that one, and `{}` withdraws it. It also ends if you report or lose the job, or they move out.
+Until they accept, it's still yours, and shows `offered_to` and `offered_reward`, which is what they'd get by accepting. A later offer replaces that one, and `{}` withdraws it. It also ends if you report or lose the job, or they move out.
 
 They can accept even if they're away. They step into your place, with the same `reward` and `finish_by`, and `held_because` is `handed_over`. It's then theirs to report, drop or offer on, and you may judge their report. Accepting doesn't count as being assigned the job, and the chore learns from the climb at which the reward was fixed.
 
-**Someone who has had the job before gets their own first reward back,** whether that's lower or higher than yours. Otherwise they could drop a job, and have a friend hand it back for more.
+**Someone who has had the job before gets their own first reward back,** whether that's lower or higher than yours. Otherwise they could drop a job, and have a friend hand it back for more. So before you accept, look at `offered_reward` and not at `reward`.
 
 A refusal changes nothing. An offer with a malformed body is 400, and otherwise it's the first of these that applies: 404 for an unknown job, 409 `not_held`, 403 `not_yours`, and 400 if `to` isn't another current member. Accepting gives 404 for an unknown job, and 409 `not_offered` for one that isn't on offer to you.
 
@@ -151,6 +151,7 @@ Three things are only tested, for all the rules below: that each route does the 
 | Repricing a job changes only its start. | Which jobs are repriced, and that they get the plan's start. |
 | A quicker claim than usual never raises a chore's value, and a slower one never lowers it. A job that had to be assigned never lowers it, and one that was posted at another `effort` leaves it alone. | Which claim is learned from, and what counts as usual. That values do move, and settle at what the house asks. The value that a new `effort` gives. |
 | When a confirmation changes a chore's value, it marks all the chore's jobs so far as learned from. A marked job never changes the value. | That the mark is kept, and covers just the jobs that had been posted. |
+| Accepting a job fixes exactly the reward that it has on offer at that moment. | That every reply shows that as `offered_reward`. |
 | An assignment goes to a current member who's at home, if there is one, at the reward that's on offer to them. Of those at home who have been assigned that job least, they have the lowest standing plus pending work. A job whose time has run out isn't anyone's pending work. | That a job is assigned when it's urgent, and not before. Counting assignments, and breaking a tie. |
 | An open month's balances list, once each, everyone who lived here for a day of it, has points in it or brings any forward. Their days at home, earnings and pending points match the records, so no confirmed work is left out. A balance is earnings less the share. | That nobody else is listed. |
 | Shares add up exactly to the pool, and each is within a point of its exact part by days at home. Someone with no days at home owes nothing, and if that's everyone, the pool is 0. Otherwise it's the last one set for that month or before. | Who gets the points left over by rounding. That a new pool is set for the current month. |

@@ -34,6 +34,7 @@ data JobView is Json {
   urgent_at: Moment,
   worker: Text?,
   offered_to: Text?,
+  offered_reward: Int?,  // what that housemate would get by accepting
   finish_by: Moment? = none,
   held_because: HoldReason? = none,
   done_on: Date? = none,
@@ -52,6 +53,7 @@ fn view(id: Str, job: Job, viewer: Str, now: Moment) -> JobView {
     urgent_at: job.posted_at + job.terms.time_until_urgent(),
     worker: job.worker(),
     offered_to: job.offered_to(),
+    offered_reward: job.handover_offer()?.reward,
   }
 
   match job.status {

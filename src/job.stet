@@ -165,12 +165,24 @@ pub fn Job.offer_handover(edit self, member: Str, housemate: Text?) {
 
 pub fn Job.end_offer(edit self) { @status = @status.without_offer() }
 
+// What the housemate to whom it's offered would get by accepting.
+pub fn Job.handover_offer(self) -> Offer? {
+  claim (result is none) == (@offered_to() is none)
+
+  :held(hold) = @status else return none
+
+  // Anyone who has had it before keeps their first reward, or they could drop a job and have a
+  // friend hand it back at a higher one.
+  @accepted.get(try hold.offered_to) else @accepted_by(hold.member)
+}
+
 // The member steps into the holder's place. An offer lapses with the holder's time, even if the
 // house hasn't taken the job back yet.
 pub fn Job.accept_handover(edit self, member: Str, now: Moment) {
   claim succeeds
     == (old @status is :held(offered) and offered.offered_to == member and now < offered.finish_by)
   claim if succeeds { @status is :held(taken) and taken.member == member }
+  claim if succeeds { @accepted.get(member) == (old self).handover_offer() }
 
   // Changing hands moves neither its climb nor the moment when it's urgent.
   claim identical(self, Job { ..old self, status: @status, accepted: @accepted })
@@ -180,10 +192,7 @@ pub fn Job.accept_handover(edit self, member: Str, now: Moment) {
   }
 
   :held(hold) = @status else panic("only a held job is on offer")
-
-  // Anyone who has had it before keeps their first reward, or they could drop a job and have a
-  // friend hand it back at a higher one.
-  if not @accepted.has(member) { @accepted[member] = @accepted_by(hold.member) }
+  @accepted[member] = @handover_offer() else panic("it's on offer to this member")
   @status = :held(Hold { member, finish_by: hold.finish_by, reason: :handed_over })
 }
 

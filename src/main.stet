@@ -8,6 +8,8 @@
 //   `State.rules` rules that out.
 // - A job is handed over without its holder's offer or the housemate's acceptance, or with more
 //   time to finish it. `State.rules` rules those out.
+// - Accepting a job pays something other than the `offered_reward` that it showed. The claims on
+//   `Job.accept_handover` rule that out.
 // - Someone who has lived here vanishes from the record, or their work from the balances.
 //   `State.rules` and the claims on `ledger.statement` rule that out.
 // - Shares miss the pool, or ignore an absence. The claims on `ledger.statement` rule that out.
