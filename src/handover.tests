@@ -2,7 +2,9 @@
 import json { Json }
 import tasks
 import server/scenarios { TestClient, kill, start }
-import ./scenes { act, column, id_of, log_in, offer, pass, steward, with_three_and_drains }
+import ./scenes {
+  act, column, id_of, log_in, offer, pass, steward, with_new_chores, with_three_and_drains,
+}
 
 data Shown is Json {
   reward: Int,
@@ -169,16 +171,6 @@ test "accepting a job doesn't count as being assigned it" with scenarios {
     expect act(log_in("ann"), job, "drop").status() == 200
     pass(0s)
     expect shown(job).worker == id("ann") and shown(job).held_because == "assigned"
-  })
-}
-
-// The house of `with_three_and_drains`, just as these chores are posted.
-fn with_new_chores(names: [Str], scene: fn(TestClient, TestClient, TestClient)) {
-  scenes.with_server(() => {
-    (sam, ann, bo) = (steward(), scenes.housemate("ann"), scenes.housemate("bo"))
-    expect sam.put("/pool", `{"points":900}`).status() == 204
-    for name in names { _ = scenes.add_for_today(name, 5, 31) }
-    scene(sam, ann, bo)
   })
 }
 

@@ -145,7 +145,17 @@ pub fn with_three_and_drains(scene: fn()) {
   })
 }
 
-// The same, once Ann has done that job and Bo has confirmed it.
+// The same house, just as these chores are posted.
+pub fn with_new_chores(names: [Str], scene: fn(TestClient, TestClient, TestClient)) {
+  with_server(() => {
+    (sam, ann, bo) = (steward(), housemate("ann"), housemate("bo"))
+    expect sam.put("/pool", `{"points":900}`).status() == 204
+    for name in names { _ = add_for_today(name, 5, 31) }
+    scene(sam, ann, bo)
+  })
+}
+
+// The house of `with_three_and_drains`, once Ann has done that job and Bo has confirmed it.
 pub fn with_drains_done(scene: fn()) {
   with_three_and_drains(() => {
     finish(log_in("ann"), log_in("bo"), "Drains")
