@@ -62,6 +62,7 @@ pub type Job {
       and payment.confirmed_by != payment.member
   }
   claim every method { keeps_offers(old self, self) }
+  claim every method { pays_new_assignee_the_top(old self, self) }
 
 type Wait = Duration where it >= 0s
 
@@ -70,6 +71,12 @@ pub Job is Equal
 
 spec fn keeps_offers(earlier: Job, later: Job) -> Bool {
   every member, offer in earlier.accepted { later.accepted.get(member) == some(offer) }
+}
+
+spec fn pays_new_assignee_the_top(earlier: Job, later: Job) -> Bool {
+  :held(hold) = later.status else return true
+  if hold.reason is not :assigned or earlier.accepted.has(hold.member) { return true }
+  later.accepted.get(hold.member)?.reward == max(3 * later.starting_reward, 2)
 }
 
 pub fn Job.new(chore: Str, terms: Terms, starting_reward: StartingReward, now: Moment) -> Job {

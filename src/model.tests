@@ -177,7 +177,7 @@ pub fn House.act(edit self, at: Int, action: Action, member: Str, reward: Int) {
   is_newest = @newest_job(@jobs[at].chore.id) == @jobs[at].id
   edit job = @jobs[at]
   match action {
-    :claims => job.give_to(member, reward, now)
+    :claims => job.claim_for(member, reward, now)
     :drops => job.drop(now)
     :offers => panic("an offer also says who it's to")
     :accepts => job.hand_over(member, reward)
@@ -246,10 +246,7 @@ pub fn House.after_assigning(self, board: [Shown]) -> House? {
 
     var next = copy self
     match shown.worker {
-      some(worker) => {
-        next.jobs[at].give_to(worker, shown.reward, @now)
-        next.jobs[at].assignees.push(worker)
-      }
+      some(worker) => next.jobs[at].assign_to(worker, shown.reward, @now)
       none => next.jobs[at].assign_at = @now + 1h
     }
 

@@ -73,8 +73,18 @@ fn Job.reward_after(self, waited: Duration) -> Int {
   @start + max(@start, 1) * thousandths / 1000
 }
 
-pub fn Job.give_to(edit self, member: Str, reward: Int, now: Moment) {
+pub fn Job.claim_for(edit self, member: Str, reward: Int, now: Moment) {
   expect @is_fair_offer(member, reward, now)
+  @give_to(member, reward, now)
+}
+
+pub fn Job.assign_to(edit self, member: Str, reward: Int, now: Moment) {
+  expect reward == (@promised.get(member) else @reward_after(1h * @chore.hours_until_urgent))
+  @give_to(member, reward, now)
+  @assignees.push(member)
+}
+
+fn Job.give_to(edit self, member: Str, reward: Int, now: Moment) {
   @promised[member] = reward
   @waited += now - @since
   @worker = member
