@@ -26,6 +26,7 @@ None.
 16. A job is handed over only when its holder and the housemate have both agreed.
 17. Handing a job over never buys more time to finish it.
 18. Accepting a job pays exactly the `offered_reward` that it showed.
+19. Whoever is assigned a job that they've never had gets its top reward.
 
 ## Other rules
 
@@ -60,7 +61,7 @@ None.
 - Points are whole. Those left over by rounding go to whoever lost the most by it. A job whose start rounds to 0 still climbs to 2.
 - A job stops counting as its holder's pending work the moment that their time runs out.
 - A tie for furthest behind goes to whoever is first in the list of members.
-- An assigned job pays what a claim would have at that moment. If nobody is at home, it stays open and is tried again each hour.
+- If nobody is at home, an urgent job stays open and is tried again each hour. A claim between those tries pays by the climb, like any other.
 - A job that's due to be assigned can't be claimed, even by someone who has just dropped it. If nobody is at home, it can be claimed between the hourly tries.
 - Work counts in the month in which it was last reported done, even if it's confirmed later. Nothing is confirmed automatically.
 - A job that's sent back gives its worker a fresh `hours_to_finish`, at the same reward.

@@ -82,9 +82,9 @@ A refusal changes nothing. A malformed month or body is 400, and otherwise it's 
 
 - **Posting.** A chore goes on the board as a job at midnight, every `every_days` from its `first_day`. It waits while its newest job is open or held. Once that's reported done, its next turn is the first after that day, confirmed or not.
 - **Confirming.** Reported jobs stay on the board, and count as pending, until a housemate judges them, in any order. One that's sent back returns to its worker. If a newer job has replaced it, it never reopens: it's withdrawn, and pays nothing, if its worker drops it, runs out of time or moves out.
-- **Climbing.** The reward rises evenly to three times its start over `hours_until_urgent`. It stands still while someone holds the job.
+- **Climbing.** The reward rises evenly to three times its start over `hours_until_urgent`. It stands still while someone holds the job, so that time counts neither toward a claim's reward nor toward what the chore learns.
 - **Claiming.** A claim fixes your reward, and gives you `hours_to_finish`. Running out of time counts as a drop. If you get a dropped job back, it's at your first reward.
-- **Leftovers.** A job that's open `hours_until_urgent` after posting goes to the member at home whose standing, with all their pending work from any month, is lowest. If they drop it or run out of time, they're passed over until the others at home have been assigned it as often.
+- **Leftovers.** A job that's open `hours_until_urgent` after posting goes to the member at home whose standing, with all their pending work from any month, is lowest. It pays them its top reward, however long others held it, unless they've had it before and so get their own first reward. If they drop it or run out of time, they're passed over until the others at home have been assigned it as often.
 - **Learning.** A chore's value begins at the steward's guess of its `effort`. Each confirmed job raises it if the reward had to climb further than is usual in the house, and lowers it if it climbed less. A job that had to be assigned never lowers it. A job teaches nothing if another of its chore's jobs has been learned from since it was posted.
 - **The pool.** The values are rescaled so that the month's planned turns start at exactly the pool, which is 10,000 points until the steward sets it. A job takes its start from the plan as it stands when it's posted.
 - **Repricing.** When the steward adds, changes or removes a chore, or sets the pool, each open job that was posted today and has never been taken gets the start that the plan now gives its chore for today. A job that's taken before the list is finished keeps its price, as does one from an earlier day, so the starts that are really posted needn't add up to the pool.
@@ -152,7 +152,7 @@ Three things are only tested, for all the rules below: that each route does the 
 | A quicker claim than usual never raises a chore's value, and a slower one never lowers it. A job that had to be assigned never lowers it, and one that was posted at another `effort` leaves it alone. | Which claim is learned from, and what counts as usual. That values do move, and settle at what the house asks. The value that a new `effort` gives. |
 | When a confirmation changes a chore's value, it marks all the chore's jobs so far as learned from. A marked job never changes the value. | That the mark is kept, and covers just the jobs that had been posted. |
 | Accepting a job fixes exactly the reward that it has on offer at that moment. | That every reply shows that as `offered_reward`. |
-| An assignment goes to a current member who's at home, if there is one, at the reward that's on offer to them. Of those at home who have been assigned that job least, they have the lowest standing plus pending work. A job whose time has run out isn't anyone's pending work. | That a job is assigned when it's urgent, and not before. Counting assignments, and breaking a tie. |
+| An assignment goes to a current member who's at home, if there is one. It pays the top reward, or their own first one if they've had the job before. Of those at home who have been assigned that job least, they have the lowest standing plus pending work. A job whose time has run out isn't anyone's pending work. | That a job is assigned when it's urgent, and not before. Counting assignments, and breaking a tie. |
 | An open month's balances list, once each, everyone who lived here for a day of it, has points in it or brings any forward. Their days at home, earnings and pending points match the records, so no confirmed work is left out. A balance is earnings less the share. | That nobody else is listed. |
 | Shares add up exactly to the pool, and each is within a point of its exact part by days at home. Someone with no days at home owes nothing, and if that's everyone, the pool is 0. Otherwise it's the last one set for that month or before. | Who gets the points left over by rounding. That a new pool is set for the current month. |
 | A standing is what's brought forward, plus earnings, less the fair share. A fair share is within a point of its exact part of the month's earnings, or is your own earnings if nobody was at home. In every month, the standings add up to 0. | |

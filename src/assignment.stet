@@ -22,7 +22,7 @@ pub fn assign(state: State, edit job: Job, now: Now) {
       state,
       old job,
       now,
-    ) and job.accepted.get(hold.member) == some((old job).offer_to(hold.member, now.moment))
+    ) and job.accepted.get(hold.member)?.reward == reward_due(old job, hold.member)
   } else {
     job.status is :open(_)
       and every (member, _) in state.residents.entries() { not can_be_asked(state, member, now) }
@@ -48,6 +48,10 @@ pub fn assign(state: State, edit job: Job, now: Now) {
     }
     none => job.put_off_assigning(now.moment + wait_for_someone_home)
   }
+}
+
+spec fn reward_due(job: Job, assignee: Text) -> Int {
+  job.accepted.get(assignee)?.reward else max(3 * job.starting_reward, 2)
 }
 
 spec fn can_be_asked(state: State, member: Text, now: Now) -> Bool {

@@ -10,7 +10,10 @@ pub const top_markup = 3000
 pub type StartingReward = Int where 0 <= it <= points.max_pool
 pub type Reward = Int where 0 <= it <= 3 * points.max_pool
 
+// `markup` is how far the job had climbed on the board, even if the reward is an assignee's.
 pub data Offer { reward: Reward, markup: Markup }
+
+pub fn top_reward(start: StartingReward) -> Reward { max(3 * start, 2) }
 
 // The reward climbs evenly to three times its start, which it reaches after `climb_time`.
 pub fn offer_after(start: StartingReward, waited: Duration, climb_time: Duration) -> Offer {

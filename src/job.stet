@@ -52,7 +52,7 @@ pub type Job {
   assign_at: Moment,
 
   // Its time on the board before it was last taken. Time in someone's hands doesn't count, so
-  // nobody can sit on a job to raise its reward for a friend.
+  // nobody can sit on a job to raise what a friend can claim it for.
   waited_earlier: Wait = 0s,
 }
   claim if @status is :held(hold) { @accepted.has(hold.member) }
@@ -114,7 +114,7 @@ fn Job.waited(self, now: Moment) -> Wait {
   }
 }
 
-// What this member would earn by taking the job now.
+// What this member would earn by claiming the job now.
 pub fn Job.offer_to(self, member: Str, now: Moment) -> Offer {
   claim match @accepted.get(member) {
     some(first) => result == first
@@ -123,6 +123,12 @@ pub fn Job.offer_to(self, member: Str, now: Moment) -> Offer {
 
   @accepted.get(member)
     else climb.offer_after(@starting_reward, @waited(now), @terms.time_until_urgent())
+}
+
+// A new assignee gets the top reward, however long others have held the job.
+fn Job.assignment_offer(self, member: Str, now: Moment) -> Offer {
+  @accepted.get(member)
+    else Offer { ..@offer_to(member, now), reward: climb.top_reward(@starting_reward) }
 }
 
 // Gives it a new start, if it's open and nobody has ever taken it.
@@ -154,7 +160,12 @@ pub fn Job.assign_to(edit self, member: Str, now: Moment) {
 
 fn Job.hand_to(edit self, member: Str, reason: HoldReason, now: Moment) {
   if @status is not :open(_) { fail error.conflict("this job isn't open", code: "not_open") }
-  @accepted[member] = @offer_to(member, now)
+  @accepted[member] = if reason is :assigned {
+    @assignment_offer(member, now)
+  } else {
+    @offer_to(member, now)
+  }
+
   @waited_earlier = @waited(now)
   @status = :held(@new_hold(member, reason, now))
 }

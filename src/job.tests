@@ -70,14 +70,14 @@ test "whatever happens, the pay is what its worker was last told, and no more th
     shown = job.offer_to(member, now).reward
     {
       match step.action {
-        :claims | :is_assigned => {
-          if step.action is :claims {
-            job.claim_for(member, now)
-          } else {
-            job.assign_to(member, now)
-          }
-
+        :claims => {
+          job.claim_for(member, now)
           told.get_or_insert(member, []).push(shown)
+        }
+        :is_assigned => {
+          job.assign_to(member, now)
+          reward = if told.has(member) { shown } else { 300 }
+          told.get_or_insert(member, []).push(reward)
         }
         :drops => job.drop_by(member, now)
         :reports => job.report_done(member, today)

@@ -22,6 +22,8 @@
 // - A month's starting values miss the pool. The claims on `chore.plan` rule that out.
 // - An urgent job goes to someone who's away, or isn't furthest behind. The claims on
 //   `assignment.assign` rule that out, and package.stet lets no other module assign a job.
+// - Someone who is assigned a job that they've never had gets less than its top reward. The claims
+//   on `Job` rule that out.
 // - Someone keeps an urgent job from being assigned by claiming it again and again. `State.rules`
 //   rules that out.
 // - A chore gets cheaper for having been assigned. The claims on `house.confirm` rule that out.
