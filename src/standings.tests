@@ -76,6 +76,48 @@ test "someone who leaves on the 1st is listed for what they bring forward" with 
   })
 }
 
+// Ann has done the Drains, and no more are posted. It's then 09:00 on March 2.
+fn with_no_more_chores(scene: fn()) {
+  with_drains_done(() => {
+    drains = steward().get("/chores").text_at("chores.0.id")
+    expect steward().delete("/chores/{drains}").status() == 204
+    scene()
+  })
+}
+
+test "a newcomer takes no part of a leaver's standing" with scenarios {
+  are_others_away = each(false, true)
+  with_no_more_chores(() => {
+    if are_others_away { mark_away(["sam", "ann"], "2027-04-01", "2027-04-30") }
+    pass(day * 30)
+    move_out("bo")
+    if are_others_away { pass(day * 29) }
+    _ = housemate("cy")
+    expect column("2027-04", "brought_forward") == [-600, 1200, -600, 0]
+    expect column("2027-04", "carried_forward") == [-900, 900, 0, 0]
+  })
+}
+
+test "nor of a cleared member's" with scenarios {
+  with_no_more_chores(() => {
+    pass(day * 30)
+    _ = housemate("cy")
+    pass(day * 30)
+    expect scenes.close("2027-03").status() == 200
+    expect scenes.close("2027-04", ["bo"]).status() == 200
+    expect column("2027-04", "carried_forward") == [-900, 900, 0, 0]
+  })
+}
+
+test "if everyone moved in that month, they all take a part" with scenarios {
+  with_no_more_chores(() => {
+    pass(day * 15)
+    move_out("bo")
+    _ = housemate("cy")
+    expect column("2027-03", "carried_forward") == [-725, 1075, 0, -350]
+  })
+}
+
 test "work from before the house opened changes nobody's standing" with scenarios {
   scenes.with_three_and_drains(() => {
     pass(day * -2)
