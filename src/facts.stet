@@ -23,6 +23,10 @@ pub spec fn has_left_by(state: State, member: Text, month: YearMonth) -> Bool {
   state.residents.row(member)?.moved_out is some(gone) and gone.year_month() <= month
 }
 
+pub spec fn came_before(state: State, member: Text, month: YearMonth) -> Bool {
+  state.residents.row(member) is some(resident) and resident.moved_in.year_month() < month
+}
+
 pub spec fn days_lived_here(state: State, member: Text, month: YearMonth) -> Int {
   calendar.days_of(month).count(day => lives_here_on(state, member, day))
 }

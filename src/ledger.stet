@@ -84,6 +84,30 @@ pub spec fn are_true(
     }
 }
 
+// Someone who moved in this month and stays on carries just their own standing, so long as anyone
+// who came earlier stays on too.
+spec fn spares_newcomers(
+  balances: [Balance],
+  state: State,
+  month: YearMonth,
+  cleared: Set<Text>,
+) -> Bool {
+  every newcomer in balances {
+    every other in balances {
+      if stays_on(state, newcomer.member, month, cleared)
+          and stays_on(state, other.member, month, cleared)
+          and not facts.came_before(state, newcomer.member, month)
+          and facts.came_before(state, other.member, month) {
+        newcomer.carried_forward == newcomer.standing
+      }
+    }
+  }
+}
+
+spec fn stays_on(state: State, member: Text, month: YearMonth, cleared: Set<Text>) -> Bool {
+  not cleared.has(member) and not facts.has_left_by(state, member, month)
+}
+
 // Each row brings forward what its member carried, and nobody who carried anything is left out.
 pub spec fn follows_on(later: [Balance], earlier: [Balance]) -> Bool {
   (every row in later { row.brought_forward == carried_by(earlier, row.member) })
@@ -125,6 +149,7 @@ pub fn open_figures(
   cleared: Set<Text>,
 ) -> Figures {
   claim are_true(result.pool, result.balances, state, month, pending)
+  claim spares_newcomers(result.balances, state, month, cleared)
   claim every row in result.balances {
     if cleared.has(row.member) { row.carried_forward == 0 }
   }

@@ -124,19 +124,23 @@ fn House.balances_after(self, month_before: [Row], month: YearMonth) -> List<Row
   }
 
   leavers = @people.filter(person => person.left_on is some(left) and left <= month.last_day())
-  carry_forward(edit rows, leavers.map(person => person.id) + (@closed.get(month) else []))
+  starting_afresh = leavers.map(person => person.id) + (@closed.get(month) else [])
+  newcomers = @people.filter(person => person.first_day.year_month() == month)
+  carry_forward(edit rows, starting_afresh, newcomers.map(person => person.id))
   rows
 }
 
-fn carry_forward(edit rows: List<Row>, starting_afresh: [Text]) {
+fn carry_forward(edit rows: List<Row>, starting_afresh: [Text], newcomers: [Text]) {
   total = rows.filter(row => starting_afresh.has(row.member)).sum(row => row.standing)
   others =
     List.filled_by(rows.size, at => at).filter(at => not starting_afresh.has(rows[at].member))
-  days = others.map(at => rows[at].days_at_home)
+  for at in others { rows[at].carried_forward = rows[at].standing }
+
+  old_hands = others.filter(at => not newcomers.has(rows[at].member))
+  heirs = if old_hands.is_empty() { others } else { old_hands }
+  days = heirs.map(at => rows[at].days_at_home)
   parts = divide(total.abs(), if days.sum() > 0 { days } else { days.map(_ => 1) })
-  for nth, at in others {
-    rows[at].carried_forward = rows[at].standing + total.sign() * parts[nth]
-  }
+  for nth, at in heirs { rows[at].carried_forward += total.sign() * parts[nth] }
 }
 
 // The status that the server should answer a closing with, and its error code if that's 409.
