@@ -40,7 +40,7 @@ None.
 - The plan's starts add up to the pool. The starts that are really posted needn't, and nor need payouts.
 - A month with nobody at home has a pool of 0, and each member's fair share in it is what they earned.
 - Standings run from the month in which the house opened, which is the earliest in which anyone moved in. An earlier month is never closed, and nothing is carried out of it.
-- Members who have moved out by a month's last day, and those whom the steward clears, carry 0. The total of their standings is divided among the other listed members by days at home, or equally if none of them has any. A negative total is divided as if positive, and then subtracted.
+- Members who have moved out by a month's last day, and those whom the steward clears, carry 0. The total of their standings is divided among the other listed members who moved in before that month, or among all the others if none did. It goes by days at home, or equally if none of those who take a part has any. A negative total is divided as if positive, and then subtracted.
 - Furthest behind means the lowest standing this month, plus all of that member's pending work, from whichever month.
 - While the house's date is back in a closed month, leftovers go by the first open month's standings. Who's at home still goes by the house's date.
 - Only the steward closes a month, and never reopens one. Months close in order, once they've ended and all the work reported in them has been judged.

@@ -55,7 +55,7 @@ A refusal changes nothing. An offer with a malformed body is 400, and otherwise 
 
 Say that three members share a pool of 900, and Ann earns 1,400, Bo 400 and Sam nothing. Bo's balance is 100, but a fair share is 600, so his standing is −200.
 
-`carried_forward` is next month's `brought_forward`. It's your standing, unless someone has moved out or been cleared. They carry 0, and their standings are divided among the rest by days at home. Until a reply says `"closed": true`, its figures can still change.
+`carried_forward` is next month's `brought_forward`. It's your standing, unless someone has moved out or been cleared. They carry 0, and their standings are divided among the rest by days at home. Whoever moved in that month takes no part, unless all of the rest did. Until a reply says `"closed": true`, its figures can still change.
 
 ## Ending a month
 
@@ -156,7 +156,7 @@ Three things are only tested, for all the rules below: that each route does the 
 | An open month's balances list, once each, everyone who lived here for a day of it, has points in it or brings any forward. Their days at home, earnings and pending points match the records, so no confirmed work is left out. A balance is earnings less the share. | That nobody else is listed. |
 | Shares add up exactly to the pool, and each is within a point of its exact part by days at home. Someone with no days at home owes nothing, and if that's everyone, the pool is 0. Otherwise it's the last one set for that month or before. | Who gets the points left over by rounding. That a new pool is set for the current month. |
 | A standing is what's brought forward, plus earnings, less the fair share. A fair share is within a point of its exact part of the month's earnings, or is your own earnings if nobody was at home. In every month, the standings add up to 0. | |
-| What's carried forward adds up to 0, and leavers and cleared members carry 0. What you carry out of one month is exactly what you bring into the next. (That a closed month's members are still on record is checked each time.) | How those members' standings are divided among the rest, and that the rest otherwise carry just their own. That nothing is carried out of the months before the house opened. |
+| What's carried forward adds up to 0, and leavers and cleared members carry 0. Someone who moved in that month and stays carries just their own standing, if anyone who came earlier stays too. What you carry out of one month is exactly what you bring into the next. (That a closed month's members are still on record is checked each time.) | How those members' standings are divided among those who take a part, and that the rest otherwise carry just their own. That nothing is carried out of the months before the house opened. |
 | A month closes only once it's over. Closing saves figures that follow all the rules above, and the month shows just those from then on. | |
 
 The wider tests cover:

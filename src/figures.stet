@@ -27,6 +27,7 @@ pub data Entry {
   pending: Int,
   brought_forward: Int,
   starts_afresh: Bool,
+  is_newcomer: Bool,
 }
 
 pub type Figures { pub readonly pool: Int, pub readonly balances: List<Balance> }
@@ -84,6 +85,15 @@ pub fn Figures.new(entries: [Entry], full_pool: Pool) -> Figures {
     every row in result.balances { row.carried_forward == row.brought_forward }
   }
 
+  claim every at, entry in entries {
+    every other in entries {
+      if entry.is_newcomer
+          and not (entry.starts_afresh or other.starts_afresh or other.is_newcomer) {
+        result.balances[at].carried_forward == result.balances[at].standing
+      }
+    }
+  }
+
   days = entries.map(entry => Int(entry.days_at_home))
   pool = if days.sum() == 0 { 0 } else { Int(full_pool) }
   shares = points.divide(pool, days) else List.filled(entries.size, 0)
@@ -96,7 +106,12 @@ pub fn Figures.new(entries: [Entry], full_pool: Pool) -> Figures {
     == entries.sum(entry => entry.brought_forward)
       + entries.sum(entry => entry.earned)
       - fair_shares.sum()
-  carried = standings.carry(all_standings, days, entries.map(entry => entry.starts_afresh))
+  carried = standings.carry(
+    all_standings,
+    days,
+    entries.map(entry => entry.starts_afresh),
+    entries.map(entry => entry.is_newcomer),
+  )
 
   prove if every entry in entries { entry.earned == 0 } {
     every at, entry in entries { all_standings[at] == entry.brought_forward }

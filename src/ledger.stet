@@ -295,6 +295,7 @@ fn work_out(
   proved require can_be_carried(earlier, state)
   claim are_true(result.pool, result.balances, state, month, pending)
   claim follows_on(result.balances, earlier)
+  claim spares_newcomers(result.balances, state, month, cleared)
   claim every row in result.balances {
     if cleared.has(row.member) { row.carried_forward == 0 }
   }
@@ -329,6 +330,7 @@ fn entries_for(
       and entry.brought_forward == carried_by(earlier, entry.member)
       and entry.starts_afresh
         == (cleared.has(entry.member) or facts.has_left_by(state, entry.member, month))
+      and entry.is_newcomer == not facts.came_before(state, entry.member, month)
   }
 
   claim result.sum(entry => entry.brought_forward)
@@ -369,6 +371,7 @@ fn entries_for(
       pending,
       brought_forward,
       starts_afresh: has_left or cleared.has(member),
+      is_newcomer: resident.moved_in >= month.first_day(),
     })
   }
 

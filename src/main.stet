@@ -15,6 +15,8 @@
 // - Shares miss the pool, or ignore an absence. The claims on `ledger.statement` rule that out.
 // - A month's standings, or what's carried forward, don't add up to 0. The claims on `Figures` rule
 //   that out.
+// - A newcomer inherits a leaver's standing that someone who came earlier could take. The claims on
+//   `ledger.open_figures` rule that out.
 // - Points appear or vanish between one month and the next.
 //   `ledger.what_is_carried_out_is_brought_in` rules that out.
 // - A closed month's balances change, or work is paid that they don't show. `State.rules` and the

@@ -27,8 +27,15 @@ expect fair_shares([], []).is_empty()
 
 // What each member carries into the next month. Those who start afresh carry 0, and the total of
 // their standings is divided among the others by days at home, or equally if they have none.
-pub fn carry(standings: [Int], days_at_home: [Int], starts_afresh: [Bool]) -> List<Int> {
+// Newcomers take no part of it, unless all of those others are newcomers.
+pub fn carry(
+  standings: [Int],
+  days_at_home: [Int],
+  starts_afresh: [Bool],
+  is_newcomer: [Bool],
+) -> List<Int> {
   require days_at_home.size == standings.size, starts_afresh.size == standings.size
+  require is_newcomer.size == standings.size
   require every days in days_at_home { days >= 0 }
   claim result.size == standings.size
   claim if standings.sum() == 0 { result.sum() == 0 }
@@ -41,17 +48,35 @@ pub fn carry(standings: [Int], days_at_home: [Int], starts_afresh: [Bool]) -> Li
     result == standings
   }
 
+  claim every at in 0..result.size {
+    every other in 0..result.size {
+      if is_newcomer[at] and not (starts_afresh[at] or starts_afresh[other] or is_newcomer[other]) {
+        result[at] == standings[at]
+      }
+    }
+  }
+
   size = standings.size
+  stayers = starts_afresh.map(is_afresh => not is_afresh)
+  old_hands = List.filled_by(size, at => stayers[at] and not is_newcomer[at])
+  takes_part = if old_hands.has(true) { old_hands } else { stayers }
+
   left_behind = List.filled_by(size, at => if starts_afresh[at] { standings[at] } else { 0 })
-  by_days = List.filled_by(size, at => if starts_afresh[at] { 0 } else { days_at_home[at] })
-  equally = List.filled_by(size, at => if starts_afresh[at] { 0 } else { 1 })
+  by_days = List.filled_by(size, at => if takes_part[at] { days_at_home[at] } else { 0 })
+  equally = List.filled_by(size, at => if takes_part[at] { 1 } else { 0 })
   weights = if by_days.sum() > 0 { by_days } else { equally }
   parts = points.divide(left_behind.sum(), weights) else return List.filled(size, 0)
   List.filled_by(size, at => standings[at] - left_behind[at] + parts[at])
 }
 
-expect carry([-716, 1085, -369], [31, 31, 16], [false, false, true]) == [-901, 901, 0]
-expect carry([-1, -4, 5], [31, 31, 16], [false, false, true]) == [2, -2, 0]
-expect carry([0, 9, -9], [0, 31, 31], [false, false, true]) == [0, 0, 0]
-expect carry([0, 9, -9], [0, 0, 31], [false, false, true]) == [-5, 5, 0]
-expect carry([9, -9], [31, 31], [true, true]) == [0, 0]
+const nobody = [false, false, false]
+const the_first = [true, false, false]
+const the_last = [false, false, true]
+
+expect carry([-716, 1085, -369], [31, 31, 16], the_last, nobody) == [-901, 901, 0]
+expect carry([-1, -4, 5], [31, 31, 16], the_last, nobody) == [2, -2, 0]
+expect carry([0, 9, -9], [0, 31, 31], the_last, nobody) == [0, 0, 0]
+expect carry([0, 9, -9], [0, 0, 31], the_last, nobody) == [-5, 5, 0]
+expect carry([9, -9], [31, 31], [true, true], [false, false]) == [0, 0]
+expect carry([2, 7, -9], [31, 0, 31], the_last, the_first) == [2, -2, 0]
+expect carry([2, 7, -9], [20, 10, 31], the_last, [true, true, false]) == [-4, 4, 0]

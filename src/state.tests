@@ -376,6 +376,7 @@ fn figures_of(name: Str) -> Figures {
     pending: 0,
     brought_forward: 0,
     starts_afresh: false,
+    is_newcomer: false,
   }
 
   Figures([entry], 900)
