@@ -55,6 +55,59 @@ test "new terms apply from the chore's next job" with scenarios {
   })
 }
 
+// Passes this many days, and expects one job to be posted on the last of them and none before.
+fn expect_next_job_in(days: Int) {
+  jobs = steward().get("/jobs").int_at("jobs.size")
+  if days > 1 { pass(24h * (days - 1)) }
+  expect steward().get("/jobs").int_at("jobs.size") == jobs
+  pass(24h)
+  expect steward().get("/jobs").int_at("jobs.size") == jobs + 1
+}
+
+// Ann reports the Drains of March 1 at once. It's then 09:00 on March 31, the day before they're
+// due again, and the scene is given the chore's path.
+fn with_drains_due_tomorrow(is_confirmed: Bool, scene: fn(Text)) {
+  scenes.with_new_chores(["Drains"], (sam, ann, _) => {
+    job = scenes.report(ann, "Drains")
+    if is_confirmed { expect act(sam, job, "confirm").status() == 200 }
+    drains = "/chores/{sam.get("/chores").text_at("chores.0.id")}"
+    pass(24h * 30)
+    scene(drains)
+  })
+}
+
+fn respace(chore: Str, every_days: Int) {
+  expect steward().patch(chore, json.object().put("every_days", every_days).finish()).status()
+    == 200
+}
+
+test "a turn that a new spacing makes due or overdue is posted at once" with scenarios {
+  ((every_days, days_to_next), is_confirmed) = (each((30, 30), (20, 10)), each(false, true))
+  with_drains_due_tomorrow(is_confirmed, drains => {
+    respace(drains, every_days)
+    pass(0s)
+    jobs = steward().get("/jobs")
+    expect jobs.int_at("jobs.size") == 2 and jobs.int_at("jobs.0.starting_reward") == 450
+    _ = scenes.report(scenes.log_in("ann"), "Drains")
+    expect_next_job_in(days_to_next)
+  })
+}
+
+test "a wider spacing puts the next turn off" with scenarios {
+  with_drains_due_tomorrow(each(false, true), drains => {
+    respace(drains, 40)
+    expect_next_job_in(10)
+  })
+}
+
+test "a new spacing doesn't move a chore's first turn" with scenarios {
+  with_server(() => {
+    bins = `{"name":"bins","effort":1,"every_days":7,"first_day":"2027-03-05"}`
+    respace("/chores/{steward().post("/chores", bins).text_at("id")}", 1)
+    expect_next_job_in(4)
+  })
+}
+
 test "a new effort changes a chore's part of the pool" with scenarios {
   with_server(() => {
     sam = steward()
