@@ -100,6 +100,35 @@ test "a wider spacing puts the next turn off" with scenarios {
   })
 }
 
+type Spacing = Int where 1 <= it <= 31
+type DaysLater = Int where 0 <= it <= 30
+
+test "whenever the spacing changes, no turn since the report is skipped or posted early" (
+  spacing: Spacing,
+  reported_after: DaysLater,
+  changed_after: DaysLater,
+  is_confirmed: Bool,
+) with scenarios {
+  with_server(() => {
+    // Sam is away, so it's assigned to Ann whenever she's late.
+    ann = housemate("ann")
+    scenes.mark_away(["sam"], "2027-03-01", "2027-03-31")
+    drains = scenes.add_for_today("Drains", 5, 366)
+    job = scenes.job_for(ann, "Drains")
+    expect act(ann, job, "claim").status() == 200
+    pass(24h * reported_after)
+    expect act(scenes.log_in("ann"), job, "done").status() == 200
+    if is_confirmed { expect act(steward(), job, "confirm").status() == 200 }
+
+    pass(24h * changed_after)
+    respace("/chores/{drains}", spacing)
+    pass(0s)
+    days_to_go = spacing - reported_after % spacing - changed_after
+    expect steward().get("/jobs").int_at("jobs.size") == if days_to_go > 0 { 1 } else { 2 }
+    if days_to_go > 0 { expect_next_job_in(days_to_go) }
+  })
+}
+
 test "a new spacing doesn't move a chore's first turn" with scenarios {
   with_server(() => {
     bins = `{"name":"bins","effort":1,"every_days":7,"first_day":"2027-03-05"}`

@@ -56,10 +56,11 @@ pub fn House.move_out(edit self, id: Str) {
 // A job that's already on the board keeps its own copy of the old terms.
 pub fn House.change_chore(edit self, at: Int, changed: Chore) {
   earlier = copy @chores[at]
+  last_done = @jobs.last_where(job => job.chore.id == changed.id)?.done_on else @today()
   next_post = if earlier.next_post is none or changed.every_days == earlier.every_days {
     earlier.next_post
   } else {
-    some(changed.nearest_turn(@day_in(1), 1))
+    some(changed.nearest_turn(Date.from_day_number(last_done.day_number() + 1), 1))
   }
 
   @chores[at] = Chore { ..changed, next_post }
