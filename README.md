@@ -80,7 +80,7 @@ A refusal changes nothing. A malformed month or body is 400, and otherwise it's 
 
 ## How it works
 
-- **Posting.** A chore goes on the board as a job at midnight, every `every_days` from its `first_day`. It waits while its newest job is open or held. Once that's reported done, its next turn is the first after that day, confirmed or not.
+- **Posting.** A chore goes on the board as a job at midnight, every `every_days` from its `first_day`. It waits while its newest job is open or held. Once that's reported done, its next turn is the first after that day, confirmed or not. If `every_days` then changes, it's the first on the new spacing after that same day. If that's today or past, one job is posted at once, as after an outage.
 - **Confirming.** Reported jobs stay on the board, and count as pending, until a housemate judges them, in any order. One that's sent back returns to its worker. If a newer job has replaced it, it never reopens: it's withdrawn, and pays nothing, if its worker drops it, runs out of time or moves out.
 - **Climbing.** The reward rises evenly to three times its start over `hours_until_urgent`. It stands still while someone holds the job, so that time counts neither toward a claim's reward nor toward what the chore learns.
 - **Claiming.** A claim fixes your reward, and gives you `hours_to_finish`. Running out of time counts as a drop. If you get a dropped job back, it's at your first reward.

@@ -76,16 +76,22 @@ fn change(steward: Staff<Text>, request: Request, id: Str, patch: http.Patch<Ter
     terms = patch.applied_to(earlier.terms)
     var chore = Chore { ..earlier, terms }
     if terms.effort != earlier.terms.effort { chore.value = guessed_value(state, id, terms) }
-
-    is_waiting = chore.next_post is some(next_post) and next_post > tx.now
-    if is_waiting and terms.every_days != earlier.terms.every_days {
-      chore.schedule_after(calendar.of_house().day_of(tx.now))
-    }
+    if terms.every_days != earlier.terms.every_days { reschedule(state, edit chore, tx.now) }
 
     state.chores.put(id, chore)
     house.reprice_todays_jobs(edit state, tx.now)
     http.json_of(200, view(id, chore))
   })
+}
+
+// Moves the turn that a chore awaits onto its new spacing. If that's today or past, it's due at
+// once.
+fn reschedule(state: State, edit chore: Chore, now: Moment) {
+  if chore.newest is some(newest) and state.jobs.get(newest.job)?.done_on() is some(done_on) {
+    chore.schedule_after(done_on)
+  } else if chore.next_post is some(next_post) and next_post > now {
+    chore.schedule_after(calendar.of_house().day_of(now))
+  }
 }
 
 fn remove(steward: Staff<Text>, request: Request, id: Str) -> Response {

@@ -97,6 +97,14 @@ pub fn Job.offered_to(self) -> Text? {
   if @status is :held(hold) { hold.offered_to } else { none }
 }
 
+pub fn Job.done_on(self) -> Date? {
+  match @status {
+    :open(_) | :held(_) | :withdrawn => none
+    :reported(report) => report.done_on
+    :confirmed(payment) => payment.done_on
+  }
+}
+
 pub fn Job.accepted_by(self, worker: Str) -> Offer {
   @accepted.get(worker) else panic("a job's worker has accepted an offer for it")
 }

@@ -32,8 +32,8 @@
 // - A chore waits for a confirmation, or has an open job that isn't its newest. `State.rules` rules
 //   those out.
 // - The steward changes the start of a job that someone has taken. `State.rules` rules that out.
-// - A turn is posted twice, or a replaced steward keeps the office. Only tests stop those, in
-//   schedule.tests and residents.tests.
+// - A turn is posted twice, a new spacing skips one, or a replaced steward keeps the office. Only
+//   tests stop those, in schedule.tests, chore_list.tests and residents.tests.
 //
 // long_run.tests compares the running server's jobs and balances with the house in model.tests.
 
