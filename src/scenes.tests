@@ -1,7 +1,7 @@
 // Steps that the scenes share. A scene runs the real server on a simulated network, disk and clock,
 // and starts on Monday 2027-03-01, just after 09:00 UTC.
 import json { Json }
-import server/scenarios { Reply, TestClient, anonymous, as_user, move_clock, wait }
+import server/scenarios { Reply, TestClient, anonymous, as_user, move_clock, start, wait }
 import ./main
 
 pub fn with_server(scene: fn()) {
@@ -14,6 +14,16 @@ pub fn with_server_in(zone: Str, scene: fn()) {
     settings: ["STEWARD_NAME=sam", "STEWARD_PASSWORD=sam password", "TIME_ZONE={zone}"],
     scene,
   )
+}
+
+// Starts today's server on what an earlier version saved, this long after 09:00 on March 1.
+pub fn with_old_house(journal: [u8], later: Duration, scene: fn()) {
+  scenarios.run(main.main, autostart: false, files: [("data/state.1", journal)], () => {
+    move_clock(later)
+    start([])
+    pass(0s)
+    scene()
+  })
 }
 
 pub fn log_in(name: Str) -> TestClient {

@@ -1,6 +1,6 @@
 import server/scenarios { move_clock, start }
 import ./main
-import ./scenes { act, log_in, pass, statuses, steward }
+import ./scenes { act, log_in, pass, statuses, steward, with_old_house }
 
 // A store's journal, as the version before `Chore.newest` wrote it in a scene. On March 1, Sam
 // added the daily Dishes, and Ann claimed them for 323.
@@ -11,16 +11,6 @@ const reported: [u8] = embed "old_houses/reported.journal"
 
 // The same again, but with the chore added at 12:00 UTC and not at 09:00.
 const reported_at_noon: [u8] = embed "old_houses/reported_at_noon.journal"
-
-// Starts today's server on that data, this long after 09:00 on March 1.
-fn with_old_house(journal: [u8], later: Duration, scene: fn()) {
-  scenarios.run(main.main, autostart: false, files: [("data/state.1", journal)], () => {
-    move_clock(later)
-    start([])
-    pass(0s)
-    scene()
-  })
-}
 
 test "a job that an earlier version posted is its chore's newest" with scenarios {
   with_old_house(held, 1h, () => {

@@ -1,0 +1,133 @@
+// A chore that keeps having to be assigned catches up with the others.
+import json { Json }
+import server/scenarios { TestClient }
+import ./scenes { act, housemate, log_in, pass, steward }
+
+data Shown is Json { id: Text, name: Text, starting_reward: Int, reward: Int, worker: Text? }
+data Board is Json { jobs: List<Shown> }
+data Turn is Json { chore: Text, starting_reward: Int }
+data Plan is Json { turns: List<Turn> }
+
+// Sam, Ann and Bo, with Dishes and Drains at the same effort.
+type House {
+  clients: List<(Text, TestClient)> = [],  // by id, with Sam first and Ann second
+  is_drains_confirmed_first: Bool = false,
+  half_days: Int = 0,
+  drains_assigned: Int = 0,
+}
+
+// Both chores begin on March 2, and this ends 12 hours before that.
+fn House.new(dishes_every_days: Int) -> House {
+  for name in ["ann", "bo"] { _ = housemate(name) }
+  for (name, every_days) in [("Dishes", dishes_every_days), ("Drains", 30)] {
+    terms = json.object().put("name", name).put("effort", 5).put("every_days", every_days)
+    expect steward().post("/chores", terms.finish()).status() == 201
+  }
+
+  pass(3h)
+  House {}
+}
+
+// Ann claims the jobs that she wants. Each job that's taken is reported and confirmed at once.
+fn House.live_half_a_day(edit self, is_wanted: fn(Shown) -> Bool) {
+  pass(12h)
+  if @half_days % 28 == 0 {  // Sessions don't last for months.
+    @clients = ["sam", "ann", "bo"].map(name => {
+      client = log_in(name)
+      (scenes.id_of(client, name), client)
+    })
+  }
+
+  @half_days += 1
+  (anns_id, ann) = @clients[1]
+  board = json.try_decode<Board>(ann.get("/board").body)?.jobs else panic("that's not a board")
+  for job in if @is_drains_confirmed_first { board.reversed() } else { board } {
+    if job.worker is none {
+      if not is_wanted(job) { continue }
+      expect act(ann, job.id, "claim").status() == 200
+    } else if job.name == "Drains" {
+      @drains_assigned += 1
+    }
+
+    // This puts the worker first, and then a housemate.
+    by_turn = @clients.sorted_by(((id, _)) => id != (job.worker else anns_id))
+    expect act(by_turn[0].1, job.id, "done").status() == 200
+    expect act(by_turn[1].1, job.id, "confirm").status() == 200
+  }
+}
+
+// What Dishes and Drains start at, in the plan for a month that has both.
+fn House.starts(self) -> (Int, Int) {
+  sam = @clients[0].1
+  (chores, reply) = (sam.get("/chores"), sam.get("/plan?month=2027-06"))
+  plan = json.try_decode<Plan>(reply.body) else panic("that's not a plan")
+  starts = ["Dishes", "Drains"].map(name => {
+    id = chores.text_at("{scenes.path_to(chores, "chores", name)}.id")
+    plan.turns.first_where(turn => turn.chore == id)?.starting_reward else panic("it has a turn")
+  })
+
+  (starts[0], starts[1])
+}
+
+fn are_level(starts: (Int, Int)) -> Bool {
+  100 * min(starts.0, starts.1) >= 85 * max(starts.0, starts.1)
+}
+
+fn House.live_until_three_drains_are_assigned(edit self, is_wanted: fn(Shown) -> Bool) {
+  while @drains_assigned < 3 { @live_half_a_day(is_wanted) }
+}
+
+const half_days_in_a_year = 2 * 366
+
+test "chores that are always assigned end up level, whatever their spacing and order"
+    with scenarios {
+  (dishes_every_days, is_drains_confirmed_first) = each((1, false), (30, false), (30, true))
+  scenes.with_server(() => {
+    var house = House { ..House(dishes_every_days), is_drains_confirmed_first }
+    house.live_until_three_drains_are_assigned(_ => false)
+    for _ in 0..half_days_in_a_year {
+      expect are_level(house.starts())
+      house.live_half_a_day(_ => false)
+    }
+  })
+}
+
+// A job has waited 36 hours when its reward is two and a half times its start.
+fn is_dishes_after_36_hours(job: Shown) -> Bool {
+  job.name == "Dishes" and job.reward >= 5 * job.starting_reward / 2
+}
+
+test "one that's always assigned passes one that's claimed slowly" with scenarios {
+  scenes.with_server(() => {
+    var house = House(dishes_every_days: 1)
+    house.live_until_three_drains_are_assigned(is_dishes_after_36_hours)
+    for _ in 0..half_days_in_a_year {
+      (dishes, drains) = house.starts()
+      expect drains > dishes
+      house.live_half_a_day(is_dishes_after_36_hours)
+    }
+  })
+}
+
+test "they end up level in a house that stops claiming" with scenarios {
+  scenes.with_server(() => {
+    var house = House(dishes_every_days: 1)
+    for _ in 0..2 * 30 { house.live_half_a_day(_ => true) }
+    house.live_until_three_drains_are_assigned(_ => false)
+    expect are_level(house.starts())
+  })
+}
+
+// A store's journal, as the version before catching up wrote it in a scene. Nobody claimed the
+// daily Dishes or the Drains from March 2 until June 9.
+const stuck: [u8] = embed "old_houses/stuck.journal"
+
+test "and in one that an earlier version left stuck" with scenarios {
+  scenes.with_old_house(stuck, 24h * 100, () => {
+    var house = House {}
+    house.live_half_a_day(_ => false)
+    expect house.starts() == (329, 135)
+    house.live_until_three_drains_are_assigned(_ => false)
+    expect are_level(house.starts())
+  })
+}
