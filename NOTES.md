@@ -4,7 +4,8 @@ A *chore* is something that keeps needing to be done. Each time that it comes ro
 
 ## Open questions
 
-None.
+- Should chores that are always *claimed* equally late end up level too? They don't: if both go at 36 hours whatever they pay, monthly Drains stay at about half of daily Dishes. Equal climbs at different starts are also just what a settled house looks like, so leveling them would undo what's learned. A claim is taken to show that the reward was enough.
+- Should a frequent chore catch up with a rare one that's dear for good reason? It does, so about eight days in which nobody claims the daily Dishes make them level with the Drains, until claims bring them down again. Otherwise a chore whose jobs were confirmed late could stay cheap, against rule 20.
 
 ## Rules that must always hold
 
@@ -27,6 +28,7 @@ None.
 17. Handing a job over never buys more time to finish it.
 18. Accepting a job pays exactly the `offered_reward` that it showed.
 19. Whoever is assigned a job that they've never had gets its top reward.
+20. Chores that keep having to be assigned don't stay cheaper for coming round less often, or being confirmed later.
 
 ## Other rules
 
@@ -34,7 +36,8 @@ None.
 - While a chore's newest job is open or held, even after being sent back, the chore waits.
 - Any number of reported jobs can wait on the board. They count as pending, and can be judged in any order.
 - An older job that's sent back doesn't affect posting. If its worker drops it, runs out of time or moves out, it's withdrawn and pays nothing.
-- A confirmed job isn't learned from if another job of its chore has been learned from since it was posted.
+- A confirmed job isn't learned from if another job of its chore has been learned from since it was posted. It still adds to a run of assignments, or ends it, so late confirmations can't hold up catching up.
+- A run of assignments goes by the order of confirming. A job counts as assigned if it ever was, whoever did it in the end. A new `effort` ends the run, and jobs that an earlier version confirmed aren't part of one.
 - A chore that an earlier version left waiting on a reported job comes round again when the server starts.
 - When the steward adds, changes or removes a chore, or sets the pool, each open job that was posted today and has never been taken gets the start that the plan now gives its chore for today, if it gives one. Its other terms, its wait and the moment when it's urgent stay.
 - The plan's starts add up to the pool. The starts that are really posted needn't, and nor need payouts.

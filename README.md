@@ -85,11 +85,20 @@ A refusal changes nothing. A malformed month or body is 400, and otherwise it's 
 - **Climbing.** The reward rises evenly to three times its start over `hours_until_urgent`. It stands still while someone holds the job, so that time counts neither toward a claim's reward nor toward what the chore learns.
 - **Claiming.** A claim fixes your reward, and gives you `hours_to_finish`. Running out of time counts as a drop. If you get a dropped job back, it's at your first reward.
 - **Leftovers.** A job that's open `hours_until_urgent` after posting goes to the member at home whose standing, with all their pending work from any month, is lowest. It pays them its top reward, however long others held it, unless they've had it before and so get their own first reward. If they drop it or run out of time, they're passed over until the others at home have been assigned it as often.
-- **Learning.** A chore's value begins at the steward's guess of its `effort`. Each confirmed job raises it if the reward had to climb further than is usual in the house, and lowers it if it climbed less. A job that had to be assigned never lowers it. A job teaches nothing if another of its chore's jobs has been learned from since it was posted.
+- **Learning.** A chore's value begins at the steward's guess of its `effort`. Each confirmed job raises it if the reward had to climb further than is usual in the house, and lowers it if it climbed less. A job that had to be assigned never lowers it. A job makes no such correction if another of its chore's jobs has been learned from since it was posted.
+- **Catching up.** A chore that keeps having to be assigned catches up with the *dearest*, which is the chore with the highest value for its effort. When its second assigned job in a row is confirmed, its value doubles, but not past the dearest. From the third on, each makes it level with the dearest. If ordinary learning gives more, it gets that.
 - **The pool.** The values are rescaled so that the month's planned turns start at exactly the pool, which is 10,000 points until the steward sets it. A job takes its start from the plan as it stands when it's posted.
 - **Repricing.** When the steward adds, changes or removes a chore, or sets the pool, each open job that was posted today and has never been taken gets the start that the plan now gives its chore for today. A job that's taken before the list is finished keeps its price, as does one from an earlier day, so the starts that are really posted needn't add up to the pool.
 - **Balances.** The same pool is shared out by days at home. A balance is the points earned that month less that share.
 - **Standings.** They run from the month in which the house opened, even if that was under an earlier version. If the clock or `TIME_ZONE` takes the date back into a closed month, a report, a move or a new pool counts from the first day after the closed months.
+
+### The limits of catching up
+
+- It happens only when one of the chore's own jobs is confirmed, and doesn't change a job that's already posted. A chore that's still rising can pull ahead in between.
+- Only time on the board counts. If the job had climbed halfway when its worker first took it, the chore closes half of the gap, and if it hadn't climbed, none. So a chore that's always sat on can take more than three jobs, or never catch up.
+- A job that wasn't assigned ends the run. A chore that's always claimed, however late, is taken to pay enough, and isn't made level.
+- It can overshoot. If nobody claims anything for a while, cheap chores become level with the dearest, and it takes claims to bring them down again. With a pool so small that even top rewards fall short of what the house asks, values don't settle, so raise the pool.
+- A value stops at 10,000 efforts.
 
 ## Routes
 
@@ -150,7 +159,8 @@ Three things are only tested, for all the rules below: that each route does the 
 | A month's plan has every turn that's due in it, and no others. If it has any, their starts add up exactly to the pool, in proportion to the chores' values. | That jobs are posted at those starts. |
 | Repricing a job changes only its start. | Which jobs are repriced, and that they get the plan's start. |
 | A quicker claim than usual never raises a chore's value, and a slower one never lowers it. A job that had to be assigned never lowers it, and one that was posted at another `effort` leaves it alone. | Which claim is learned from, and what counts as usual. That values do move, and settle at what the house asks. The value that a new `effort` gives. |
-| When a confirmation changes a chore's value, it marks all the chore's jobs so far as learned from. A marked job never changes the value. | That the mark is kept, and covers just the jobs that had been posted. |
+| Each assigned job that's confirmed adds to its chore's run. From the third, one that had climbed to the top when its worker first took it leaves the chore's value at least level with every other's, for their efforts, or at its limit. Catching up never goes past the dearest, and a lone assignment or a job that hadn't climbed gives none. | The doubling, the part of the gap for a part of the climb, and what ends a run. |
+| When a confirmation changes a chore's value, it marks all the chore's jobs so far as learned from. A marked job changes the value only if it was assigned and adds to a run. | That the mark is kept, and covers just the jobs that had been posted. |
 | Accepting a job fixes exactly the reward that it has on offer at that moment. | That every reply shows that as `offered_reward`. |
 | An assignment goes to a current member who's at home, if there is one. It pays the top reward, or their own first one if they've had the job before. Of those at home who have been assigned that job least, they have the lowest standing plus pending work. A job whose time has run out isn't anyone's pending work. | That a job is assigned when it's urgent, and not before. Counting assignments, and breaking a tie. |
 | An open month's balances list, once each, everyone who lived here for a day of it, has points in it or brings any forward. Their days at home, earnings and pending points match the records, so no confirmed work is left out. A balance is earnings less the share. | That nobody else is listed. |
@@ -162,10 +172,10 @@ Three things are only tested, for all the rules below: that each route does the 
 The wider tests cover:
 
 - **The rules together.** src/long_run.tests runs the real server through 100 days of random claims, drops, handovers, timeouts, absences, moves, pools, changed chores, closings and crashes, from up to 128 seeds. After each event, the board, every assignment and the balances have to match a plain model. The model takes each turn's start from the server's plan, so it doesn't check what's learned. Its date never goes back, which src/closing.tests tries.
-- **Settling.** src/settling.tests runs the server for 32 weeks, with assignments and skipped turns.
+- **Settling.** src/settling.tests runs the server for 32 weeks, with assignments and skipped turns, and again with three weeks in which nobody claims. src/catching_up.tests runs it for over a year with chores that are always assigned, and src/house.tests draws houses of other shapes.
 - **Access.** Who may use each route, that a leaver may use none, that there's one steward, that a stranger can't tell who lives here, and that invitation codes and passwords reach neither the log nor the disk.
 - **Size.** test/largest_house.py runs the built server with 500 members and 200 chores, reprices the whole board and hands every job over. test/five_years.py gives it 500 rooms that change hands every year and five years of open months, requires balances and the average assignment to take under a second, and then closes every month. Balances and an assignment each take about 0.2 s. Neither script builds up unconfirmed work.
-- **Old data.** src/upgrade.tests starts the server on journals that an earlier version wrote, and checks that their chores keep coming round, with no turn posted twice.
+- **Old data.** src/upgrade.tests starts the server on journals that an earlier version wrote, and checks that their chores keep coming round, with no turn posted twice. src/catching_up.tests starts it on a house that was left with an underpriced chore.
 
 Nothing limits how much work can await confirmation, but the board and the balances read all of it. Measured by hand, 73,000 reported jobs (200 daily chores, unconfirmed for a year) take half a second to list. At five times that, both routes pass a request's memory limit and answer 507, though jobs can still be found through `GET /jobs` and confirmed.
 

@@ -118,6 +118,24 @@ test "they end up level in a house that stops claiming" with scenarios {
   })
 }
 
+test "a new effort ends a run of assignments" with scenarios {
+  scenes.with_server(() => {
+    // The Plants go at once, so a new guess is worth less for its effort than the Dishes are.
+    var house = House(dishes_every_days: 1)
+    expect steward().post("/chores", `{"name":"Plants","effort":5,"every_days":1}`).status() == 201
+    house.live_until_three_drains_are_assigned(job => job.name == "Plants")
+    expect are_level(house.starts())
+
+    drains = "/chores/{steward().get("/chores").text_at("chores.1.id")}"
+    for body in [`{"effort":6}`, `{"effort":5}`] {
+      expect steward().patch(drains, body).status() == 200
+    }
+
+    while house.drains_assigned < 4 { house.live_half_a_day(job => job.name == "Plants") }
+    expect not are_level(house.starts())
+  })
+}
+
 // A store's journal, as the version before catching up wrote it in a scene. Nobody claimed the
 // daily Dishes or the Drains from March 2 until June 9.
 const stuck: [u8] = embed "old_houses/stuck.journal"

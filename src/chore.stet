@@ -49,6 +49,9 @@ pub data Chore {
   // The id of the job that was newest when the chore was last learned from. Ids sort in the order
   // of posting, even if the clock is set back.
   newest_at_last_lesson: Text? = none,
+
+  // How many assigned jobs have been confirmed since one that wasn't assigned.
+  assigned_in_a_row: Int = 0,
 }
 
 pub fn Chore.schedule(edit self, turn: Date) {

@@ -75,7 +75,11 @@ fn change(steward: Staff<Text>, request: Request, id: Str, patch: http.Patch<Ter
     earlier = error.found(state.chores.get(id))
     terms = patch.applied_to(earlier.terms)
     var chore = Chore { ..earlier, terms }
-    if terms.effort != earlier.terms.effort { chore.value = guessed_value(state, id, terms) }
+    if terms.effort != earlier.terms.effort {
+      chore.value = guessed_value(state, id, terms)
+      chore.assigned_in_a_row = 0
+    }
+
     if terms.every_days != earlier.terms.every_days { reschedule(state, edit chore, tx.now) }
 
     state.chores.put(id, chore)

@@ -1,8 +1,8 @@
 // The changes that have to keep several tables in step.
 import error
 import ./calendar
-import ./chore { plan }
-import ./climb { Markup }
+import ./chore { Chore, plan }
+import ./climb { top_markup }
 import ./job { Job }
 import ./learning
 import ./ledger
@@ -30,12 +30,29 @@ pub fn confirm(edit state: State, id: Str, housemate: Str) {
     value_of(state, done.chore) == value_of(old state, done.chore)
   }
 
-  // A change of value marks all the jobs so far as corrected, and none of those changes it again.
+  // A change of value marks all the jobs so far as corrected. One of those only changes it again by
+  // adding to a run of assignments.
   claim if (old state).jobs.row(id) is some(done)
       and (old state).chores.row(done.chore) is some(earlier)
       and value_of(state, done.chore) != earlier.value {
-    not (earlier.newest_at_last_lesson is some(newest) and id <= newest)
-      and state.chores.row(done.chore)?.newest_at_last_lesson == earlier.newest?.job
+    if earlier.newest_at_last_lesson is some(newest) and id <= newest {
+      not done.times_assigned.is_empty() and earlier.assigned_in_a_row >= 1
+    } else {
+      state.chores.row(done.chore)?.newest_at_last_lesson == earlier.newest?.job
+    }
+  }
+
+  // Each assigned job adds to the run. From the third, one that climbed all the way leaves its
+  // chore level with every other, or above.
+  claim if succeeds
+      and (old state).jobs.row(id) is some(done)
+      and (old state).chores.row(done.chore) is some(earlier)
+      and done.terms.effort == earlier.terms.effort
+      and not done.times_assigned.is_empty() {
+    state.chores.row(done.chore)?.assigned_in_a_row == earlier.assigned_in_a_row + 1
+      and (earlier.assigned_in_a_row < 2
+        or not climbed_to_the_top(done)
+        or has_caught_up(state, done.chore))
   }
 
   // Confirming neither brings a turn forward nor adds one.
@@ -52,21 +69,38 @@ pub fn confirm(edit state: State, id: Str, housemate: Str) {
   state.earned.put(key, (state.earned.get(key) else 0) + payment.reward)
 
   var chore = state.chores.get(job.chore) else return
-  is_already_corrected = chore.newest_at_last_lesson is some(newest) and id <= newest
-  if is_already_corrected or job.terms.effort != chore.terms.effort { return }
-
-  usual = learning.usual_markup(state.chores.all().values())
-  asked = markup_asked(job, payment.member, usual)
-  chore.value = learning.learn(chore.value, chore.terms.effort, asked, usual)
-  chore.newest_at_last_lesson = chore.newest?.job
+  if job.terms.effort != chore.terms.effort { return }
+  learn_from(edit chore, id, job, payment.member, state.chores.all().values())
   state.chores.put(job.chore, chore)
 }
 
-// Only the worker's own first claim counts, so dropping a job and waiting can't raise a value. A
-// job that had to be assigned wasn't a quick one, even if it was held for too long to climb.
-fn markup_asked(job: Job, worker: Str, usual: Markup) -> Markup {
-  taken_at = job.accepted_by(worker).markup
-  if job.times_assigned.is_empty() { taken_at } else { max(taken_at, usual) }
+fn learn_from(edit chore: Chore, id: Str, job: Job, worker: Str, chores: [Chore]) {
+  // Only the worker's own first claim counts, so dropping a job and waiting can't raise a value.
+  climbed = job.accepted_by(worker).markup
+  was_assigned = not job.times_assigned.is_empty()
+  chore.assigned_in_a_row = if was_assigned { chore.assigned_in_a_row + 1 } else { 0 }
+  caught_up = learning.catch_up(chore, climbed, chores)
+
+  is_already_corrected = chore.newest_at_last_lesson is some(newest) and id <= newest
+  if not is_already_corrected {
+    usual = learning.usual_markup(chores)
+    chore.value = learning.learn(chore.value, chore.terms.effort, climbed, usual)
+    chore.newest_at_last_lesson = chore.newest?.job
+  }
+
+  // A job that had to be assigned wasn't a quick one, even if it was held for too long to climb.
+  if was_assigned { chore.value = max(chore.value, caught_up) }
+}
+
+spec fn climbed_to_the_top(job: Job) -> Bool {
+  job.status is :reported(report) and job.accepted.get(report.member)?.markup == top_markup
+}
+
+spec fn has_caught_up(state: State, id: Text) -> Bool {
+  own = state.chores.row(id) else return false
+  every (_, other) in state.chores.entries() {
+    learning.is_level_or_above(own.value, own.terms.effort, other)
+  }
 }
 
 spec fn value_of(state: State, chore: Text) -> Int { state.chores.row(chore)?.value else 0 }

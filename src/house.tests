@@ -75,3 +75,37 @@ test "from its third confirmed job on, a chore that's always assigned is level w
     }
   }
 }
+
+// Cheap begins at an eighth of Dear's value, and learns from the jobs that `take_job` gives to Ann.
+// Returns its value after each. Dear is frequent enough for the usual climb to be the top.
+fn values_after(jobs: Int, take_job: fn(edit Job, Int)) -> List<Int> {
+  var state = State {}
+  add_chore(edit state, "dear", 5, 1, 40_000)
+  add_chore(edit state, "cheap", 5, 30, 5000)
+  var values = List<Int>()
+  for nth in 0..jobs {
+    id = do_job(edit state, "cheap", job => take_job(edit job, nth))
+    confirm(edit state, id, "bo") catch _ { panic("it's reported") }
+    values.push(chore_in(state, "cheap").value)
+  }
+
+  values
+}
+
+test "a second assignment in a row doubles a cheap chore, and a third makes it level" {
+  expect values_after(4, (job, _) => take_after(edit job, 48)) == [5000, 10_000, 40_000, 40_000]
+}
+
+test "a job that isn't assigned ends the run" {
+  values = values_after(6, (job, nth) => take_after(edit job, if nth % 2 == 0 { 48 } else { 47 }))
+  expect values.all(value => value <= 5000)
+}
+
+test "a job that was held catches up only for its part of the climb" {
+  (hours_held, values) = each((48, [5000, 5000, 5000]), (24, [5000, 7500, 23_750]))
+  expect values == values_after(3, (job, _) => {
+    job.claim_for("bo", Moment.epoch()) catch _ { panic("it's open") }
+    job.release(Moment.epoch() + 1h * hours_held)
+    take_after(edit job, 48)
+  })
+}

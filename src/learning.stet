@@ -2,6 +2,9 @@
 //
 // A chore that needs a higher markup than is usual in the house gains value, and one that goes for
 // a lower markup loses some. The values settle when every chore goes about as quickly as the rest.
+//
+// An assigned job only shows that the house asks more than its top reward, and not how much more.
+// So a chore that keeps being assigned also catches up with the dearest.
 import ./chore { Chore, Effort, Value, max_value }
 import ./climb { Markup, no_markup, top_markup }
 
@@ -31,4 +34,35 @@ pub fn learn(value: Value, effort: Effort, claimed_at: Markup, usual: Markup) ->
   // Stopping at a tenth of the guess lets a chore recover soon after its one fan moves out.
   least = min(value, effort * no_markup / 10)
   (value * (usual + claimed_at) / (2 * usual)).clamp(least, max_value)
+}
+
+// What a chore is worth at least, given its run of assigned jobs, the last of which had `climbed`
+// on the board.
+pub fn catch_up(chore: Chore, climbed: Markup, chores: [Chore]) -> Value {
+  claim if chore.assigned_in_a_row >= 3 and climbed == top_markup {
+    every other in chores { is_level_or_above(result, chore.terms.effort, other) }
+  }
+
+  // It never lowers a value, or takes it past the dearest.
+  claim result >= chore.value
+  claim result == chore.value or any other in chores {
+    result * other.terms.effort <= other.value * chore.terms.effort
+  }
+
+  // Neither one assignment nor time in someone's hands raises it.
+  claim if chore.assigned_in_a_row < 2 or climbed == no_markup { result == chore.value }
+
+  if chore.assigned_in_a_row < 2 { return chore.value }
+  dearest = chores.map(other => other.value * chore.terms.effort / other.terms.effort).max()
+    else return chore.value
+
+  // Doubling first gets a chore that's only a little too cheap claimed, before it can overshoot.
+  most = if chore.assigned_in_a_row == 2 { min(2 * chore.value, max_value) } else { max_value }
+  gap = dearest.clamp(chore.value, most) - chore.value
+  chore.value + gap * (climbed - no_markup) / (top_markup - no_markup)
+}
+
+// This value is as much for its effort as the other chore's, apart from rounding, or can't be more.
+pub spec fn is_level_or_above(value: Int, effort: Int, other: Chore) -> Bool {
+  value == max_value or (value + 1) * other.terms.effort > other.value * effort
 }

@@ -28,7 +28,8 @@
 //   on `Job` rule that out.
 // - Someone keeps an urgent job from being assigned by claiming it again and again. `State.rules`
 //   rules that out.
-// - A chore gets cheaper for having been assigned. The claims on `house.confirm` rule that out.
+// - A chore loses value for having been assigned, or stays cheaper than the rest though it keeps
+//   being assigned. The claims on `house.confirm` rule those out.
 // - A chore waits for a confirmation, or has an open job that isn't its newest. `State.rules` rules
 //   those out.
 // - The steward changes the start of a job that someone has taken. `State.rules` rules that out.

@@ -17,14 +17,14 @@ data Board is Json { jobs: List<Shown> }
 
 // Ann does whatever she's been assigned or finds worth doing, and Sam confirms it. Returns those
 // jobs as she found them, so an assigned one is "held".
-fn live_a_week() -> List<Shown> {
+fn live_a_week(is_claiming: Bool = true) -> List<Shown> {
   (sam, ann) = (steward(), log_in("ann"))
   var done = List<Shown>()
   for _ in 0..7 * 12 {
     pass(2h)
     for job in json.decode<Board>(ann.get("/board").body).jobs {
       if job.status == "open" {
-        if job.reward < job.name.price { continue }
+        if not is_claiming or job.reward < job.name.price { continue }
         expect act(ann, job.id, "claim").status() == 200
       }
 
@@ -49,6 +49,22 @@ fn part_of_price(jobs: [Shown], demand: Demand) -> Int {
   1000 * own.sum(job => job.starting_reward) / (own.size * demand.price)
 }
 
+fn have_settled(jobs: [Shown]) -> Bool {
+  parts = Demand.all.map(demand => part_of_price(jobs, demand))
+  parts.all(part => parts.all(other => 10 * part <= 11 * other))
+}
+
+fn set_up_house(pool: Int) {
+  (sam, _) = (steward(), housemate("ann"))
+  expect sam.put("/pool", json.object().put("points", pool).finish()).status() == 204
+  expect scenes.set_days(sam, "sam", "away", "2027-03-01", "2027-12-31").status() == 204
+  for demand in Demand.all {
+    terms =
+      json.object().put("name", demand.name).put("effort", 10).put("every_days", demand.every_days)
+    expect sam.post("/chores", terms.finish()).status() == 201
+  }
+}
+
 test "starting values settle at what the house asks, despite assignments and skipped turns"
     with scenarios {
   set_time_limit(5m)
@@ -56,16 +72,7 @@ test "starting values settle at what the house asks, despite assignments and ski
   // The house asks for about 15,000 a month.
   pool = each(6000, 11_000)
   with_server(() => {
-    (sam, _) = (steward(), housemate("ann"))
-    expect sam.put("/pool", json.object().put("points", pool).finish()).status() == 204
-    expect scenes.set_days(sam, "sam", "away", "2027-03-01", "2027-12-31").status() == 204
-    for demand in Demand.all {
-      terms = json.object()
-        .put("name", demand.name)
-        .put("effort", 10)
-        .put("every_days", demand.every_days)
-      expect sam.post("/chores", terms.finish()).status() == 201
-    }
+    set_up_house(pool)
 
     // At first the plants are far too dear, and the drains so cheap that they have to be assigned.
     early = live_weeks(4)
@@ -74,8 +81,7 @@ test "starting values settle at what the house asks, despite assignments and ski
 
     _ = live_weeks(16)
     late = live_weeks(12)
-    parts = Demand.all.map(demand => part_of_price(late, demand))
-    expect parts.all(part => parts.all(other => 10 * part <= 11 * other))
+    expect have_settled(late)
 
     // With the smaller pool, the dishes wait over a day and so miss turns, and in a busy month even
     // the top reward falls short of the drains' price.
@@ -85,5 +91,19 @@ test "starting values settle at what the house asks, despite assignments and ski
     } else {
       expect late.all(job => job.status == "open")
     }
+  })
+}
+
+test "they settle again after weeks in which nobody claims anything" with scenarios {
+  set_time_limit(5m)
+  with_server(() => {
+    set_up_house(8000)
+    _ = live_weeks(20)
+    for _ in 0..2 { _ = live_a_week(is_claiming: false) }
+
+    // The plants have caught up with the drains, and are far too dear again.
+    expect part_of_price(live_a_week(is_claiming: false), :plants) > 2000
+    _ = live_weeks(4)
+    expect have_settled(live_weeks(12))
   })
 }
