@@ -72,6 +72,7 @@ A *chore* is something that keeps needing to be done. Each time that it comes ro
 - After `TIME_ZONE` moves east, each chore's next turn is still posted at the old midnight.
 - New terms apply from a chore's next job. A new `effort` replaces what was learned, and nothing is learned from a job that was posted at the old one, even if it got a new start. A new `every_days` counts from `first_day`.
 - If `every_days` changes while a chore awaits a turn and has no report on record, that turn is the first on the new spacing after today. That includes a chore whose last job was confirmed under the first version, which didn't record a chore's newest job.
+- A new chore, or a new `effort`, is valued at the other chores' average for its effort, over all their turns, and never below the effort itself.
 - Learning never takes a chore's value below a tenth of its effort.
 - Removing a chore withdraws its open job. Someone who has taken the job can still finish it and be paid.
 - The steward owes a share like anyone else. The day of joining is a day at home, and the day of moving out isn't.

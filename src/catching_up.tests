@@ -136,6 +136,21 @@ test "a new effort ends a run of assignments" with scenarios {
   })
 }
 
+test "a new guess is on the scale of chores that have caught up" with scenarios {
+  scenes.with_server(() => {
+    // The Drains rise for a year, and then the Dishes catch up with them.
+    var house = House(dishes_every_days: 1)
+    for _ in 0..half_days_in_a_year { house.live_half_a_day(is_dishes_after_36_hours) }
+    for _ in 0..2 * 14 { house.live_half_a_day(_ => false) }
+    expect are_level(house.starts())
+
+    drains = "/chores/{steward().get("/chores").text_at("chores.1.id")}"
+    expect steward().patch(drains, `{"effort":10}`).status() == 200
+    (dishes_start, drains_start) = house.starts()
+    expect are_level((2 * dishes_start, drains_start))
+  })
+}
+
 // A store's journal, as the version before catching up wrote it in a scene. Nobody claimed the
 // daily Dishes or the Drains from March 2 until June 9.
 const stuck: [u8] = embed "old_houses/stuck.journal"

@@ -67,7 +67,7 @@ fn add(steward: Staff<Text>, request: Request, new: NewChore) -> Response {
 // The scale comes from the other chores, so that nothing learned about this one carries over.
 fn guessed_value(state: State, id: Str, terms: Terms) -> Value {
   others = state.chores.all().to_list().filter(row => row.0 != id).map(row => row.1)
-  learning.first_value(terms.effort, learning.usual_markup(others))
+  learning.first_value(terms.effort, others)
 }
 
 fn change(steward: Staff<Text>, request: Request, id: Str, patch: http.Patch<Terms>) -> Response {

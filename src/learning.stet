@@ -11,17 +11,22 @@ import ./climb { Markup, no_markup, top_markup }
 // How far the values have risen above the steward's guesses, averaged over all turns. Slow claims
 // raise this until it matches them, so a house that's slow at everything doesn't keep inflating its
 // daily chores at the cost of its monthly ones.
-pub fn usual_markup(chores: [Chore]) -> Markup {
+pub fn usual_markup(chores: [Chore]) -> Markup { min(average_markup(chores), top_markup) }
+
+// Catching up can take this far past the top.
+fn average_markup(chores: [Chore]) -> Int {
   if chores.is_empty() { return no_markup }
   values = chores.sum(chore => chore.value * turns_in_a_million_days(chore))
   guesses = chores.sum(chore => chore.terms.effort * turns_in_a_million_days(chore))
-  (values / guesses).clamp(no_markup, top_markup)
+  max(values / guesses, no_markup)
 }
 
 fn turns_in_a_million_days(chore: Chore) -> Int { 1_000_000 / chore.terms.every_days }
 
-// Puts a new guess on the same scale as the values that have been learned.
-pub fn first_value(effort: Effort, usual: Markup) -> Value { effort * usual }
+// Puts a new guess on the same scale as the values that have been learned for the other chores.
+pub fn first_value(effort: Effort, others: [Chore]) -> Value {
+  min(effort * average_markup(others), max_value)
+}
 
 // Moves a value halfway to what one claim says that it should be.
 pub fn learn(value: Value, effort: Effort, claimed_at: Markup, usual: Markup) -> Value {

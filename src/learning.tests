@@ -23,7 +23,7 @@ fn after_a_year(demands: [Demand], pool: Int) -> List<Int> {
   var chores = demands.map(demand => Chore {
     terms: Terms { name: "a chore", effort: 10, every_days: demand.every_days },
     first_day,
-    value: first_value(10, no_markup),
+    value: first_value(10, []),
   })
 
   for day in 0..365 {
