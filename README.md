@@ -129,6 +129,13 @@ All but the first two need `Authorization: Bearer TOKEN`. Those marked † take 
 | `POST /members/:id/move-out` | steward | Ends their access, and their share from today |
 | `POST /members/:id/make-steward` | steward | Makes them the only steward |
 
+## Watch out for these
+
+- **A chore that's urgent before anyone wakes takes over the pool.** Jobs are posted at midnight, and the night counts toward their climb. With `hours_until_urgent` at 6, say, a chore is always assigned, so it keeps gaining value while those that people claim lose theirs. Give every chore enough hours for someone to claim it.
+- **A clock that was ahead can silence a chore.** A job that was posted meanwhile doesn't climb, and no later turn is posted, until the real time gets there. Remove the chore and add it again.
+- **The first version's data can have two stewards,** if one was replaced by a new `STEWARD_NAME` under that version. To cure it, the one who should stay calls `POST /members/:id/make-steward` with their own id.
+- **A huge backlog of unconfirmed work stops the board, the balances and closing.** Nothing limits how much can await confirmation, and those read all of it. Measured by hand, 73,000 reported jobs (200 daily chores, unconfirmed for a year) take half a second to list. At five times that, `GET /board`, `GET /balances` and `GET /me/balance` pass a request's memory limit and answer 507, and closing a month answers 413. Jobs can still be found through `GET /jobs` and confirmed.
+
 ## What's proved, and what's tested
 
 The proofs trust the library's store, sign-in, dates and division of points. They take the time and the house's day as given, and cover calls that don't panic.
@@ -176,7 +183,5 @@ The wider tests cover:
 - **Access.** Who may use each route, that a leaver may use none, that there's one steward, that a stranger can't tell who lives here, and that invitation codes and passwords reach neither the log nor the disk.
 - **Size.** test/largest_house.py runs the built server with 500 members and 200 chores, reprices the whole board and hands every job over. test/five_years.py gives it 500 rooms that change hands every year and five years of open months, requires balances and the average assignment to take under a second, and then closes every month. Balances and an assignment each take about 0.2 s. Neither script builds up unconfirmed work.
 - **Old data.** src/upgrade.tests starts the server on journals that an earlier version wrote, and checks that their chores keep coming round, with no turn posted twice. src/catching_up.tests starts it on a house that was left with an underpriced chore.
-
-Nothing limits how much work can await confirmation, but the board and the balances read all of it. Measured by hand, 73,000 reported jobs (200 daily chores, unconfirmed for a year) take half a second to list. At five times that, both routes pass a request's memory limit and answer 507, though jobs can still be found through `GET /jobs` and confirmed.
 
 NOTES.md has the smaller rules.
