@@ -181,7 +181,7 @@ The wider tests cover:
 - **The rules together.** src/long_run.tests runs the real server through 100 days of random claims, drops, handovers, timeouts, absences, moves, pools, changed chores, closings and crashes, from up to 128 seeds. After each event, the board, every assignment and the balances have to match a plain model. The model takes each turn's start from the server's plan, so it doesn't check what's learned. Its date never goes back, which src/closing.tests tries.
 - **Settling.** src/settling.tests runs the server for 32 weeks, with assignments and skipped turns, and again with three weeks in which nobody claims. src/catching_up.tests runs it for over a year with chores that are always assigned, and src/house.tests draws houses of other shapes.
 - **Access.** Who may use each route, that a leaver may use none, that there's one steward, that a stranger can't tell who lives here, and that invitation codes and passwords reach neither the log nor the disk.
-- **Size.** test/largest_house.py runs the built server with 500 members and 200 chores, reprices the whole board and hands every job over. test/five_years.py gives it 500 rooms that change hands every year and five years of open months, requires balances and the average assignment to take under a second, and then closes every month. Balances and an assignment each take about 0.2 s. Neither script builds up unconfirmed work.
+- **Size.** test/largest_house.py runs the built server with 500 members and 200 chores, reprices the whole board, hands every job over and respaces every chore. test/five_years.py gives it 500 rooms that change hands every year and five years of open months, requires balances and the average assignment to take under a second, and then closes every month. Balances and an assignment each take about 0.2 s. Neither script builds up unconfirmed work.
 - **Old data.** src/upgrade.tests starts the server on journals that an earlier version wrote, and checks that their chores keep coming round, with no turn posted twice. src/catching_up.tests starts it on a house that was left with an underpriced chore.
 
 NOTES.md has the smaller rules.

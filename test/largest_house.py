@@ -68,7 +68,8 @@ def reprice_board(steward, chore):
 
 def do_job(steward, member, housemate, job):
     reward = call(member, "POST", f"/jobs/{job['id']}/claim")["reward"]
-    call(member, "POST", f"/jobs/{job['id']}/offer", {"to": housemate["id"]})
+    offered = call(member, "POST", f"/jobs/{job['id']}/offer", {"to": housemate["id"]})
+    assert offered["offered_reward"] == reward
     call(housemate, "POST", f"/jobs/{job['id']}/accept")
     call(housemate, "POST", f"/jobs/{job['id']}/done")
     call(steward, "POST", f"/jobs/{job['id']}/confirm")
@@ -86,6 +87,9 @@ def main():
         handovers = zip(members, members[1:], jobs)
         with ThreadPoolExecutor(8) as threads:
             promised = sum(threads.map(lambda handover: do_job(steward, *handover), handovers))
+        for job in jobs:
+            call(steward, "PATCH", f"/chores/{job['chore']}", {"every_days": 2})
+        assert call(steward, "GET", "/board")["jobs"] == []
 
         server.kill()
         server.wait()
