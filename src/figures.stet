@@ -131,6 +131,8 @@ pub fn Figures.new(entries: [Entry], full_pool: Pool) -> Figures {
     carried_forward: carried[at],
   })
 
+  prove total_days(balances) == days.sum()
+  prove balances.sum(row => row.earned) == entries.map(entry => entry.earned).sum()
   Figures { pool, balances }
 }
 
