@@ -98,7 +98,7 @@ A refusal changes nothing. A malformed month or body is 400, and otherwise it's 
 - Only time on the board counts. If the job had climbed halfway when its worker first took it, the chore closes half of the gap, and if it hadn't climbed, none. So a chore that's always sat on can take more than three jobs, or never catch up.
 - A job that wasn't assigned ends the run. A chore that's always claimed, however late, is taken to pay enough, and isn't made level.
 - It can overshoot. If nobody claims anything for a while, cheap chores become level with the dearest, and it takes claims to bring them down again. With a pool so small that even top rewards fall short of what the house asks, values don't settle, so raise the pool.
-- A value stops at 10,000 efforts.
+- No value goes above 10,000, on the scale of `effort`.
 
 ## Routes
 

@@ -28,6 +28,11 @@ pub fn assign(state: State, edit job: Job, now: Now) {
       and every (member, _) in state.residents.entries() { not can_be_asked(state, member, now) }
   }
 
+  // The chore learns from the same climb as it would from a claim.
+  claim if job.status is :held(hold) {
+    job.accepted.get(hold.member)?.markup == (old job).offer_to(hold.member, now.moment).markup
+  }
+
   pending = Pending(state, now)
   balances = ledger.figures_for(state, state.working_month(now), pending).balances
   candidates = balances.map(row => as_candidate(row, pending, state, job, now))
