@@ -110,10 +110,11 @@ test "whenever the spacing changes, no turn since the report is skipped or poste
   is_confirmed: Bool,
 ) with scenarios {
   with_server(() => {
-    // Sam is away, so it's assigned to Ann whenever she's late.
     ann = housemate("ann")
-    scenes.mark_away(["sam"], "2027-03-01", "2027-03-31")
-    drains = scenes.add_for_today("Drains", 5, 366)
+    terms =
+      `{"name":"Drains","effort":5,"every_days":366,"hours_to_finish":999,"first_day":"2027-03-01"}`
+    drains = steward().post("/chores", terms).text_at("id")
+    pass(0s)
     job = scenes.job_for(ann, "Drains")
     expect act(ann, job, "claim").status() == 200
     pass(24h * reported_after)
