@@ -37,3 +37,11 @@ test "days that are backward, far off or nobody's are refused" with scenarios {
     expect sam.post("/members/nobody/away", stay).status() == 404
   })
 }
+
+test "a day away can be up to 731 days ahead" with scenarios {
+  with_server(() => {
+    ann = housemate("ann")
+    expect set_days(ann, "ann", "away", "2029-03-01", "2029-03-01").status() == 204
+    expect set_days(ann, "ann", "away", "2029-03-02", "2029-03-02").status() == 400
+  })
+}

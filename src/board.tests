@@ -138,3 +138,37 @@ test "a chore that had to be assigned doesn't start lower next time" with scenar
     expect ann.get("/jobs/{scenes.job_for(ann, "drains")}").int_at("starting_reward") == 800
   })
 }
+
+test "with nobody at home, an urgent job can be claimed at its climb between the hourly tries"
+    with scenarios {
+  scenes.with_new_chores(["Drains"], (sam, ann, bo) => {
+    scenes.mark_away(["sam", "ann", "bo"], "2027-03-03", "2027-03-03")
+    job = scenes.job_for(ann, "Drains")
+    expect act(ann, job, "claim").int_at("reward") == 900
+    pass(24h)
+    pass(24h)
+    expect scenes.statuses(sam) == "open"
+    pass(15m)
+    expect act(bo, job, "claim").int_at("reward") == 1809
+  })
+}
+
+test "a job whose start rounds to 0 still climbs to 2" with scenarios {
+  scenes.with_new_chores(["Drains", "Plants"], (sam, _, _) => {
+    expect sam.put("/pool", `{"points":1}`).status() == 204
+    jobs = ["Drains", "Plants"].map(name => "/jobs/{scenes.job_for(sam, name)}")
+    expect jobs.map(job => sam.get(job).int_at("starting_reward")) == [1, 0]
+    pass(24h)
+    expect jobs.map(job => sam.get(job).int_at("reward")) == [2, 1]
+    pass(24h)
+    expect jobs.map(job => sam.get(job).int_at("reward")) == [3, 2]
+    expect jobs.all(job => sam.get(job).text_at("held_because") == "assigned")
+  })
+}
+
+test "a page of jobs has a limit from 1 to 200" with scenarios {
+  scenes.with_new_chores(["Drains"], (_, ann, _) => {
+    expect [0, 1, 200, 201].map(limit => ann.get("/jobs?limit={limit}").status())
+      == [400, 200, 200, 400]
+  })
+}

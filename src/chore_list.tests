@@ -219,3 +219,39 @@ test "whatever a chore's history, a new effort alone sets its worth" (
     expect (dishes_start * 7 - hall_start * effort).abs() < 7 + effort
   })
 }
+
+test "a new spacing posts nothing while the chore's job is held" with scenarios {
+  scenes.with_new_chores(["Drains"], (sam, ann, _) => {
+    job = scenes.job_for(ann, "Drains")
+    expect act(ann, job, "claim").status() == 200
+    respace("/chores/{sam.get("/chores").text_at("chores.0.id")}", 1)
+    pass(23h)
+    expect sam.get("/jobs").int_at("jobs.size") == 1
+    expect act(ann, job, "done").int_at("reward") == 900
+
+    pass(15h + 58m)
+    expect sam.get("/jobs").int_at("jobs.size") == 1
+    pass(2m)
+    jobs = sam.get("/jobs")
+    expect jobs.int_at("jobs.size") == 2 and jobs.int_at("jobs.0.starting_reward") == 29
+  })
+}
+
+test "a withdrawn job keeps its start, and shows no reward" with scenarios {
+  scenes.with_new_chores(["Drains"], (sam, _, _) => {
+    pass(24h)
+    expect sam.delete("/chores/{sam.get("/chores").text_at("chores.0.id")}").status() == 204
+    expect scenes.statuses(sam) == ""
+    jobs = sam.get("/jobs")
+    expect jobs.text_at("jobs.0.status") == "withdrawn"
+    expect jobs.int_at("jobs.0.starting_reward") == 900 and jobs.int_at("jobs.0.reward") == 0
+  })
+}
+
+test "a chore's first day can be up to 366 days ahead" with scenarios {
+  scenes.with_new_chores(["Drains"], (sam, _, _) => {
+    terms = json.object().put("name", "Gutters").put("effort", 5).put("every_days", 31)
+    (first_day, status) = each(("2028-03-01", 201), ("2028-03-02", 400))
+    expect sam.post("/chores", terms.put("first_day", first_day).finish()).status() == status
+  })
+}

@@ -150,3 +150,13 @@ test "a leaver's work shows in the balances, even with no day here that month" w
     expect sam.get("/balances?month=2027-05").int_at("balances.size") == 1
   })
 }
+
+test "a steward who appoints themselves stays in office, and their invitations end" with scenarios {
+  scenes.with_new_chores(["Drains"], (sam, _, _) => {
+    code = scenes.invite(sam)
+    expect sam.post("/members/{id_of(sam, "sam")}/make-steward", "").status() == 204
+    expect sam.get("/members").json_at("members.0.is_steward") == "true"
+    refused = scenes.join("dee", code)
+    expect refused.status() == 403 and refused.text_at("error") == "bad_invitation"
+  })
+}
