@@ -10,7 +10,7 @@ import ./state { State }
 
 const wait_for_someone_home = 1h
 
-// Hands over an open job, or if nobody is at home, leaves it to be tried again.
+// Assigns an open job, or if nobody is at home, leaves it to be tried again.
 pub fn assign(state: State, edit job: Job, now: Now) {
   require job.status is :open(_)
   claim succeeds
@@ -22,7 +22,7 @@ pub fn assign(state: State, edit job: Job, now: Now) {
       state,
       old job,
       now,
-    ) and job.accepted.get(hold.member)?.reward == reward_due(old job, hold.member)
+    ) and job.first_prices.get(hold.member)?.reward == reward_due(old job, hold.member)
   } else {
     job.status is :open(_)
       and every (member, _) in state.residents.entries() { not can_be_asked(state, member, now) }
@@ -30,7 +30,7 @@ pub fn assign(state: State, edit job: Job, now: Now) {
 
   // The chore learns from the same climb as it would from a claim.
   claim if job.status is :held(hold) {
-    job.accepted.get(hold.member)?.markup == (old job).offer_to(hold.member, now.moment).markup
+    job.first_prices.get(hold.member)?.markup == (old job).price_for(hold.member, now.moment).markup
   }
 
   pending = Pending(state, now)
@@ -56,7 +56,7 @@ pub fn assign(state: State, edit job: Job, now: Now) {
 }
 
 spec fn reward_due(job: Job, assignee: Text) -> Int {
-  job.accepted.get(assignee)?.reward else max(3 * job.starting_reward, 2)
+  job.first_prices.get(assignee)?.reward else max(3 * job.starting_reward, 2)
 }
 
 spec fn can_be_asked(state: State, member: Text, now: Now) -> Bool {

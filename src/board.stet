@@ -48,12 +48,12 @@ fn view(id: Str, job: Job, viewer: Str, now: Moment) -> JobView {
     name: job.terms.name,
     status: job.status.word(),
     starting_reward: job.starting_reward,
-    reward: job.offer_to(job.worker() else viewer, now).reward,
+    reward: job.price_for(job.worker() else viewer, now).reward,
     posted_at: job.posted_at,
     urgent_at: job.posted_at + job.terms.time_until_urgent(),
     worker: job.worker(),
     offered_to: job.offered_to(),
-    offered_reward: job.handover_offer()?.reward,
+    offered_reward: job.handover_price()?.reward,
   }
 
   match job.status {

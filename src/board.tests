@@ -18,7 +18,7 @@ test "a chore is posted once, at midnight on its first day" with scenarios {
   })
 }
 
-test "a claim fixes the reward, and whoever drops the job is offered no more" with scenarios {
+test "a claim fixes the reward, and whoever drops the job gets no more" with scenarios {
   with_server(() => {
     (ann, bo, job) = (housemate("ann"), housemate("bo"), post_drains())
     pass(3h)

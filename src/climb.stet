@@ -10,13 +10,14 @@ pub const top_markup = 3000
 pub type StartingReward = Int where 0 <= it <= points.max_pool
 pub type Reward = Int where 0 <= it <= 3 * points.max_pool
 
-// `markup` is how far the job had climbed on the board, even if the reward is an assignee's.
-pub data Offer { reward: Reward, markup: Markup }
+// What a job pays whoever takes it. `markup` is how far the job had climbed on the board, even if
+// the reward is an assignee's.
+pub data Price { reward: Reward, markup: Markup }
 
 pub fn top_reward(start: StartingReward) -> Reward { max(3 * start, 2) }
 
 // The reward climbs evenly to three times its start, which it reaches after `climb_time`.
-pub fn offer_after(start: StartingReward, waited: Duration, climb_time: Duration) -> Offer {
+pub fn price_after(start: StartingReward, waited: Duration, climb_time: Duration) -> Price {
   require waited >= 0s, climb_time > 0s
   claim start <= result.reward <= max(3 * start, 2)
   claim if waited == 0s { result.reward == start }
@@ -25,7 +26,7 @@ pub fn offer_after(start: StartingReward, waited: Duration, climb_time: Duration
   rise = (top_markup - no_markup) * min(waited, climb_time).micros() / climb_time.micros()
 
   // A small pool can round a start down to 0, and that has to climb too.
-  Offer { reward: start + max(start, 1) * rise / no_markup, markup: no_markup + rise }
+  Price { reward: start + max(start, 1) * rise / no_markup, markup: no_markup + rise }
 }
 
 pub proof fn waiting_never_lowers_a_reward(
@@ -35,11 +36,11 @@ pub proof fn waiting_never_lowers_a_reward(
   climb_time: Duration,
 ) {
   require 0s <= shorter <= longer, climb_time > 0s
-  claim offer_after(start, shorter, climb_time).reward
-    <= offer_after(start, longer, climb_time).reward
+  claim price_after(start, shorter, climb_time).reward
+    <= price_after(start, longer, climb_time).reward
 }
 
-expect offer_after(100, 12h, 48h) == Offer { reward: 150, markup: 1500 }
-expect offer_after(100, 500h, 48h) == Offer { reward: 300, markup: 3000 }
-expect offer_after(0, 24h, 48h).reward == 1
-expect offer_after(points.max_pool, 24h * 366, 24h * 366).reward == 3_000_000_000
+expect price_after(100, 12h, 48h) == Price { reward: 150, markup: 1500 }
+expect price_after(100, 500h, 48h) == Price { reward: 300, markup: 3000 }
+expect price_after(0, 24h, 48h).reward == 1
+expect price_after(points.max_pool, 24h * 366, 24h * 366).reward == 3_000_000_000

@@ -58,7 +58,7 @@ pub spec fn unpaid_on(job: Job, member: Text, now: Moment) -> Int {
     :open(_) | :confirmed(_) | :withdrawn => false
   }
 
-  if counts { job.accepted.get(member)?.reward else 0 } else { 0 }
+  if counts { job.first_prices.get(member)?.reward else 0 } else { 0 }
 }
 
 pub spec fn pending_on(

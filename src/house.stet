@@ -76,7 +76,7 @@ pub fn confirm(edit state: State, id: Str, housemate: Str) {
 
 fn learn_from(edit chore: Chore, id: Str, job: Job, worker: Str, chores: [Chore]) {
   // Only the worker's own first claim counts, so dropping a job and waiting can't raise a value.
-  climbed = job.accepted_by(worker).markup
+  climbed = job.first_price_of(worker).markup
   was_assigned = not job.times_assigned.is_empty()
   chore.assigned_in_a_row = if was_assigned { chore.assigned_in_a_row + 1 } else { 0 }
   caught_up = learning.catch_up(chore, climbed, chores)
@@ -93,7 +93,7 @@ fn learn_from(edit chore: Chore, id: Str, job: Job, worker: Str, chores: [Chore]
 }
 
 spec fn climbed_to_the_top(job: Job) -> Bool {
-  job.status is :reported(report) and job.accepted.get(report.member)?.markup == top_markup
+  job.status is :reported(report) and job.first_prices.get(report.member)?.markup == top_markup
 }
 
 spec fn has_caught_up(state: State, id: Text) -> Bool {

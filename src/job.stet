@@ -1,9 +1,11 @@
 // One turn of a chore, from when it's posted. Only this module can change a job.
+//
+// A job's price is what it pays whoever takes it. An offer is always a holder's, to hand it over.
 import error
 import time { Date }
 import server/store
 import ./chore { Terms }
-import ./climb { Offer, Reward, StartingReward }
+import ./climb { Price, Reward, StartingReward }
 
 pub type HoldReason = claimed | assigned | sent_back | handed_over
 
@@ -42,8 +44,8 @@ pub type Job {
   pub readonly posted_at: Moment,
   pub readonly status: Status,
 
-  // What it offered each member when they first took it. They get the same if they take it again.
-  pub readonly accepted: Map<Text, Offer> = Map(),
+  // The price at which each member first took it. They get the same if they take it again.
+  pub readonly first_prices: Map<Text, Price> = Map(),
 
   // How often it has been assigned to each member.
   pub readonly times_assigned: Map<Text, Int> = Map(),
@@ -55,28 +57,32 @@ pub type Job {
   // nobody can sit on a job to raise what a friend can claim it for.
   waited_earlier: Wait = 0s,
 }
-  claim if @status is :held(hold) { @accepted.has(hold.member) }
-  claim if @status is :reported(report) { @accepted.has(report.member) }
+  claim if @status is :held(hold) { @first_prices.has(hold.member) }
+  claim if @status is :reported(report) { @first_prices.has(report.member) }
   claim if @status is :confirmed(payment) {
-    @accepted.get(payment.member)?.reward == some(payment.reward)
+    @first_prices.get(payment.member)?.reward == some(payment.reward)
       and payment.confirmed_by != payment.member
   }
-  claim every method { keeps_offers(old self, self) }
+  claim every method { keeps_first_prices(old self, self) }
   claim every method { pays_new_assignee_the_top(old self, self) }
 
 type Wait = Duration where it >= 0s
 
-pub Job is store.Row { removed = ["drops"] }
+pub Job is store.Row {
+  removed = ["drops"]
+  first_prices as "accepted"
+}
+
 pub Job is Equal
 
-spec fn keeps_offers(earlier: Job, later: Job) -> Bool {
-  every member, offer in earlier.accepted { later.accepted.get(member) == some(offer) }
+spec fn keeps_first_prices(earlier: Job, later: Job) -> Bool {
+  every member, price in earlier.first_prices { later.first_prices.get(member) == some(price) }
 }
 
 spec fn pays_new_assignee_the_top(earlier: Job, later: Job) -> Bool {
   :held(hold) = later.status else return true
-  if hold.reason is not :assigned or earlier.accepted.has(hold.member) { return true }
-  later.accepted.get(hold.member)?.reward == max(3 * later.starting_reward, 2)
+  if hold.reason is not :assigned or earlier.first_prices.has(hold.member) { return true }
+  later.first_prices.get(hold.member)?.reward == max(3 * later.starting_reward, 2)
 }
 
 pub fn Job.new(chore: Str, terms: Terms, starting_reward: StartingReward, now: Moment) -> Job {
@@ -105,8 +111,8 @@ pub fn Job.done_on(self) -> Date? {
   }
 }
 
-pub fn Job.accepted_by(self, worker: Str) -> Offer {
-  @accepted.get(worker) else panic("a job's worker has accepted an offer for it")
+pub fn Job.first_price_of(self, worker: Str) -> Price {
+  @first_prices.get(worker) else panic("a job's worker has a first price")
 }
 
 pub fn Job.is_live(self) -> Bool { @status is :open(_) | :held(_) | :reported(_) }
@@ -123,27 +129,27 @@ fn Job.waited(self, now: Moment) -> Wait {
 }
 
 // What this member would earn by claiming the job now.
-pub fn Job.offer_to(self, member: Str, now: Moment) -> Offer {
-  claim match @accepted.get(member) {
+pub fn Job.price_for(self, member: Str, now: Moment) -> Price {
+  claim match @first_prices.get(member) {
     some(first) => result == first
     none => @starting_reward <= result.reward <= max(3 * @starting_reward, 2)
   }
 
-  @accepted.get(member)
-    else climb.offer_after(@starting_reward, @waited(now), @terms.time_until_urgent())
+  @first_prices.get(member)
+    else climb.price_after(@starting_reward, @waited(now), @terms.time_until_urgent())
 }
 
 // A new assignee gets the top reward, however long others have held the job.
-fn Job.assignment_offer(self, member: Str, now: Moment) -> Offer {
-  @accepted.get(member)
-    else Offer { ..@offer_to(member, now), reward: climb.top_reward(@starting_reward) }
+fn Job.assignment_price(self, member: Str, now: Moment) -> Price {
+  @first_prices.get(member)
+    else Price { ..@price_for(member, now), reward: climb.top_reward(@starting_reward) }
 }
 
 // Gives it a new start, if it's open and nobody has ever taken it.
 pub fn Job.reprice_if_untaken(edit self, starting_reward: StartingReward) {
   claim identical(self, Job { ..old self, starting_reward: @starting_reward })
 
-  if @status is :open(_) and @accepted.is_empty() { @starting_reward = starting_reward }
+  if @status is :open(_) and @first_prices.is_empty() { @starting_reward = starting_reward }
 }
 
 pub fn Job.claim_for(edit self, member: Str, now: Moment) {
@@ -151,27 +157,27 @@ pub fn Job.claim_for(edit self, member: Str, now: Moment) {
   claim if succeeds {
     @status is :held(hold)
       and hold.member == member
-      and @accepted.get(member) == some((old self).offer_to(member, now))
+      and @first_prices.get(member) == some((old self).price_for(member, now))
   }
 
   if @needs_assigning(now) {
     fail error.conflict("this job is urgent, and is being assigned", code: "being_assigned")
   }
 
-  @hand_to(member, :claimed, now)
+  @give_to(member, :claimed, now)
 }
 
 pub fn Job.assign_to(edit self, member: Str, now: Moment) {
-  @hand_to(member, :assigned, now)
+  @give_to(member, :assigned, now)
   @times_assigned.increment(member)
 }
 
-fn Job.hand_to(edit self, member: Str, reason: HoldReason, now: Moment) {
+fn Job.give_to(edit self, member: Str, reason: HoldReason, now: Moment) {
   if @status is not :open(_) { fail error.conflict("this job isn't open", code: "not_open") }
-  @accepted[member] = if reason is :assigned {
-    @assignment_offer(member, now)
+  @first_prices[member] = if reason is :assigned {
+    @assignment_price(member, now)
   } else {
-    @offer_to(member, now)
+    @price_for(member, now)
   }
 
   @waited_earlier = @waited(now)
@@ -192,14 +198,14 @@ pub fn Job.offer_handover(edit self, member: Str, housemate: Text?) {
 pub fn Job.end_offer(edit self) { @status = @status.without_offer() }
 
 // What the housemate to whom it's offered would get by accepting.
-pub fn Job.handover_offer(self) -> Offer? {
+pub fn Job.handover_price(self) -> Price? {
   claim (result is none) == (@offered_to() is none)
 
   :held(hold) = @status else return none
 
   // Anyone who has had it before keeps their first reward, or they could drop a job and have a
   // friend hand it back at a higher one.
-  @accepted.get(try hold.offered_to) else @accepted_by(hold.member)
+  @first_prices.get(try hold.offered_to) else @first_price_of(hold.member)
 }
 
 // The member steps into the holder's place. An offer lapses with the holder's time, even if the
@@ -208,17 +214,17 @@ pub fn Job.accept_handover(edit self, member: Str, now: Moment) {
   claim succeeds
     == (old @status is :held(offered) and offered.offered_to == member and now < offered.finish_by)
   claim if succeeds { @status is :held(taken) and taken.member == member }
-  claim if succeeds { @accepted.get(member) == (old self).handover_offer() }
+  claim if succeeds { @first_prices.get(member) == (old self).handover_price() }
 
   // Changing hands moves neither its climb nor the moment when it's urgent.
-  claim identical(self, Job { ..old self, status: @status, accepted: @accepted })
+  claim identical(self, Job { ..old self, status: @status, first_prices: @first_prices })
 
   if @offered_to() != member or @is_out_of_time(now) {
     fail error.conflict("this job isn't on offer to you", code: "not_offered")
   }
 
   :held(hold) = @status else panic("only a held job is on offer")
-  @accepted[member] = @handover_offer() else panic("it's on offer to this member")
+  @first_prices[member] = @handover_price() else panic("it's on offer to this member")
   @status = :held(Hold { member, finish_by: hold.finish_by, reason: :handed_over })
 }
 
@@ -273,7 +279,7 @@ pub fn Job.confirm(edit self, housemate: Str) -> Payment {
   payment = Payment {
     member,
     done_on,
-    reward: @accepted_by(member).reward,
+    reward: @first_price_of(member).reward,
     confirmed_by: housemate,
   }
 

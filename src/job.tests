@@ -12,9 +12,9 @@ fn drains() -> Job {
 
 test "a reward climbs until it's claimed, and then stays" {
   var job = drains()
-  expect job.offer_to("ann", hour(2)).reward == 120
+  expect job.price_for("ann", hour(2)).reward == 120
   job.claim_for("ann", hour(3))
-  expect job.offer_to("ann", hour(15)).reward == 130
+  expect job.price_for("ann", hour(15)).reward == 130
   expect job.claim_for("bo", hour(4)) fails error.Error { status: 409, .. }
 }
 
@@ -22,14 +22,14 @@ test "a dropped job climbs on from where it stopped, but not for whoever dropped
   var job = drains()
   job.claim_for("ann", hour(3))
   job.drop_by("ann", hour(10))
-  expect job.offer_to("bo", hour(10)).reward == 130
-  expect job.offer_to("bo", hour(12)).reward == 150
+  expect job.price_for("bo", hour(10)).reward == 130
+  expect job.price_for("bo", hour(12)).reward == 150
 
   // Passing it through a friend's hands doesn't help.
   job.claim_for("bo", hour(12))
   job.drop_by("bo", hour(12))
   job.claim_for("ann", hour(19))
-  expect job.offer_to("ann", hour(19)).reward == 130
+  expect job.price_for("ann", hour(19)).reward == 130
 }
 
 test "only its holder can drop a job" {
@@ -49,7 +49,7 @@ test "an offer can't be accepted once the holder's time has run out" {
 }
 
 test "a clock that's set back doesn't take a reward below its start" {
-  expect drains().offer_to("ann", hour(-5)).reward == 100
+  expect drains().price_for("ann", hour(-5)).reward == 100
 }
 
 const today = Date { year: 2027, month: 3, day: 1 }
@@ -67,7 +67,7 @@ test "whatever happens, the pay is what its worker was last told, and no more th
   for step in steps {
     member = step.member.name
     now += 1h * step.hours_later
-    shown = job.offer_to(member, now).reward
+    shown = job.price_for(member, now).reward
     {
       match step.action {
         :claims => {

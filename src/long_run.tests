@@ -295,7 +295,7 @@ fn Run.check_board(edit self) {
     expect (shown.status, shown.worker, shown.offered_to, shown.starting_reward)
       == (job.status, job.worker, job.offered_to, job.start)
     expect shown.offered_reward == job.offered_reward()
-    expect job.is_fair_offer(job.worker else viewer, shown.reward, @house.now)
+    expect job.is_right_reward(job.worker else viewer, shown.reward, @house.now)
   }
 }
 

@@ -61,8 +61,8 @@ pub fn Job.reward(self) -> Int {
 // The model only knows to within a few seconds when each of the server's timers ran.
 const slack = 1m
 
-// Whether this is the right reward to offer the member now.
-pub fn Job.is_fair_offer(self, member: Str, reward: Int, now: Moment) -> Bool {
+// Whether this is what the member should get by claiming it now.
+pub fn Job.is_right_reward(self, member: Str, reward: Int, now: Moment) -> Bool {
   if @promised.get(member) is some(promised) { return reward == promised }
   waited = @waited + (now - @since)
   @reward_after(waited - slack) <= reward <= @reward_after(waited + slack)
@@ -74,7 +74,7 @@ fn Job.reward_after(self, waited: Duration) -> Int {
 }
 
 pub fn Job.claim_for(edit self, member: Str, reward: Int, now: Moment) {
-  expect @is_fair_offer(member, reward, now)
+  expect @is_right_reward(member, reward, now)
   @give_to(member, reward, now)
 }
 

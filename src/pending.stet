@@ -42,7 +42,7 @@ pub fn Pending.new(state: State, now: Now) -> Pending {
     }
 
     (counts_in, worker) = awaiting_pay(job, this_month, now.moment) else continue
-    reward = job.accepted_by(worker).reward
+    reward = job.first_price_of(worker).reward
     pending.by_month.get_or_insert((counts_in, worker), 0) += reward
     pending.by_member.get_or_insert(worker, 0) += reward
   }

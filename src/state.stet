@@ -173,11 +173,12 @@ pub State is saved_state.Stored {
       later = now else return true
       member = new_claimer(was?.status, later.status) else return true
       earlier = was else return false
-      member == tx.user_id and later.accepted.get(member) == some(earlier.offer_to(member, tx.now))
+      member == tx.user_id
+        and later.first_prices.get(member) == some(earlier.price_for(member, tx.now))
     })
 
     kept_claims =
-      tx.keeps_rule("a claim is the caller's own, at the reward then on offer", claims_are_fair)
+      tx.keeps_rule("a claim is the caller's own, at that moment's price", claims_are_fair)
     proved require kept_claims
 
     // The timer runs a little after a deadline, and a claim mustn't get in ahead of it.
@@ -194,21 +195,21 @@ pub State is saved_state.Stored {
 
     starts_are_fixed = jobs.all_changes(before.jobs, (_, was, now) => {
       earlier = was else return true
-      earlier.accepted.is_empty() or now?.starting_reward == some(earlier.starting_reward)
+      earlier.first_prices.is_empty() or now?.starting_reward == some(earlier.starting_reward)
     })
 
     kept_starts = tx.keeps_rule("a job that anyone has taken keeps its start", starts_are_fixed)
     proved require kept_starts
 
-    offers_are_fixed = jobs.all_changes(before.jobs, (_, was, now) => {
+    prices_are_fixed = jobs.all_changes(before.jobs, (_, was, now) => {
       earlier = was else return true
       later = now else return false
-      earlier.accepted.all((member, offer) => later.accepted.get(member) == some(offer))
+      earlier.first_prices.all((member, price) => later.first_prices.get(member) == some(price))
     })
 
-    kept_offers =
-      tx.keeps_rule("the reward that a member took a job at never changes", offers_are_fixed)
-    proved require kept_offers
+    kept_prices =
+      tx.keeps_rule("the reward that a member took a job at never changes", prices_are_fixed)
+    proved require kept_prices
 
     only_newest_opens = after.opens_only_newest_jobs(before)
     kept_newest = tx.keeps_rule("only a chore's newest job is open", only_newest_opens)
@@ -227,13 +228,13 @@ pub State is saved_state.Stored {
     kept_worker = tx.keeps_rule("nobody loses a job that they're entitled to", stays_with_worker)
     proved require kept_worker
 
-    offers_are_holders = jobs.all_changes(before.jobs, (_, was, now) => {
+    only_holder_offers = jobs.all_changes(before.jobs, (_, was, now) => {
       some(:held(later)) = now?.status else return true
       after.keeps_offer_to_holder(was?.status, later, tx.user_id)
     })
 
     kept_offering =
-      tx.keeps_rule("only its holder offers a job, to a housemate", offers_are_holders)
+      tx.keeps_rule("only its holder offers a job, to a housemate", only_holder_offers)
     proved require kept_offering
 
     both_agree = after.all_handovers(before, tx.now, (_, _, from, to) => {
@@ -249,8 +250,9 @@ pub State is saved_state.Stored {
     proved require kept_time
 
     place_is_kept = after.all_handovers(before, tx.now, (earlier, later, from, to) => {
-      promised = earlier.accepted.get(to.member) else earlier.accepted.get(from.member)
-      later.accepted.get(to.member) == promised and later.times_assigned == earlier.times_assigned
+      promised = earlier.first_prices.get(to.member) else earlier.first_prices.get(from.member)
+      later.first_prices.get(to.member) == promised
+        and later.times_assigned == earlier.times_assigned
     })
 
     kept_place =

@@ -70,7 +70,7 @@ test "the reward that a member took a job at never changes" {
   expect not is_allowed(before, "ann", state => state.jobs.remove("job"))
 }
 
-test "a claim is the caller's own, at the reward then on offer" {
+test "a claim is the caller's own, at that moment's price" {
   (member, claimed_at) = (each("ann", "bo"), each(0h, 9h))
   var job = Job("drains", Terms { name: "drains", effort: 1, every_days: 7 }, 100, Moment.epoch())
   var before = house()
