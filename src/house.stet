@@ -6,7 +6,8 @@ import ./climb { top_markup }
 import ./job { Job }
 import ./learning
 import ./ledger
-import ./state { State, credit_for }
+import ./rules/pay { credit_for }
+import ./state { State }
 
 // Once a chore's newest job is reported, its next turn is the first after the day of that report.
 pub fn schedule_if_reported(edit state: State, id: Str, job: Job) {
