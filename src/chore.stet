@@ -46,11 +46,11 @@ pub data Chore {
 
   newest: Posting? = none,
 
-  // The id of the job that was newest when the chore was last learned from. Ids sort in the order
-  // of posting, even if the clock is set back.
+  // The id of the job that was newest at the chore's last lesson. Ids sort in the order of
+  // posting, even if the clock is set back.
   newest_at_last_lesson: Text? = none,
 
-  // How many assigned jobs have been confirmed since one that wasn't assigned.
+  // Its run: how many assigned jobs have been confirmed since one that wasn't assigned.
   assigned_in_a_row: Int = 0,
 }
 

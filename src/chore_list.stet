@@ -6,7 +6,7 @@ import time { Date, YearMonth }
 import server/http { Created, Reply, Request, Response, SignedIn, Staff }
 import server/verbs { Verbs }
 import ./calendar { WhichMonth }
-import ./chore { Chore, Terms, Value, plan }
+import ./chore { Chore, Terms, plan }
 import ./house
 import ./learning
 import ./ledger
@@ -55,7 +55,7 @@ fn add(steward: Staff<Text>, request: Request, new: NewChore) -> Response {
 
     terms = new.terms.value
     id = tx.new_id()
-    value = guessed_value(state, id, terms)
+    value = learning.guessed_value(state, id, terms.effort)
     var chore = Chore { terms, first_day, value }
     chore.schedule(first_day)
     state.chores.insert(id, chore)
@@ -64,22 +64,12 @@ fn add(steward: Staff<Text>, request: Request, new: NewChore) -> Response {
   })
 }
 
-// The scale comes from the other chores, so that nothing learned about this one carries over.
-fn guessed_value(state: State, id: Str, terms: Terms) -> Value {
-  others = state.chores.all().to_list().filter(row => row.0 != id).map(row => row.1)
-  learning.first_value(terms.effort, others)
-}
-
 fn change(steward: Staff<Text>, request: Request, id: Str, patch: http.Patch<Terms>) -> Response {
   database.write(request, steward, (state, tx) => {
     earlier = error.found(state.chores.get(id))
     terms = patch.applied_to(earlier.terms)
     var chore = Chore { ..earlier, terms }
-    if terms.effort != earlier.terms.effort {
-      chore.value = guessed_value(state, id, terms)
-      chore.assigned_in_a_row = 0
-    }
-
+    if terms.effort != earlier.terms.effort { learning.start_over(state, id, edit chore) }
     if terms.every_days != earlier.terms.every_days { reschedule(state, edit chore, tx.now) }
 
     state.chores.put(id, chore)

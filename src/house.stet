@@ -1,7 +1,7 @@
 // The changes that have to keep several tables in step.
 import error
 import ./calendar
-import ./chore { Chore, plan }
+import ./chore { plan }
 import ./climb { top_markup }
 import ./job { Job }
 import ./learning
@@ -31,7 +31,7 @@ pub fn confirm(edit state: State, id: Str, housemate: Str) {
     value_of(state, done.chore) == value_of(old state, done.chore)
   }
 
-  // A change of value marks all the jobs so far as corrected. One of those only changes it again by
+  // A lesson covers all the chore's jobs so far. One of those only changes the value again by
   // adding to a run of assignments.
   claim if (old state).jobs.row(id) is some(done)
       and (old state).chores.row(done.chore) is some(earlier)
@@ -68,29 +68,7 @@ pub fn confirm(edit state: State, id: Str, housemate: Str) {
 
   key = (payment.done_on.year_month(), payment.member)
   state.earned.put(key, (state.earned.get(key) else 0) + payment.reward)
-
-  var chore = state.chores.get(job.chore) else return
-  if job.terms.effort != chore.terms.effort { return }
-  learn_from(edit chore, id, job, payment.member, state.chores.all().values())
-  state.chores.put(job.chore, chore)
-}
-
-fn learn_from(edit chore: Chore, id: Str, job: Job, worker: Str, chores: [Chore]) {
-  // Only the worker's own first claim counts, so dropping a job and waiting can't raise a value.
-  climbed = job.first_price_of(worker).markup
-  was_assigned = not job.times_assigned.is_empty()
-  chore.assigned_in_a_row = if was_assigned { chore.assigned_in_a_row + 1 } else { 0 }
-  caught_up = learning.catch_up(chore, climbed, chores)
-
-  is_already_corrected = chore.newest_at_last_lesson is some(newest) and id <= newest
-  if not is_already_corrected {
-    usual = learning.usual_markup(chores)
-    chore.value = learning.learn(chore.value, chore.terms.effort, climbed, usual)
-    chore.newest_at_last_lesson = chore.newest?.job
-  }
-
-  // A job that had to be assigned wasn't a quick one, even if it was held for too long to climb.
-  if was_assigned { chore.value = max(chore.value, caught_up) }
+  learning.learn_from(edit state, id, job, payment.member)
 }
 
 spec fn climbed_to_the_top(job: Job) -> Bool {

@@ -1,11 +1,11 @@
 import time { Date }
 import ./chore { Days, Terms, plan }
 
-expect learn(6000, 5, 1000, 1500) == 5000
-expect learn(6000, 5, 1500, 1500) == 6000
-expect learn(6000, 5, 3000, 1500) == 9000
-expect learn(510, 5, 1000, 3000) == 500
-expect learn(max_value, 100, 3000, 1000) == max_value
+expect value_after_lesson(6000, 5, 1000, 1500) == 5000
+expect value_after_lesson(6000, 5, 1500, 1500) == 6000
+expect value_after_lesson(6000, 5, 3000, 1500) == 9000
+expect value_after_lesson(510, 5, 1000, 3000) == 500
+expect value_after_lesson(max_value, 100, 3000, 1000) == max_value
 
 const first_day = Date { year: 2027, month: 4, day: 1 }
 
@@ -31,7 +31,7 @@ fn after_a_year(demands: [Demand], pool: Int) -> List<Int> {
       if day % demand.every_days != 0 { continue }
       start = starting_rewards(chores, pool)[at]
       claimed_at = (demand.price * no_markup / start).clamp(no_markup, top_markup)
-      chores[at].value = learn(chores[at].value, 10, claimed_at, usual_markup(chores))
+      chores[at].value = value_after_lesson(chores[at].value, 10, claimed_at, usual_markup(chores))
     }
   }
 
