@@ -1,6 +1,6 @@
 // What an assigned job pays. schedule.tests covers who gets it, and when.
 import server/scenarios
-import ./scenes { act, id_of, job_for, pass, steward, with_new_chores }
+import ./scenes { act, add_chore, id_of, job_for, pass, steward, with_new_chores }
 
 // The reward at which the job is now assigned to this member.
 fn assigned_reward(job: Str, name: Str) -> Int {
@@ -26,8 +26,7 @@ test "time in someone's hands is left out of a claim's reward, but not an assign
 test "sitting on a job earns its holder no more, and costs the next assignee nothing"
     with scenarios {
   with_new_chores(["Drains"], (sam, ann, bo) => {
-    plants = `{"name":"Plants","effort":5,"every_days":31,"first_day":"2027-04-01"}`
-    expect sam.post("/chores", plants).status() == 201
+    add_chore("Plants", effort: 5, every_days: 31, first_day: "2027-04-01")
     job = job_for(sam, "Drains")
     for _ in 0..3 {
       expect act(sam, job, "claim").int_at("reward") == 900

@@ -12,7 +12,7 @@ fn owed(sam: TestClient, name: Str, month: Str) -> (Int, Int) {
 test "shares follow the days at home, counted from the day of joining" with scenarios {
   with_server(() => {
     (sam, ann) = (steward(), housemate("ann"))
-    expect sam.put("/pool", `{"points":1000}`).status() == 204
+    scenes.set_pool(1000)
     expect owed(sam, "ann", "2027-03") == (31, 500)
 
     expect set_days(ann, "ann", "away", "2027-03-21", "2027-04-30").status() == 204
@@ -38,10 +38,10 @@ test "a member sees only their own balance" with scenarios {
 
 test "a new pool leaves earlier months as they were" with scenarios {
   with_server(() => {
-    expect steward().put("/pool", `{"points":700}`).status() == 204
+    scenes.set_pool(700)
     move_clock(day * 62)
     sam = steward()
-    expect sam.put("/pool", `{"points":900}`).status() == 204
+    scenes.set_pool(900)
     expect sam.put("/pool", `{"points":0}`).status() == 400
     for (month, pool) in [("2027-03", 700), ("2027-04", 700), ("2027-05", 900), ("9999-12", 900)] {
       expect sam.get("/balances?month={month}").int_at("pool") == pool

@@ -1,11 +1,11 @@
 import tasks
 import server/scenarios { day, kill, start }
-import ./scenes { act, housemate, pass, post_drains, steward, with_server }
+import ./scenes { act, add_chore, housemate, pass, post_drains, set_pool, steward, with_server }
 
 test "a chore is posted once, at midnight on its first day" with scenarios {
   with_server(() => {
     sam = steward()
-    expect sam.post("/chores", `{"name":"bins","effort":1,"every_days":7}`).status() == 201
+    add_chore("bins", effort: 1, every_days: 7)
     pass(14h + 58m)
     expect sam.get("/board").int_at("jobs.size") == 0
     pass(2m)
@@ -24,7 +24,7 @@ test "a claim fixes the reward, and whoever drops the job gets no more" with sce
     pass(3h)
     expect act(ann, job, "claim").int_at("reward") == 130
     pass(5h)
-    expect steward().put("/pool", `{"points":9999}`).status() == 204
+    set_pool(9999)
     expect bo.get("/jobs/{job}").int_at("reward") == 130
     expect act(bo, job, "drop").status() == 403
     expect act(ann, job, "drop").text_at("status") == "open"
@@ -72,7 +72,7 @@ test "a housemate confirms the work or sends it back, and the reward stays" with
 test "a chore comes round again once it's reported, and missed turns don't pile up" with scenarios {
   with_server(() => {
     (sam, ann) = (steward(), housemate("ann"))
-    expect sam.post("/chores", `{"name":"dishes","effort":1,"every_days":1}`).status() == 201
+    add_chore("dishes", effort: 1, every_days: 1)
     pass(day)
     scenes.finish(ann, sam, "dishes")
     pass(1h)
@@ -95,8 +95,8 @@ test "a chore comes round again once it's reported, and missed turns don't pile 
 test "a chore that went slowly starts higher next time, and a quick one lower" with scenarios {
   with_server(() => {
     (sam, ann) = (steward(), housemate("ann"))
-    expect sam.post("/chores", `{"name":"plants","effort":3,"every_days":7}`).status() == 201
-    expect sam.post("/chores", `{"name":"drains","effort":3,"every_days":7}`).status() == 201
+    add_chore("plants", effort: 3, every_days: 7)
+    add_chore("drains", effort: 3, every_days: 7)
     pass(15h)
 
     // Ann's second claim of the plants is late, but her first shows what they were worth to her.
@@ -119,8 +119,7 @@ test "a chore that had to be assigned doesn't start lower next time" with scenar
   with_server(() => {
     (sam, ann) = (steward(), housemate("ann"))
     for name in ["plants", "drains"] {
-      chore = `{"name":"NAME","effort":3,"every_days":7,"hours_until_urgent":24}`
-      expect sam.post("/chores", chore.replace("NAME", name)).status() == 201
+      add_chore(name, effort: 3, every_days: 7, hours_until_urgent: 24)
     }
 
     // Ann takes the drains at once and never does them, so their reward never climbs.
@@ -155,7 +154,7 @@ test "with nobody at home, an urgent job can be claimed at its climb between the
 
 test "a job whose start rounds to 0 still climbs to 2" with scenarios {
   scenes.with_new_chores(["Drains", "Plants"], (sam, _, _) => {
-    expect sam.put("/pool", `{"points":1}`).status() == 204
+    set_pool(1)
     jobs = ["Drains", "Plants"].map(name => "/jobs/{scenes.job_for(sam, name)}")
     expect jobs.map(job => sam.get(job).int_at("starting_reward")) == [1, 0]
     pass(24h)

@@ -1,7 +1,7 @@
 // A chore that keeps having to be assigned catches up with the others.
 import json { Json }
 import server/scenarios { TestClient }
-import ./scenes { act, housemate, log_in, pass, steward }
+import ./scenes { act, add_chore, change_chore, housemate, log_in, pass, steward }
 
 data Shown is Json { id: Text, name: Text, starting_reward: Int, reward: Int, worker: Text? }
 data Board is Json { jobs: List<Shown> }
@@ -20,8 +20,7 @@ type House {
 fn House.new(dishes_every_days: Int) -> House {
   for name in ["ann", "bo"] { _ = housemate(name) }
   for (name, every_days) in [("Dishes", dishes_every_days), ("Drains", 30)] {
-    terms = json.object().put("name", name).put("effort", 5).put("every_days", every_days)
-    expect steward().post("/chores", terms.finish()).status() == 201
+    add_chore(name, effort: 5, every_days: every_days)
   }
 
   pass(3h)
@@ -59,10 +58,9 @@ fn House.live_half_a_day(edit self, is_wanted: fn(Shown) -> Bool) {
 // What Dishes and Drains start at, in the plan for a month that has both.
 fn House.starts(self) -> (Int, Int) {
   sam = @clients[0].1
-  (chores, reply) = (sam.get("/chores"), sam.get("/plan?month=2027-06"))
-  plan = json.try_decode<Plan>(reply.body) else panic("that's not a plan")
+  plan = json.try_decode<Plan>(sam.get("/plan?month=2027-06").body) else panic("that's not a plan")
   starts = ["Dishes", "Drains"].map(name => {
-    id = chores.text_at("{scenes.path_to(chores, "chores", name)}.id")
+    id = scenes.chore_id(sam, name)
     plan.turns.first_where(turn => turn.chore == id)?.starting_reward else panic("it has a turn")
   })
 
@@ -122,15 +120,11 @@ test "a new effort ends a run of assignments" with scenarios {
   scenes.with_server(() => {
     // The Plants go at once, so a new guess is worth less for its effort than the Dishes are.
     var house = House(dishes_every_days: 1)
-    expect steward().post("/chores", `{"name":"Plants","effort":5,"every_days":1}`).status() == 201
+    add_chore("Plants", effort: 5, every_days: 1)
     house.live_until_three_drains_are_assigned(job => job.name == "Plants")
     expect are_level(house.starts())
 
-    drains = "/chores/{steward().get("/chores").text_at("chores.1.id")}"
-    for body in [`{"effort":6}`, `{"effort":5}`] {
-      expect steward().patch(drains, body).status() == 200
-    }
-
+    for body in [`{"effort":6}`, `{"effort":5}`] { change_chore("Drains", body) }
     while house.drains_assigned < 4 { house.live_half_a_day(job => job.name == "Plants") }
     expect not are_level(house.starts())
   })
@@ -144,8 +138,7 @@ test "a new guess is on the scale of chores that have caught up" with scenarios 
     for _ in 0..2 * 14 { house.live_half_a_day(_ => false) }
     expect are_level(house.starts())
 
-    drains = "/chores/{steward().get("/chores").text_at("chores.1.id")}"
-    expect steward().patch(drains, `{"effort":10}`).status() == 200
+    change_chore("Drains", `{"effort":10}`)
     (dishes_start, drains_start) = house.starts()
     expect are_level((2 * dishes_start, drains_start))
   })

@@ -1,7 +1,10 @@
 import json
 import server/scenarios
 import ./chore { Effort }
-import ./scenes { act, housemate, pass, post_drains, steward, with_server }
+import ./scenes {
+  act, add_chore, add_for_today, change_chore, housemate, pass, post_drains, remove_chore, set_pool,
+  steward, with_server,
+}
 
 test "the steward's chores start tomorrow, and share the pool" with scenarios {
   with_server(() => {
@@ -11,8 +14,7 @@ test "the steward's chores start tomorrow, and share the pool" with scenarios {
     expect sam.post("/chores", drains).text_at("first_day") == "2027-03-02"
     expect ann.get("/plan").int_at("turns.0.starting_reward") == 10_000
 
-    plants = `{"name":"plants","effort":1,"every_days":7,"first_day":"2027-03-20"}`
-    expect sam.post("/chores", plants).status() == 201
+    add_chore("plants", effort: 1, every_days: 7, first_day: "2027-03-20")
     expect ann.get("/chores").int_at("chores.size") == 2
     planned = ann.get("/plan")
     expect planned.int_at("turns.size") == 3
@@ -41,13 +43,13 @@ test "a chore with bad terms is refused" with scenarios {
 test "new terms apply from the chore's next job" with scenarios {
   with_server(() => {
     (sam, ann, _) = (steward(), housemate("ann"), post_drains())
-    drains = "/chores/{sam.get("/chores").text_at("chores.0.id")}"
+    drains = "/chores/{scenes.chore_id(sam, "drains")}"
     expect sam.patch(drains, `{"name":"pipes","hours_until_urgent":1}`).int_at("effort") == 5
     pass(3h)
     expect ann.get("/board").int_at("jobs.0.reward") == 130
     scenes.finish(ann, sam, "drains")
 
-    expect sam.patch(drains, `{"every_days":2}`).status() == 200
+    respace("pipes", 2)
     pass(24h)
     expect ann.get("/board").int_at("jobs.size") == 0
     pass(12h)
@@ -65,26 +67,24 @@ fn expect_next_job_in(days: Int) {
 }
 
 // Ann reports the Drains of March 1 at once. It's then 09:00 on March 31, the day before they're
-// due again, and the scene is given the chore's path.
-fn with_drains_due_tomorrow(is_confirmed: Bool, scene: fn(Text)) {
+// due again.
+fn with_drains_due_tomorrow(is_confirmed: Bool, scene: fn()) {
   scenes.with_new_chores(["Drains"], (sam, ann, _) => {
     job = scenes.report(ann, "Drains")
     if is_confirmed { expect act(sam, job, "confirm").status() == 200 }
-    drains = "/chores/{sam.get("/chores").text_at("chores.0.id")}"
     pass(24h * 30)
-    scene(drains)
+    scene()
   })
 }
 
-fn respace(chore: Str, every_days: Int) {
-  expect steward().patch(chore, json.object().put("every_days", every_days).finish()).status()
-    == 200
+fn respace(name: Str, every_days: Int) {
+  change_chore(name, json.object().put("every_days", every_days).finish())
 }
 
 test "a turn that a new spacing makes due or overdue is posted at once" with scenarios {
   ((every_days, days_to_next), is_confirmed) = (each((30, 30), (20, 10)), each(false, true))
-  with_drains_due_tomorrow(is_confirmed, drains => {
-    respace(drains, every_days)
+  with_drains_due_tomorrow(is_confirmed, () => {
+    respace("Drains", every_days)
     pass(0s)
     jobs = steward().get("/jobs")
     expect jobs.int_at("jobs.size") == 2 and jobs.int_at("jobs.0.starting_reward") == 450
@@ -94,8 +94,8 @@ test "a turn that a new spacing makes due or overdue is posted at once" with sce
 }
 
 test "a wider spacing puts the next turn off" with scenarios {
-  with_drains_due_tomorrow(each(false, true), drains => {
-    respace(drains, 40)
+  with_drains_due_tomorrow(each(false, true), () => {
+    respace("Drains", 40)
     expect_next_job_in(10)
   })
 }
@@ -111,10 +111,7 @@ test "whenever the spacing changes, no turn since the report is skipped or poste
 ) with scenarios {
   with_server(() => {
     ann = housemate("ann")
-    terms =
-      `{"name":"Drains","effort":5,"every_days":366,"hours_to_finish":999,"first_day":"2027-03-01"}`
-    drains = steward().post("/chores", terms).text_at("id")
-    pass(0s)
+    add_for_today("Drains", effort: 5, every_days: 366, hours_to_finish: 999)
     job = scenes.job_for(ann, "Drains")
     expect act(ann, job, "claim").status() == 200
     pass(24h * reported_after)
@@ -122,7 +119,7 @@ test "whenever the spacing changes, no turn since the report is skipped or poste
     if is_confirmed { expect act(steward(), job, "confirm").status() == 200 }
 
     pass(24h * changed_after)
-    respace("/chores/{drains}", spacing)
+    respace("Drains", spacing)
     pass(0s)
     days_to_go = spacing - reported_after % spacing - changed_after
     expect steward().get("/jobs").int_at("jobs.size") == if days_to_go > 0 { 1 } else { 2 }
@@ -132,8 +129,8 @@ test "whenever the spacing changes, no turn since the report is skipped or poste
 
 test "a new spacing doesn't move a chore's first turn" with scenarios {
   with_server(() => {
-    bins = `{"name":"bins","effort":1,"every_days":7,"first_day":"2027-03-05"}`
-    respace("/chores/{steward().post("/chores", bins).text_at("id")}", 1)
+    add_chore("bins", effort: 1, every_days: 7, first_day: "2027-03-05")
+    respace("bins", 1)
     expect_next_job_in(4)
   })
 }
@@ -141,9 +138,9 @@ test "a new spacing doesn't move a chore's first turn" with scenarios {
 test "a new effort changes a chore's part of the pool" with scenarios {
   with_server(() => {
     sam = steward()
-    oven = sam.post("/chores", `{"name":"oven","effort":1,"every_days":31}`).text_at("id")
-    expect sam.post("/chores", `{"name":"hall","effort":1,"every_days":31}`).status() == 201
-    expect sam.patch("/chores/{oven}", `{"effort":3}`).status() == 200
+    add_chore("oven", effort: 1, every_days: 31)
+    add_chore("hall", effort: 1, every_days: 31)
+    change_chore("oven", `{"effort":3}`)
     expect sam.get("/plan").int_at("turns.0.starting_reward") == 7500
   })
 }
@@ -153,7 +150,7 @@ test "a removed chore's job is withdrawn, unless its holder goes on to do it" wi
   with_server(() => {
     (sam, ann, job) = (steward(), housemate("ann"), post_drains())
     if ending != "unclaimed" { expect act(ann, job, "claim").status() == 200 }
-    expect sam.delete("/chores/{sam.get("/chores").text_at("chores.0.id")}").status() == 204
+    remove_chore("drains")
 
     if ending == "dropped" { expect act(ann, job, "drop").status() == 200 }
     if ending == "out of time" { pass(24h) }
@@ -174,12 +171,12 @@ test "a new effort replaces what was learned, even from a job that's confirmed l
   is_confirmed_first = each(true, false)
   with_server(() => {
     (sam, ann) = (steward(), housemate("ann"))
-    oven = sam.post("/chores", `{"name":"oven","effort":1,"every_days":31}`).text_at("id")
-    expect sam.post("/chores", `{"name":"hall","effort":1,"every_days":31}`).status() == 201
+    add_chore("oven", effort: 1, every_days: 31)
+    add_chore("hall", effort: 1, every_days: 31)
     pass(15h)
     pass(24h)
     if is_confirmed_first { scenes.finish(ann, sam, "oven") }
-    expect sam.patch("/chores/{oven}", `{"effort":3}`).status() == 200
+    change_chore("oven", `{"effort":3}`)
     if not is_confirmed_first { scenes.finish(ann, sam, "oven") }
     expect sam.get("/plan").int_at("turns.0.starting_reward") == 7500
   })
@@ -195,11 +192,10 @@ test "whatever a chore's history, a new effort alone sets its worth" (
 ) with scenarios {
   with_server(() => {
     (sam, ann) = (steward(), housemate("ann"))
-    expect sam.put("/pool", `{"points":1000000}`).status() == 204
+    set_pool(1_000_000)
     first_effort = if effort == 10 { 11 } else { 10 }
-    terms = json.object().put("name", "dishes").put("effort", first_effort).put("every_days", 1)
-    dishes = sam.post("/chores", terms.finish()).text_at("id")
-    expect sam.post("/chores", `{"name":"hall","effort":7,"every_days":31}`).status() == 201
+    add_chore("dishes", effort: first_effort, every_days: 1)
+    add_chore("hall", effort: 7, every_days: 31)
     pass(15h)
     for hours in history {
       pass(1h * hours)
@@ -208,8 +204,7 @@ test "whatever a chore's history, a new effort alone sets its worth" (
     }
 
     pass(20h)
-    change = json.object().put("effort", effort).finish()
-    expect sam.patch("/chores/{dishes}", change).status() == 200
+    change_chore("dishes", json.object().put("effort", effort).finish())
     if has_late_confirmation { scenes.finish(ann, sam, "dishes") }
 
     // The hall has learned nothing, so the two start in the ratio of their efforts.
@@ -224,7 +219,7 @@ test "a new spacing posts nothing while the chore's job is held" with scenarios 
   scenes.with_new_chores(["Drains"], (sam, ann, _) => {
     job = scenes.job_for(ann, "Drains")
     expect act(ann, job, "claim").status() == 200
-    respace("/chores/{sam.get("/chores").text_at("chores.0.id")}", 1)
+    respace("Drains", 1)
     pass(23h)
     expect sam.get("/jobs").int_at("jobs.size") == 1
     expect act(ann, job, "done").int_at("reward") == 900
@@ -240,7 +235,7 @@ test "a new spacing posts nothing while the chore's job is held" with scenarios 
 test "a withdrawn job keeps its start, and shows no reward" with scenarios {
   scenes.with_new_chores(["Drains"], (sam, _, _) => {
     pass(24h)
-    expect sam.delete("/chores/{sam.get("/chores").text_at("chores.0.id")}").status() == 204
+    remove_chore("Drains")
     expect scenes.statuses(sam) == ""
     jobs = sam.get("/jobs")
     expect jobs.text_at("jobs.0.status") == "withdrawn"

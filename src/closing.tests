@@ -3,7 +3,8 @@ import json
 import tasks
 import server/scenarios { Reply, day, power_loss, start }
 import ./scenes {
-  act, close, column, housemate, log_in, mark_away, pass, set_days, steward, with_drains_done,
+  act, add_chore, close, column, housemate, log_in, mark_away, pass, set_days, set_pool, steward,
+  with_drains_done,
 }
 
 fn conflict(reply: Reply) -> Text {
@@ -122,7 +123,7 @@ test "a month's days can be corrected until it's closed, and then nothing change
     expect column("2027-04", "days_at_home") == [30, 30, 30]
     expect conflict(set_days(sam, "bo", "home", "2027-03-30", "2027-03-30")) == "month_closed"
 
-    expect sam.put("/pool", `{"points":500}`).status() == 204
+    set_pool(500)
     scenes.move_out("bo")
     power_loss()
     start([])
@@ -179,7 +180,7 @@ test "if the date goes back past a closing, what's done counts from the day afte
       match step {
         0 => expect act(bo, job, "done").text_at("done_on") == "2027-04-01"
         1 => expect act(ann, job, "confirm").status() == 200
-        2 => expect sam.put("/pool", `{"points":500}`).status() == 204
+        2 => set_pool(500)
         3 => _ = housemate("cy")
         else => scenes.move_out("bo")
       }
@@ -210,9 +211,7 @@ test "and a leftover then goes by the standings after that closing" with scenari
     pass(day * 29 + 15h + 30m)
     expect close("2027-03", ["sam"]).status() == 200
     start(["TIME_ZONE=America/New_York"])
-    bins =
-      `{"name":"Bins","effort":1,"every_days":31,"hours_until_urgent":1,"first_day":"2027-03-31"}`
-    expect steward().post("/chores", bins).status() == 201
+    add_chore("Bins", effort: 1, every_days: 31, first_day: "2027-03-31", hours_until_urgent: 1)
     for time in [0s, 1h] { pass(time) }
 
     // Sam and Bo were level in March, but Sam has started afresh.

@@ -36,7 +36,7 @@ test "a leaver's job goes back on the board, unless it's done and gets confirmed
     (sam, ann, job) = (steward(), housemate("ann"), post_drains())
     expect act(ann, job, "claim").status() == 200
     if verdict != "none" { expect act(ann, job, "done").status() == 200 }
-    expect sam.post("/members/{id_of(sam, "ann")}/move-out", "").status() == 204
+    scenes.move_out("ann")
     if verdict != "none" { expect act(sam, job, verdict).status() == 200 }
 
     expected = if verdict == "confirm" { "confirmed" } else { "open" }
@@ -136,7 +136,7 @@ test "a leaver's work shows in the balances, even with no day here that month" w
     (sam, bo) = (steward(), scenes.log_in("bo"))
     expect act(sam, job, "send-back").status() == 200
     expect act(bo, job, "done").status() == 200
-    expect sam.post("/members/{id_of(sam, "bo")}/move-out", "").status() == 204
+    scenes.move_out("bo")
 
     for (earned, pending) in [(0, 100), (100, 0)] {
       if earned > 0 { expect act(sam, job, "confirm").status() == 200 }

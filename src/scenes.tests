@@ -87,24 +87,66 @@ pub fn pass(time: Duration) {
   wait(3s)
 }
 
+pub fn set_pool(points: Int) {
+  expect steward().put("/pool", json.object().put("points", points).finish()).status() == 204
+}
+
+data NewChore is Json {
+  name: Text,
+  effort: Int,
+  every_days: Int,
+  first_day: Text?,
+  hours_until_urgent: Int?,
+  hours_to_finish: Int?,
+}
+
+// What's left out isn't sent, so it gets the server's default.
+pub fn add_chore(
+  name: Str,
+  effort: Int,
+  every_days: Int,
+  first_day: Str? = none,
+  hours_until_urgent: Int? = none,
+  hours_to_finish: Int? = none,
+) {
+  new = NewChore { name, effort, every_days, first_day, hours_until_urgent, hours_to_finish }
+  expect steward().post("/chores", json.encode(new)).status() == 201
+}
+
+// Adds a chore whose first day is March 1, and waits for its job.
+pub fn add_for_today(
+  name: Str,
+  effort: Int,
+  every_days: Int,
+  hours_until_urgent: Int? = none,
+  hours_to_finish: Int? = none,
+) {
+  add_chore(name, effort, every_days, "2027-03-01", hours_until_urgent, hours_to_finish)
+  pass(0s)
+}
+
+pub fn chore_id(asker: TestClient, name: Str) -> Text {
+  listed = asker.get("/chores")
+  listed.text_at("{path_to(listed, "chores", name)}.id")
+}
+
+// `changes` is JSON. This doesn't wait for any job that they make due.
+pub fn change_chore(name: Str, changes: Str) {
+  sam = steward()
+  expect sam.patch("/chores/{chore_id(sam, name)}", changes).status() == 200
+}
+
+pub fn remove_chore(name: Str) {
+  sam = steward()
+  expect sam.delete("/chores/{chore_id(sam, name)}").status() == 204
+}
+
 // Posts the month's only job, and returns its id. It starts at 100 points, and climbs by 10 an
 // hour.
 pub fn post_drains() -> Text {
-  sam = steward()
-  expect sam.put("/pool", `{"points":100}`).status() == 204
-  drains =
-    `{"name":"drains","effort":5,"every_days":31,"hours_until_urgent":20,"first_day":"2027-03-01"}`
-  expect sam.post("/chores", drains).status() == 201
-  pass(0s)
-  job_for(sam, "drains")
-}
-
-// Adds a chore whose first day is March 1, waits for its job, and returns the chore's id.
-pub fn add_for_today(name: Str, effort: Int, every_days: Int) -> Text {
-  terms = json.object().put("name", name).put("effort", effort).put("every_days", every_days)
-  id = steward().post("/chores", terms.put("first_day", "2027-03-01").finish()).text_at("id")
-  pass(0s)
-  id
+  set_pool(100)
+  add_for_today("drains", effort: 5, every_days: 31, hours_until_urgent: 20)
+  job_for(steward(), "drains")
 }
 
 data Listed is Json { id: Text, name: Text, status: Text }
@@ -148,8 +190,8 @@ pub fn finish(worker: TestClient, judge: TestClient, name: Str) {
 pub fn with_three_and_drains(scene: fn()) {
   with_server(() => {
     for name in ["ann", "bo"] { _ = housemate(name) }
-    expect steward().put("/pool", `{"points":900}`).status() == 204
-    _ = add_for_today("Drains", 5, 31)
+    set_pool(900)
+    add_for_today("Drains", effort: 5, every_days: 31)
     pass(24h)
     scene()
   })
@@ -159,8 +201,8 @@ pub fn with_three_and_drains(scene: fn()) {
 pub fn with_new_chores(names: [Str], scene: fn(TestClient, TestClient, TestClient)) {
   with_server(() => {
     (sam, ann, bo) = (steward(), housemate("ann"), housemate("bo"))
-    expect sam.put("/pool", `{"points":900}`).status() == 204
-    for name in names { _ = add_for_today(name, 5, 31) }
+    set_pool(900)
+    for name in names { add_for_today(name, effort: 5, every_days: 31) }
     scene(sam, ann, bo)
   })
 }

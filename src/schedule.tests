@@ -1,7 +1,10 @@
 import sim
 import tasks
 import server/scenarios { TestClient, kill, move_clock, start, wait }
-import ./scenes { act, housemate, id_of, pass, post_drains, set_days, steward, with_server }
+import ./scenes {
+  act, add_chore, add_for_today, change_chore, housemate, id_of, pass, post_drains, remove_chore,
+  set_days, set_pool, steward, with_server,
+}
 
 fn is_assigned(asker: TestClient, job: Str, name: Str) -> Bool {
   shown = asker.get("/jobs/{job}")
@@ -10,11 +13,11 @@ fn is_assigned(asker: TestClient, job: Str, name: Str) -> Bool {
 
 // Sam earns 30 points for a chore that's then removed, so that there's something to be behind on.
 fn put_sam_ahead(sam: TestClient, judge: TestClient) {
-  expect sam.put("/pool", `{"points":30}`).status() == 204
-  chore = scenes.add_for_today("plants", 1, 31)
+  set_pool(30)
+  add_for_today("plants", effort: 1, every_days: 31)
   scenes.finish(sam, judge, "plants")
-  expect sam.delete("/chores/{chore}").status() == 204
-  expect sam.put("/pool", `{"points":10000}`).status() == 204
+  remove_chore("plants")
+  set_pool(10_000)
 }
 
 // Leaves Ann with the largest fair share, and so furthest behind, then Bo, and then Sam.
@@ -80,8 +83,7 @@ test "a job that's dropped or left undone goes round the house, and back at its 
 test "a claim that runs out counts as a drop" with scenarios {
   with_server(() => {
     (sam, ann) = (steward(), housemate("ann"))
-    bins = `{"name":"bins","effort":1,"every_days":7,"hours_to_finish":2}`
-    expect sam.post("/chores", bins).status() == 201
+    add_chore("bins", effort: 1, every_days: 7, hours_to_finish: 2)
     pass(15h)
     expect act(ann, scenes.job_for(ann, "bins"), "claim").int_at("reward") == 2000
     pass(2h)
@@ -95,11 +97,7 @@ test "a claim that runs out counts as a drop" with scenarios {
 test "earned and pending points both count, so leftovers are spread out" with scenarios {
   with_server(() => {
     (ann, _, sam) = uneven_house()
-    for name in ["bins", "hall", "oven"] {
-      chore = `{"name":"NAME","effort":1,"every_days":31}`.replace("NAME", name)
-      expect sam.post("/chores", chore).status() == 201
-    }
-
+    for name in ["bins", "hall", "oven"] { add_chore(name, effort: 1, every_days: 31) }
     pass(15h)
     scenes.finish(ann, sam, "bins")
     pass(48h)
@@ -152,9 +150,7 @@ test "a job that's being taken from someone doesn't count as their pending work"
 test "nor does another job that ran out of time while the server was down" with scenarios {
   with_server(() => {
     ((ann, _, sam), drains) = (uneven_house(), post_drains())
-    bins = `{"name":"bins","effort":5,"every_days":31,"first_day":"2027-03-01"}`
-    expect sam.post("/chores", bins).status() == 201
-    pass(0s)
+    add_for_today("bins", effort: 5, every_days: 31)
     expect act(ann, scenes.job_for(ann, "bins"), "claim").int_at("reward") == 50
 
     // The drains come due first, while Ann's name is still on the bins.
@@ -176,7 +172,7 @@ test "a leaver isn't given a job, even if the clock is set back to before they l
     }
 
     pass(40h)
-    expect sam.post("/members/{id_of(sam, "ann")}/move-out", "").status() == 204
+    scenes.move_out("ann")
     expect act(scenes.log_in("bo"), job, "send-back").status() == 200
 
     // It's March 2 again, when Ann was the only one at home.
@@ -212,7 +208,7 @@ test "claiming and dropping a job doesn't excuse whoever is furthest behind" wit
 test "correcting the time zone doesn't post a turn twice" with scenarios {
   with_server(() => {
     (sam, ann) = (steward(), housemate("ann"))
-    expect sam.post("/chores", `{"name":"gutters","effort":1,"every_days":366}`).status() == 201
+    add_chore("gutters", effort: 1, every_days: 366)
     pass(15h)
 
     // It's the afternoon before the gutters' day there.
@@ -230,8 +226,7 @@ test "a turn is posted once, however and whenever the house's date shifts" with 
   (east, west) = ("Pacific/Kiritimati", "Pacific/Pago_Pago")  // They're 25 hours apart.
   scenes.with_server_in(if shift is :zone_goes_east { west } else { east }, () => {
     (sam, ann) = (steward(), housemate("ann"))
-    bins = `{"name":"bins","effort":1,"every_days":7,"first_day":"2027-03-03"}`
-    expect sam.post("/chores", bins).status() == 201
+    add_chore("bins", effort: 1, every_days: 7, first_day: "2027-03-03")
     for step in 0..10 {
       pass(7h)
       if step == shift_at {
@@ -255,7 +250,7 @@ test "a turn that was posted late isn't posted again when the clock is set back"
   is_respaced = each(false, true)
   with_server(() => {
     (sam, ann) = (steward(), housemate("ann"))
-    bins = sam.post("/chores", `{"name":"bins","effort":1,"every_days":2}`).text_at("id")
+    add_chore("bins", effort: 1, every_days: 2)
 
     // The turn of March 2 passes while the server is down, so it posts that of March 4.
     kill()
@@ -264,10 +259,7 @@ test "a turn that was posted late isn't posted again when the clock is set back"
     pass(0s)
     move_clock(-2h)
     scenes.finish(ann, sam, "bins")
-    if is_respaced {
-      expect sam.patch("/chores/{bins}", `{"every_days":1}`).status() == 200
-    }
-
+    if is_respaced { change_chore("bins", `{"every_days":1}`) }
     pass(12h)
     expect sam.get("/jobs").int_at("jobs.size") == 1
     pass(if is_respaced { 24h } else { 48h })

@@ -2,7 +2,7 @@
 // learning.tests asks the same of the formula alone.
 import json { Json }
 import server/scenarios
-import ./scenes { act, housemate, log_in, pass, steward, with_server }
+import ./scenes { act, add_chore, housemate, log_in, pass, set_pool, steward, with_server }
 
 // Somebody takes each chore as soon as it's worth its price. The steward guesses that they're
 // alike.
@@ -55,13 +55,11 @@ fn have_settled(jobs: [Shown]) -> Bool {
 }
 
 fn set_up_house(pool: Int) {
-  (sam, _) = (steward(), housemate("ann"))
-  expect sam.put("/pool", json.object().put("points", pool).finish()).status() == 204
-  expect scenes.set_days(sam, "sam", "away", "2027-03-01", "2027-12-31").status() == 204
+  _ = housemate("ann")
+  set_pool(pool)
+  scenes.mark_away(["sam"], "2027-03-01", "2027-12-31")
   for demand in Demand.all {
-    terms =
-      json.object().put("name", demand.name).put("effort", 10).put("every_days", demand.every_days)
-    expect sam.post("/chores", terms.finish()).status() == 201
+    add_chore(demand.name, effort: 10, every_days: demand.every_days)
   }
 }
 

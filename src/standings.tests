@@ -1,7 +1,8 @@
 // Figures are for Sam, Ann and Bo, in that order.
 import server/scenarios { day }
 import ./scenes {
-  column, housemate, id_of, log_in, mark_away, move_out, pass, steward, with_drains_done,
+  column, housemate, id_of, log_in, mark_away, move_out, pass, remove_chore, steward,
+  with_drains_done,
 }
 
 test "fair shares divide what was earned, and shares still divide the pool" with scenarios {
@@ -79,8 +80,7 @@ test "someone who leaves on the 1st is listed for what they bring forward" with 
 // Ann has done the Drains, and no more are posted. It's then 09:00 on March 2.
 fn with_no_more_chores(scene: fn()) {
   with_drains_done(() => {
-    drains = steward().get("/chores").text_at("chores.0.id")
-    expect steward().delete("/chores/{drains}").status() == 204
+    remove_chore("Drains")
     scene()
   })
 }

@@ -2,11 +2,14 @@
 import sim
 import tasks
 import server/scenarios { TestClient, move_clock, wait }
-import ./scenes { act, earned_and_pending, housemate, pass, report, statuses, steward, with_server }
+import ./scenes {
+  act, add_chore, add_for_today, change_chore, earned_and_pending, housemate, pass, report,
+  statuses, steward, with_server,
+}
 
 // Ann claims the daily dishes at 09:00 on March 1, for 323, and reports them.
 fn first_report(ann: TestClient) -> Text {
-  _ = scenes.add_for_today("Dishes", 2, 1)
+  add_for_today("Dishes", effort: 2, every_days: 1)
   report(ann, "Dishes")
 }
 
@@ -69,11 +72,11 @@ test "an older job that's sent back doesn't affect posting, and never reopens" w
   ending = each(Ending.all)
   with_server(() => {
     (sam, ann, bo) = (steward(), housemate("ann"), housemate("bo"))
-    (anns, move_out) = (first_report(ann), "/members/{scenes.id_of(sam, "ann")}/move-out")
+    anns = first_report(ann)
     pass(15h)
     _ = report(bo, "Dishes")
     pass(9h)
-    if ending is :moved_out_first { expect sam.post(move_out, "").status() == 204 }
+    if ending is :moved_out_first { scenes.move_out("ann") }
     expect act(sam, anns, "send-back").status() == 200
     pass(23h)
     if ending is not :moved_out_first { expect statuses(sam) == "held reported open" }
@@ -82,7 +85,7 @@ test "an older job that's sent back doesn't affect posting, and never reopens" w
       :reported =>
         expect act(ann, anns, "done").status() == 200 and act(sam, anns, "confirm").status() == 200
       :dropped => expect act(ann, anns, "drop").text_at("status") == "withdrawn"
-      :moved_out => expect sam.post(move_out, "").status() == 204
+      :moved_out => scenes.move_out("ann")
       :out_of_time | :moved_out_first => {}
     }
 
@@ -127,9 +130,8 @@ test "a send-back that races with midnight leaves one job that can reopen" with 
 // Dishes from March 1 and plants from April 1, at the same effort. Ann claims the first three
 // dishes 12 hours after each is posted, and reports them. It's then 13:00 on March 3.
 fn three_slow_reports(ann: TestClient) -> List<Text> {
-  _ = scenes.add_for_today("Dishes", 2, 1)
-  plants = `{"name":"Plants","effort":2,"every_days":1,"first_day":"2027-04-01"}`
-  expect steward().post("/chores", plants).status() == 201
+  add_for_today("Dishes", effort: 2, every_days: 1)
+  add_chore("Plants", effort: 2, every_days: 1, first_day: "2027-04-01")
   var jobs = List<Text>()
   for hours_after in [3, 12, 1] {
     pass(12h)
@@ -171,11 +173,10 @@ test "jobs that were posted at the same old price correct it once, in any order"
 test "a job that teaches nothing doesn't stop another from teaching" with scenarios {
   with_server(() => {
     (sam, ann) = (steward(), housemate("ann"))
-    dishes = scenes.add_for_today("Dishes", 5, 1)
+    add_for_today("Dishes", effort: 5, every_days: 1)
     at_old_effort = report(ann, "Dishes")
-    expect sam.patch("/chores/{dishes}", `{"effort":2}`).status() == 200
-    plants = `{"name":"Plants","effort":2,"every_days":1,"first_day":"2027-04-01"}`
-    expect sam.post("/chores", plants).status() == 201
+    change_chore("Dishes", `{"effort":2}`)
+    add_chore("Plants", effort: 2, every_days: 1, first_day: "2027-04-01")
     pass(15h)
     pass(12h)
     expect act(sam, at_old_effort, "confirm").status() == 200
