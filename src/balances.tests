@@ -68,8 +68,7 @@ test "the current month is the one in the house's time zone" with scenarios {
   })
 }
 
-// Earned, pending and balance.
-fn standing(member: TestClient, month: Str) -> (Int, Int, Int) {
+fn earned_pending_and_balance(member: TestClient, month: Str) -> (Int, Int, Int) {
   own = member.get("/me/balance?month={month}")
   (own.int_at("earned"), own.int_at("pending"), own.int_at("balance"))
 }
@@ -81,15 +80,15 @@ test "a reward is pending until it's confirmed, and counts in the month of the w
     pass(3h)
     for action in ["claim", "done"] {
       expect act(ann, job, action).status() == 200
-      expect standing(ann, "2027-03") == (0, 130, -50)
+      expect earned_pending_and_balance(ann, "2027-03") == (0, 130, -50)
     }
 
     pass(day * 35)
     in_april = scenes.log_in("ann")
-    expect standing(in_april, "2027-04") == (0, 0, -50)
+    expect earned_pending_and_balance(in_april, "2027-04") == (0, 0, -50)
     expect act(steward(), job, "confirm").status() == 200
-    expect standing(in_april, "2027-03") == (130, 0, 80)
-    expect standing(in_april, "2027-04") == (0, 0, -50)
+    expect earned_pending_and_balance(in_april, "2027-03") == (130, 0, 80)
+    expect earned_pending_and_balance(in_april, "2027-04") == (0, 0, -50)
   })
 }
 
@@ -101,10 +100,10 @@ test "whatever fails while two housemates confirm a job, it's paid once" with sc
 
     acknowledged = replies.count(reply => reply.end is :status(200))
     expect acknowledged <= 1
-    if acknowledged == 1 { expect standing(ann, "2027-03").0 == 100 }
+    if acknowledged == 1 { expect earned_pending_and_balance(ann, "2027-03").0 == 100 }
 
     // Someone who got no reply tries again.
     _ = act(judges[0], job, "confirm")
-    expect standing(ann, "2027-03").0 == 100
+    expect earned_pending_and_balance(ann, "2027-03").0 == 100
   })
 }

@@ -1,10 +1,8 @@
 // A chore that keeps having to be assigned catches up with the others.
 import json { Json }
 import server/scenarios { TestClient }
-import ./scenes { act, add_chore, change_chore, housemate, log_in, pass, steward }
+import ./scenes { Listed, act, add_chore, change_chore, housemate, log_in, pass, steward }
 
-data Shown is Json { id: Text, name: Text, starting_reward: Int, reward: Int, worker: Text? }
-data Board is Json { jobs: List<Shown> }
 data Turn is Json { chore: Text, starting_reward: Int }
 data Plan is Json { turns: List<Turn> }
 
@@ -28,7 +26,7 @@ fn House.new(dishes_every_days: Int) -> House {
 }
 
 // Ann claims the jobs that she wants. Each job that's taken is reported and confirmed at once.
-fn House.live_half_a_day(edit self, is_wanted: fn(Shown) -> Bool) {
+fn House.live_half_a_day(edit self, is_wanted: fn(Listed) -> Bool) {
   pass(12h)
   if @half_days % 28 == 0 {  // Sessions don't last for months.
     @clients = ["sam", "ann", "bo"].map(name => {
@@ -39,7 +37,7 @@ fn House.live_half_a_day(edit self, is_wanted: fn(Shown) -> Bool) {
 
   @half_days += 1
   (anns_id, ann) = @clients[1]
-  board = json.try_decode<Board>(ann.get("/board").body)?.jobs else panic("that's not a board")
+  board = scenes.board(ann)
   for job in if @is_drains_confirmed_first { board.reversed() } else { board } {
     if job.worker is none {
       if not is_wanted(job) { continue }
@@ -71,7 +69,7 @@ fn are_level(starts: (Int, Int)) -> Bool {
   100 * min(starts.0, starts.1) >= 85 * max(starts.0, starts.1)
 }
 
-fn House.live_until_three_drains_are_assigned(edit self, is_wanted: fn(Shown) -> Bool) {
+fn House.live_until_three_drains_are_assigned(edit self, is_wanted: fn(Listed) -> Bool) {
   while @drains_assigned < 3 { @live_half_a_day(is_wanted) }
 }
 
@@ -91,7 +89,7 @@ test "chores that are always assigned end up level, whatever their spacing and o
 }
 
 // A job has waited 36 hours when its reward is two and a half times its start.
-fn is_dishes_after_36_hours(job: Shown) -> Bool {
+fn is_dishes_after_36_hours(job: Listed) -> Bool {
   job.name == "Dishes" and job.reward >= 5 * job.starting_reward / 2
 }
 

@@ -1,15 +1,10 @@
 // Figures are for Sam, Ann and Bo, in that order. Each scene begins on March 2.
 import json
 import tasks
-import server/scenarios { Reply, day, power_loss, start }
+import server/scenarios { day, power_loss, start }
 import ./scenes {
-  act, add_chore, close, column, housemate, log_in, mark_away, pass, set_days, set_pool, steward,
-  with_drains_done,
-}
-
-fn conflict(reply: Reply) -> Text {
-  expect reply.status() == 409
-  reply.text_at("error")
+  act, add_chore, close, column, housemate, log_in, mark_away, pass, refusal, set_days, set_pool,
+  steward, with_drains_done,
 }
 
 fn is_closed(month: Str) -> Bool {
@@ -21,18 +16,19 @@ fn is_closed(month: Str) -> Bool {
 
 test "the steward closes months in order, once they're over and their work is judged"
     with scenarios {
-  scenes.with_three_and_drains(() => {
+  scenes.with_day_old_drains(() => {
     job = scenes.report(log_in("ann"), "Drains")
     pass(day * 29)
     expect log_in("ann").post("/months/2027-03/close", "").status() == 403
-    expect conflict(close("2027-03")) == "month_not_over"
-    expect conflict(close("9999-12")) == "month_not_over"
+    expect refusal(close("2027-03")) == (409, "month_not_over")
+    expect refusal(close("9999-12")) == (409, "month_not_over")
     expect close("2027-02").status() == 404
 
     pass(day * 31)
-    expect conflict(close("2027-04")) == "earlier_month_open"
+    expect refusal(close("2027-04")) == (409, "earlier_month_open")
     refused = close("2027-03")
-    expect conflict(refused) == "unconfirmed_work" and refused.text_at("message").ends_with(" 1")
+    expect refusal(refused) == (409, "unconfirmed_work")
+      and refused.text_at("message").ends_with(" 1")
     expect act(log_in("bo"), job, "confirm").status() == 200
     expect not is_closed("2027-03")
 
@@ -42,7 +38,7 @@ test "the steward closes months in order, once they're over and their work is ju
     expect closed.json_at("balances") == open.json_at("balances")
     expect closed.body == steward().get("/balances?month=2027-03").body
     expect column("2027-03", "carried_forward") == [-600, 1200, -600]
-    expect conflict(close("2027-03")) == "already_closed"
+    expect refusal(close("2027-03")) == (409, "already_closed")
     expect close("2027-04").status() == 200
     expect column("9999-12", "brought_forward") == [-600, 1200, -600]
   })
@@ -51,7 +47,7 @@ test "the steward closes months in order, once they're over and their work is ju
 test "a month ends at the house's midnight" with scenarios {
   scenes.with_server_in("America/New_York", () => {
     pass(day * 30 + 18h + 59m)
-    expect conflict(close("2027-03")) == "month_not_over"
+    expect refusal(close("2027-03")) == (409, "month_not_over")
     pass(1m)
     expect close("2027-03").status() == 200
   })
@@ -118,10 +114,10 @@ test "a month's days can be corrected until it's closed, and then nothing change
     expect column("2027-04", "brought_forward") == [-613, 1187, -574]
 
     closed = close("2027-03")
-    expect conflict(set_days(sam, "bo", "away", "2027-03-29", "2027-04-02")) == "month_closed"
-    expect conflict(set_days(sam, "bo", "away", "2027-02-28", "2027-04-01")) == "month_closed"
+    expect refusal(set_days(sam, "bo", "away", "2027-03-29", "2027-04-02")) == (409, "month_closed")
+    expect refusal(set_days(sam, "bo", "away", "2027-02-28", "2027-04-01")) == (409, "month_closed")
     expect column("2027-04", "days_at_home") == [30, 30, 30]
-    expect conflict(set_days(sam, "bo", "home", "2027-03-30", "2027-03-30")) == "month_closed"
+    expect refusal(set_days(sam, "bo", "home", "2027-03-30", "2027-03-30")) == (409, "month_closed")
 
     set_pool(500)
     scenes.move_out("bo")
@@ -171,8 +167,8 @@ test "if the date goes back past a closing, what's done counts from the day afte
 
     (sam, ann, bo) = (steward(), log_in("ann"), log_in("bo"))
     expect sam.get("/balances").text_at("month") < "2027-04"
-    expect conflict(close("2027-03")) == "already_closed"
-    expect conflict(set_days(bo, "bo", "away", "2027-03-31", "2027-03-31")) == "month_closed"
+    expect refusal(close("2027-03")) == (409, "already_closed")
+    expect refusal(set_days(bo, "bo", "away", "2027-03-31", "2027-03-31")) == (409, "month_closed")
     expect column("2027-04", "pending") == [0, 0, reward]
 
     for step in 0..5 {

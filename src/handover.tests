@@ -3,7 +3,7 @@ import json { Json }
 import tasks
 import server/scenarios { TestClient, kill, start }
 import ./scenes {
-  act, column, id_of, log_in, offer, pass, steward, with_new_chores, with_three_and_drains,
+  act, column, id_of, log_in, offer, pass, refusal, steward, with_new_chores, with_day_old_drains,
 }
 
 data Shown is Json {
@@ -20,8 +20,6 @@ fn shown(job: Str) -> Shown {
 
 fn id(name: Str) -> Text { id_of(steward(), name) }
 
-fn refusal(reply: scenarios.Reply) -> (Int, Text) { (reply.status(), reply.text_at("error")) }
-
 const not_offered = (409, "not_offered")
 
 // When the job has to be finished, to the minute.
@@ -37,7 +35,7 @@ fn hand_over(job: Str, holder: Str, housemate: Str) -> Int {
 
 // Ann has claimed the Drains for 1,800, at 09:00 on March 2. The scene is given the job's id.
 fn with_anns_drains(scene: fn(Text, TestClient, TestClient, TestClient)) {
-  with_three_and_drains(() => {
+  with_day_old_drains(() => {
     (sam, ann, bo) = (steward(), log_in("ann"), log_in("bo"))
     job = scenes.job_for(ann, "Drains")
     expect act(ann, job, "claim").int_at("reward") == 1800
@@ -87,7 +85,7 @@ test "a job can be offered on, even to someone away, and the offer survives a cr
 }
 
 test "offering and accepting are refused in order, and that changes nothing" with scenarios {
-  with_three_and_drains(() => {
+  with_day_old_drains(() => {
     (ann, bo, job) = (log_in("ann"), log_in("bo"), scenes.job_for(steward(), "Drains"))
     _ = scenes.housemate("cy")
     scenes.move_out("cy")
@@ -164,7 +162,7 @@ test "a job that's sent back has to be offered afresh" with scenarios {
 }
 
 test "accepting a job doesn't count as being assigned it" with scenarios {
-  with_three_and_drains(() => {
+  with_day_old_drains(() => {
     job = scenes.job_for(steward(), "Drains")
     pass(24h)
     expect shown(job).worker == id("sam") and hand_over(job, "sam", "ann") == 2700

@@ -68,8 +68,7 @@ test "codes and passwords reach neither the log nor the disk, even in a refusal"
 test "at most 500 codes are unused, and one that's used or expired makes room" with scenarios {
   scenes.with_new_chores(["Drains"], (sam, _, _) => {
     codes = List.filled_by(500, _ => scenes.invite(sam))
-    refused = sam.post("/invitations", "")
-    expect refused.status() == 409 and refused.text_at("error") == "too_many"
+    expect scenes.refusal(sam.post("/invitations", "")) == (409, "too_many")
 
     expect scenes.join("cy", codes[0]).status() == 201
     for status in [201, 409] { expect sam.post("/invitations", "").status() == status }
@@ -82,8 +81,7 @@ test "a leaver's name stays taken, and asking for it doesn't use up a code" with
   scenes.with_new_chores(["Drains"], (sam, _, _) => {
     scenes.move_out("bo")
     code = scenes.invite(sam)
-    refused = scenes.join("bo", code)
-    expect refused.status() == 409 and refused.text_at("error") == "taken"
+    expect scenes.refusal(scenes.join("bo", code)) == (409, "taken")
     expect scenes.join("cy", code).status() == 201
   })
 }

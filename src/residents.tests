@@ -156,7 +156,6 @@ test "a steward who appoints themselves stays in office, and their invitations e
     code = scenes.invite(sam)
     expect sam.post("/members/{id_of(sam, "sam")}/make-steward", "").status() == 204
     expect sam.get("/members").json_at("members.0.is_steward") == "true"
-    refused = scenes.join("dee", code)
-    expect refused.status() == 403 and refused.text_at("error") == "bad_invitation"
+    expect scenes.refusal(scenes.join("dee", code)) == (403, "bad_invitation")
   })
 }

@@ -16,11 +16,11 @@ pub fn with_server_in(zone: Str, scene: fn()) {
   )
 }
 
-// Starts today's server on what an earlier version saved, this long after 09:00 on March 1.
-pub fn with_old_house(journal: [u8], later: Duration, scene: fn()) {
+// Starts today's server on what an earlier version saved, this long after 09:00 UTC on March 1.
+pub fn with_old_house(journal: [u8], later: Duration, zone: Str = "UTC", scene: fn()) {
   scenarios.run(main.main, autostart: false, files: [("data/state.1", journal)], () => {
     move_clock(later)
-    start([])
+    start(["TIME_ZONE={zone}"])
     pass(0s)
     scene()
   })
@@ -149,10 +149,18 @@ pub fn post_drains() -> Text {
   job_for(steward(), "drains")
 }
 
-data Listed is Json { id: Text, name: Text, status: Text }
+pub data Listed is Json {
+  id: Text,
+  name: Text,
+  status: Text,
+  starting_reward: Int,
+  reward: Int,
+  worker: Text?,
+}
+
 data Board is Json { jobs: List<Listed> }
 
-fn board(asker: TestClient) -> List<Listed> {
+pub fn board(asker: TestClient) -> List<Listed> {
   json.try_decode<Board>(asker.get("/board").body)?.jobs else panic("that's not a board")
 }
 
@@ -167,6 +175,9 @@ pub fn job_for(asker: TestClient, name: Str) -> Text {
 pub fn act(member: TestClient, job: Str, action: Str) -> Reply {
   member.post("/jobs/{job}/{action}", "")
 }
+
+// The status of a refused request, and its error's code.
+pub fn refusal(reply: Reply) -> (Int, Text) { (reply.status(), reply.text_at("error")) }
 
 // The member offers a job to the housemate with this name.
 pub fn offer(member: TestClient, job: Str, name: Str) -> Reply {
@@ -185,19 +196,8 @@ pub fn finish(worker: TestClient, judge: TestClient, name: Str) {
   expect act(judge, report(worker, name), "confirm").status() == 200
 }
 
-// Sam, Ann and Bo share a pool of 900, and it all goes on the Drains, which come round on March 1,
-// April 1 and May 2. This ends a day after the first is posted, when it's worth 1,800.
-pub fn with_three_and_drains(scene: fn()) {
-  with_server(() => {
-    for name in ["ann", "bo"] { _ = housemate(name) }
-    set_pool(900)
-    add_for_today("Drains", effort: 5, every_days: 31)
-    pass(24h)
-    scene()
-  })
-}
-
-// The same house, just as these chores are posted.
+// Sam, Ann and Bo share a pool of 900. These chores have just been posted, all at the same effort,
+// and come round again on April 1 and May 2.
 pub fn with_new_chores(names: [Str], scene: fn(TestClient, TestClient, TestClient)) {
   with_server(() => {
     (sam, ann, bo) = (steward(), housemate("ann"), housemate("bo"))
@@ -207,9 +207,17 @@ pub fn with_new_chores(names: [Str], scene: fn(TestClient, TestClient, TestClien
   })
 }
 
-// The house of `with_three_and_drains`, once Ann has done that job and Bo has confirmed it.
+// That house with only the Drains, a day later, when they're worth 1,800.
+pub fn with_day_old_drains(scene: fn()) {
+  with_new_chores(["Drains"], (_, _, _) => {
+    pass(24h)
+    scene()
+  })
+}
+
+// The same, once Ann has done that job and Bo has confirmed it.
 pub fn with_drains_done(scene: fn()) {
-  with_three_and_drains(() => {
+  with_day_old_drains(() => {
     finish(log_in("ann"), log_in("bo"), "Drains")
     scene()
   })

@@ -1,8 +1,7 @@
 // Whether starting values settle on the real server, where jobs get assigned and turns are skipped.
 // learning.tests asks the same of the formula alone.
-import json { Json }
 import server/scenarios
-import ./scenes { act, add_chore, housemate, log_in, pass, set_pool, steward, with_server }
+import ./scenes { Listed, act, add_chore, housemate, log_in, pass, set_pool, steward, with_server }
 
 // Somebody takes each chore as soon as it's worth its price. The steward guesses that they're
 // alike.
@@ -12,19 +11,18 @@ table Demand | every_days: Int | price: Int {
   drains     | 14              | 2400
 }
 
-data Shown is Json { id: Text, name: Demand, status: Text, starting_reward: Int, reward: Int }
-data Board is Json { jobs: List<Shown> }
+fn demand_for(job: Listed) -> Demand { Demand.from_name(job.name) else panic("it was added") }
 
 // Ann does whatever she's been assigned or finds worth doing, and Sam confirms it. Returns those
 // jobs as she found them, so an assigned one is "held".
-fn live_a_week(is_claiming: Bool = true) -> List<Shown> {
+fn live_a_week(is_claiming: Bool = true) -> List<Listed> {
   (sam, ann) = (steward(), log_in("ann"))
-  var done = List<Shown>()
+  var done = List<Listed>()
   for _ in 0..7 * 12 {
     pass(2h)
-    for job in json.decode<Board>(ann.get("/board").body).jobs {
+    for job in scenes.board(ann) {
       if job.status == "open" {
-        if not is_claiming or job.reward < job.name.price { continue }
+        if not is_claiming or job.reward < demand_for(job).price { continue }
         expect act(ann, job.id, "claim").status() == 200
       }
 
@@ -37,19 +35,19 @@ fn live_a_week(is_claiming: Bool = true) -> List<Shown> {
   done
 }
 
-fn live_weeks(count: Int) -> List<Shown> {
-  var done = List<Shown>()
+fn live_weeks(count: Int) -> List<Listed> {
+  var done = List<Listed>()
   for _ in 0..count { done.append(live_a_week()) }
   done
 }
 
 // The average start of this chore's jobs, in thousandths of its price.
-fn part_of_price(jobs: [Shown], demand: Demand) -> Int {
-  own = jobs.filter(job => job.name == demand)
+fn part_of_price(jobs: [Listed], demand: Demand) -> Int {
+  own = jobs.filter(job => demand_for(job) == demand)
   1000 * own.sum(job => job.starting_reward) / (own.size * demand.price)
 }
 
-fn have_settled(jobs: [Shown]) -> Bool {
+fn have_settled(jobs: [Listed]) -> Bool {
   parts = Demand.all.map(demand => part_of_price(jobs, demand))
   parts.all(part => parts.all(other => 10 * part <= 11 * other))
 }
@@ -75,7 +73,7 @@ test "starting values settle at what the house asks, despite assignments and ski
     // At first the plants are far too dear, and the drains so cheap that they have to be assigned.
     early = live_weeks(4)
     expect part_of_price(early, :plants) > 5 * part_of_price(early, :drains)
-    expect early.any(job => job.name is :drains and job.status == "held")
+    expect early.any(job => demand_for(job) is :drains and job.status == "held")
 
     _ = live_weeks(16)
     late = live_weeks(12)
@@ -84,7 +82,7 @@ test "starting values settle at what the house asks, despite assignments and ski
     // With the smaller pool, the dishes wait over a day and so miss turns, and in a busy month even
     // the top reward falls short of the drains' price.
     if pool == 6000 {
-      expect late.count(job => job.name is :dishes) < 12 * 7 * 2 / 3
+      expect late.count(job => demand_for(job) is :dishes) < 12 * 7 * 2 / 3
       expect late.any(job => job.status == "held")
     } else {
       expect late.all(job => job.status == "open")

@@ -119,7 +119,7 @@ test "if everyone moved in that month, they all take a part" with scenarios {
 }
 
 test "work from before the house opened changes nobody's standing" with scenarios {
-  scenes.with_three_and_drains(() => {
+  scenes.with_day_old_drains(() => {
     pass(day * -2)
     scenes.finish(log_in("ann"), log_in("bo"), "Drains")
     expect column("2027-02", "earned") == [900] and column("2027-02", "carried_forward") == [0]
@@ -146,7 +146,7 @@ test "a leftover goes to the lowest standing, with what was brought forward" wit
 }
 
 test "work that's pending from an earlier month counts toward that" with scenarios {
-  scenes.with_three_and_drains(() => {
+  scenes.with_day_old_drains(() => {
     _ = scenes.report(steward(), "Drains")
     expect column("2027-03", "standing") == [0, 0, 0]
     pass(day * 30)

@@ -3,12 +3,11 @@
 import ./chore { Posting, Terms }
 
 const first_day = Date { year: 2027, month: 3, day: 1 }
-
+const terms = Terms { name: "drains", effort: 1, every_days: 7 }
 const due = Moment.epoch() + 24h
 
 // The chore that these tests' jobs belong to.
 fn drains(newest: Str, next_post: Moment?) -> Chore {
-  terms = Terms { name: "drains", effort: 1, every_days: 7 }
   Chore {
     terms,
     first_day,
@@ -29,7 +28,7 @@ fn house() -> State {
 }
 
 // Returns the name of the first rule that stops `user_id` from making this edit.
-fn refusal(before: State, user_id: Str, make_edit: fn(edit State)) -> Text? {
+fn broken_rule(before: State, user_id: Str, make_edit: fn(edit State)) -> Text? {
   var after = copy before, tx = saved_state.fake_tx(user_id, Moment.epoch())
   make_edit(edit after)
   saved_state.run_rules(before, after, edit tx)
@@ -37,7 +36,7 @@ fn refusal(before: State, user_id: Str, make_edit: fn(edit State)) -> Text? {
 }
 
 fn is_allowed(before: State, user_id: Str, make_edit: fn(edit State)) -> Bool {
-  refusal(before, user_id, make_edit) is none
+  broken_rule(before, user_id, make_edit) is none
 }
 
 test "everyone who has lived here stays on record" {
@@ -54,8 +53,10 @@ test "everyone who has lived here stays on record" {
   expect not is_allowed(before, "ann", state => state.residents.put("bo", returned))
 }
 
+fn untaken(posted_at: Moment = Moment.epoch()) -> Job { Job("drains", terms, 100, posted_at) }
+
 fn claimed_by_ann(after: Duration) -> Job {
-  var job = Job("drains", Terms { name: "drains", effort: 1, every_days: 7 }, 100, Moment.epoch())
+  var job = untaken()
   job.claim_for("ann", Moment.epoch() + after)
   job
 }
@@ -72,7 +73,7 @@ test "the reward that a member took a job at never changes" {
 
 test "a claim is the caller's own, at that moment's price" {
   (member, claimed_at) = (each("ann", "bo"), each(0h, 9h))
-  var job = Job("drains", Terms { name: "drains", effort: 1, every_days: 7 }, 100, Moment.epoch())
+  var job = untaken()
   var before = house()
   before.jobs.put("job", job)
   job.claim_for(member, Moment.epoch() + claimed_at)
@@ -84,7 +85,7 @@ test "a job is claimed only while it's open and not yet due" {
   // The job is due to be assigned a moment after this change is made, or just as it is.
   (age, is_due) = each((48h - 1ms, false), (48h, true))
   posted_at = Moment.epoch() - age
-  var job = Job("drains", Terms { name: "drains", effort: 1, every_days: 7 }, 100, posted_at)
+  var job = untaken(posted_at)
 
   // Ann has had it before, so her reward is the same at any moment.
   job.claim_for("ann", posted_at)
@@ -97,7 +98,7 @@ test "a job is claimed only while it's open and not yet due" {
   before.jobs.put("job", job)
   job.release(posted_at)
   job.claim_for("ann", posted_at + 1h)
-  expect refusal(before, "ann", state => state.jobs.put("job", job))
+  expect broken_rule(before, "ann", state => state.jobs.put("job", job))
     == "a job is claimed only while it's open and not yet due"
 }
 
@@ -108,7 +109,7 @@ test "nobody loses a job that they're entitled to" {
   by = each("ann", "bo", "")
   expect is_allowed(before, by, state => state.jobs.put("job", job)) == (by == "ann")
   expect is_allowed(before, "bo", state => {
-    state.residents.put("ann", Resident { name: "ann", moved_in: first_day, moved_out: first_day })
+    move_out(edit state, "ann")
     state.jobs.put("job", job)
   })
 
@@ -178,15 +179,15 @@ test "a job is handed over only when both agree" {
   job.release(Moment.epoch())
   job.assign_to("bo", Moment.epoch() + 1h)
   rule = "a job is handed over only when both agree"
-  expect refusal(before, "ann", state => state.jobs.put("job", job)) == rule
+  expect broken_rule(before, "ann", state => state.jobs.put("job", job)) == rule
   before.jobs.put("job", untaken())
-  expect refusal(before, by, state => state.jobs.put("job", handed_to_bo(1h))) == rule
+  expect broken_rule(before, by, state => state.jobs.put("job", handed_to_bo(1h))) == rule
 }
 
 test "handing a job over buys no time" {
   var before = house()
   before.jobs.put("job", offered_by_ann("bo"))
-  expect refusal(before, "bo", state => state.jobs.put("job", handed_to_bo(1h + 1ms)))
+  expect broken_rule(before, "bo", state => state.jobs.put("job", handed_to_bo(1h + 1ms)))
     == "handing a job over buys no time"
 }
 
@@ -206,7 +207,7 @@ test "a handover sets no new reward, and isn't an assignment" {
   job.claim_for("ann", Moment.epoch() + 1h)
   job.offer_handover("ann", "bo")
   job.accept_handover("bo", Moment.epoch())
-  expect refusal(before, "bo", state => state.jobs.put("job", job))
+  expect broken_rule(before, "bo", state => state.jobs.put("job", job))
     == "a handover sets no new reward, and isn't an assignment"
 }
 
@@ -216,7 +217,7 @@ test "a job doesn't come to its holder already on offer" {
   before.jobs.put("job", job)
   job.send_back("bo", Moment.epoch())
   job.offer_handover("ann", "bo")
-  expect refusal(before, "bo", state => state.jobs.put("job", job))
+  expect broken_rule(before, "bo", state => state.jobs.put("job", job))
     == "only its holder offers a job, to a housemate"
 }
 
@@ -272,7 +273,7 @@ test "only reported work is confirmed, by the caller and for good" {
 
 test "only someone who lives here takes or confirms a job" {
   var before = house()
-  before.residents.put("cy", Resident { name: "cy", moved_in: first_day, moved_out: first_day })
+  move_out(edit before, "cy")
   name = each("bo", "cy", "a stranger", "")
 
   var taken = claimed_by_ann(1h), done = claimed_by_ann(1h)
@@ -298,10 +299,6 @@ test "earnings are the sum of confirmed rewards" {
   expect not is_allowed(before, "bo", state => save(edit state, job, "bo", 104))
 }
 
-fn untaken() -> Job {
-  Job("drains", Terms { name: "drains", effort: 1, every_days: 7 }, 100, Moment.epoch())
-}
-
 test "a job that anyone has taken keeps its start" {
   var before = house(), cheaper = untaken()
   before.jobs.put("job", cheaper)
@@ -311,7 +308,7 @@ test "a job that anyone has taken keeps its start" {
   // Ann's reward differs too, so a later rule would also refuse this.
   before.jobs.put("job", claimed_by_ann(0h))
   cheaper.claim_for("ann", Moment.epoch())
-  expect refusal(before, "ann", state => state.jobs.put("job", cheaper))
+  expect broken_rule(before, "ann", state => state.jobs.put("job", cheaper))
     == "a job that anyone has taken keeps its start"
 }
 
@@ -390,8 +387,9 @@ test "a closed month's figures never change" {
   var before = house()
   close_month(edit before, march)
   rule = "a closed month's figures never change"
-  expect refusal(before, "ann", state => state.closed_months.put(march, figures_of("bo"))) == rule
-  expect refusal(before, "ann", state => state.closed_months.remove(march)) == rule
+  expect broken_rule(before, "ann", state => state.closed_months.put(march, figures_of("bo")))
+    == rule
+  expect broken_rule(before, "ann", state => state.closed_months.remove(march)) == rule
 }
 
 test "months close in order, once their work is judged" {
@@ -445,6 +443,6 @@ test "no work is paid in a closed month" {
   before.jobs.put("job", job)
   close_month(edit before, march)
   _ = job.confirm("bo")
-  expect refusal(before, "bo", state => save(edit state, job, "ann", 104))
+  expect broken_rule(before, "bo", state => save(edit state, job, "ann", 104))
     == "no work is paid in a closed month"
 }

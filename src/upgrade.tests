@@ -1,5 +1,4 @@
-import server/scenarios { move_clock, start }
-import ./main
+import server/scenarios { start }
 import ./scenes { act, log_in, pass, statuses, steward, with_old_house }
 
 // A store's journal, as the version before `Chore.newest` wrote it in a scene. On March 1, Sam
@@ -24,8 +23,8 @@ test "a job that an earlier version posted is its chore's newest" with scenarios
 }
 
 test "nor is its turn posted again if the time zone moves west at the upgrade" with scenarios {
-  scenarios.run(main.main, autostart: false, files: [("data/state.1", held)], () => {
-    start(["TIME_ZONE=Pacific/Honolulu"])  // It's still February 28 there.
+  // It's still February 28 there.
+  with_old_house(held, 0s, zone: "Pacific/Honolulu", () => {
     (sam, ann) = (steward(), log_in("ann"))
     job = scenes.job_for(ann, "Dishes")
     expect act(ann, job, "done").status() == 200 and act(sam, job, "confirm").status() == 200
@@ -66,10 +65,7 @@ test "but not before the day after that report" with scenarios {
 
 test "and no turn is skipped if the time zone moves east at the upgrade" with scenarios {
   // The job was posted on March 1 in the old zone, at what's March 2 in the new one.
-  scenarios.run(main.main, autostart: false, files: [("data/state.1", reported_at_noon)], () => {
-    move_clock(4h)
-    start(["TIME_ZONE=Pacific/Kiritimati"])
-    pass(0s)
+  with_old_house(reported_at_noon, 4h, zone: "Pacific/Kiritimati", () => {
     expect statuses(steward()) == "reported open"
   })
 }
