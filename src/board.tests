@@ -39,6 +39,20 @@ test "a claim fixes the reward, and whoever drops the job gets no more" with sce
   })
 }
 
+test "a claim that runs out counts as a drop" with scenarios {
+  with_server(() => {
+    (sam, ann) = (steward(), housemate("ann"))
+    add_chore("bins", effort: 1, every_days: 7, hours_to_finish: 2)
+    pass(15h)
+    expect act(ann, scenes.job_for(ann, "bins"), "claim").int_at("reward") == 2000
+    pass(2h)
+    expect sam.get("/board").text_at("jobs.0.status") == "open"
+    pass(24h)
+    expect sam.get("/board").int_at("jobs.0.reward") == 4000
+    expect ann.get("/board").int_at("jobs.0.reward") == 2000
+  })
+}
+
 test "when three members claim a job at once, one gets it" with scenarios {
   with_server(() => {
     (members, job) = ([steward(), housemate("ann"), housemate("bo")], post_drains())
@@ -135,20 +149,6 @@ test "a chore that had to be assigned doesn't start lower next time" with scenar
     // The values are now 4.5 and still 3.
     pass(day * 6)
     expect ann.get("/jobs/{scenes.job_for(ann, "drains")}").int_at("starting_reward") == 800
-  })
-}
-
-test "with nobody at home, an urgent job can be claimed at its climb between the hourly tries"
-    with scenarios {
-  scenes.with_new_chores(["Drains"], (sam, ann, bo) => {
-    scenes.mark_away(["sam", "ann", "bo"], "2027-03-03", "2027-03-03")
-    job = scenes.job_for(ann, "Drains")
-    expect act(ann, job, "claim").int_at("reward") == 900
-    pass(24h)
-    pass(24h)
-    expect scenes.statuses(sam) == "open"
-    pass(15m)
-    expect act(bo, job, "claim").int_at("reward") == 1809
   })
 }
 

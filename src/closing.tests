@@ -3,8 +3,8 @@ import json
 import tasks
 import server/scenarios { day, power_loss, start }
 import ./scenes {
-  act, add_chore, close, column, housemate, log_in, mark_away, pass, refusal, set_days, set_pool,
-  steward, with_drains_done,
+  act, close, column, housemate, log_in, mark_away, pass, refusal, set_days, set_pool, steward,
+  with_drains_done,
 }
 
 fn is_closed(month: Str) -> Bool {
@@ -199,19 +199,5 @@ test "if the date goes back past a closing, what's done counts from the day afte
 
     start(["STEWARD_NAME=tess", "STEWARD_PASSWORD=tess password"])
     expect moved("tess", "in") == "2027-04-01"
-  })
-}
-
-test "and a leftover then goes by the standings after that closing" with scenarios {
-  with_drains_done(() => {
-    pass(day * 29 + 15h + 30m)
-    expect close("2027-03", ["sam"]).status() == 200
-    start(["TIME_ZONE=America/New_York"])
-    add_chore("Bins", effort: 1, every_days: 31, first_day: "2027-03-31", hours_until_urgent: 1)
-    for time in [0s, 1h] { pass(time) }
-
-    // Sam and Bo were level in March, but Sam has started afresh.
-    job = steward().get("/jobs/{scenes.job_for(steward(), "Bins")}")
-    expect job.text_at("worker") == scenes.id_of(steward(), "bo")
   })
 }

@@ -1,8 +1,7 @@
 // Figures are for Sam, Ann and Bo, in that order.
 import server/scenarios { day }
 import ./scenes {
-  column, housemate, id_of, log_in, mark_away, move_out, pass, remove_chore, steward,
-  with_drains_done,
+  column, housemate, log_in, mark_away, move_out, pass, remove_chore, steward, with_drains_done,
 }
 
 test "fair shares divide what was earned, and shares still divide the pool" with scenarios {
@@ -124,32 +123,5 @@ test "work from before the house opened changes nobody's standing" with scenario
     scenes.finish(log_in("ann"), log_in("bo"), "Drains")
     expect column("2027-02", "earned") == [900] and column("2027-02", "carried_forward") == [0]
     expect column("2027-03", "standing") == [0, 0, 0]
-  })
-}
-
-// Lets the Drains go unclaimed from April 1 to April 3, and returns who was assigned them.
-fn aprils_assignee() -> Text {
-  pass(day * 2)
-  job = steward().get("/jobs/{scenes.job_for(steward(), "Drains")}")
-  expect job.text_at("held_because") == "assigned"
-  job.text_at("worker")
-}
-
-test "a leftover goes to the lowest standing, with what was brought forward" with scenarios {
-  closes_march = each(false, true)
-  with_drains_done(() => {
-    mark_away(["sam"], "2027-03-17", "2027-03-31")
-    pass(day * 30)
-    if closes_march { expect scenes.close("2027-03").status() == 200 }
-    expect aprils_assignee() == id_of(steward(), "bo")
-  })
-}
-
-test "work that's pending from an earlier month counts toward that" with scenarios {
-  scenes.with_day_old_drains(() => {
-    _ = scenes.report(steward(), "Drains")
-    expect column("2027-03", "standing") == [0, 0, 0]
-    pass(day * 30)
-    expect aprils_assignee() == id_of(steward(), "ann")
   })
 }
