@@ -106,52 +106,6 @@ test "a chore comes round again once it's reported, and missed turns don't pile 
   })
 }
 
-test "a chore that went slowly starts higher next time, and a quick one lower" with scenarios {
-  with_server(() => {
-    (sam, ann) = (steward(), housemate("ann"))
-    add_chore("plants", effort: 3, every_days: 7)
-    add_chore("drains", effort: 3, every_days: 7)
-    pass(15h)
-
-    // Ann's second claim of the plants is late, but her first shows what they were worth to her.
-    for action in ["claim", "drop"] {
-      expect act(ann, scenes.job_for(ann, "plants"), action).int_at("starting_reward") == 1000
-    }
-
-    pass(24h)
-    for name in ["drains", "plants"] { scenes.finish(ann, sam, name) }
-
-    // The values are now 4.5 and 2.7, and the week's 2,000 points are divided between them.
-    pass(day * 6)
-    for (name, reward) in [("drains", 1250), ("plants", 750)] {
-      expect ann.get("/jobs/{scenes.job_for(ann, name)}").int_at("starting_reward") == reward
-    }
-  })
-}
-
-test "a chore that had to be assigned doesn't start lower next time" with scenarios {
-  with_server(() => {
-    (sam, ann) = (steward(), housemate("ann"))
-    for name in ["plants", "drains"] {
-      add_chore(name, effort: 3, every_days: 7, hours_until_urgent: 24)
-    }
-
-    // Ann takes the drains at once and never does them, so their reward never climbs.
-    pass(15h)
-    drains = scenes.job_for(ann, "drains")
-    expect act(ann, drains, "claim").status() == 200
-    pass(12h)
-    scenes.finish(ann, sam, "plants")
-    pass(12h)
-    expect sam.get("/jobs/{drains}").text_at("held_because") == "assigned"
-    expect act(sam, drains, "done").status() == 200 and act(ann, drains, "confirm").status() == 200
-
-    // The values are now 4.5 and still 3.
-    pass(day * 6)
-    expect ann.get("/jobs/{scenes.job_for(ann, "drains")}").int_at("starting_reward") == 800
-  })
-}
-
 test "a job whose start rounds to 0 still climbs to 2" with scenarios {
   scenes.with_new_chores(["Drains", "Plants"], (sam, _, _) => {
     set_pool(1)

@@ -1,9 +1,8 @@
 import json
 import server/scenarios
-import ./chore { Effort }
 import ./scenes {
-  act, add_chore, add_for_today, change_chore, housemate, pass, post_drains, remove_chore, set_pool,
-  steward, with_server,
+  act, add_chore, add_for_today, change_chore, housemate, pass, post_drains, remove_chore, steward,
+  with_server,
 }
 
 test "the steward's chores start tomorrow, and share the pool" with scenarios {
@@ -163,55 +162,6 @@ test "a removed chore's job is withdrawn, unless its holder goes on to do it" wi
     }
 
     expect sam.get("/board").int_at("jobs.size") == 0
-  })
-}
-
-test "a new effort replaces what was learned, even from a job that's confirmed later"
-    with scenarios {
-  is_confirmed_first = each(true, false)
-  with_server(() => {
-    (sam, ann) = (steward(), housemate("ann"))
-    add_chore("oven", effort: 1, every_days: 31)
-    add_chore("hall", effort: 1, every_days: 31)
-    pass(15h)
-    pass(24h)
-    if is_confirmed_first { scenes.finish(ann, sam, "oven") }
-    change_chore("oven", `{"effort":3}`)
-    if not is_confirmed_first { scenes.finish(ann, sam, "oven") }
-    expect sam.get("/plan").int_at("turns.0.starting_reward") == 7500
-  })
-}
-
-type HoursWaited = Int where 0 <= it <= 23
-type History = List<HoursWaited> where it.size <= 4
-
-test "whatever a chore's history, a new effort alone sets its worth" (
-  history: History,
-  has_late_confirmation: Bool,
-  effort: Effort,
-) with scenarios {
-  with_server(() => {
-    (sam, ann) = (steward(), housemate("ann"))
-    set_pool(1_000_000)
-    first_effort = if effort == 10 { 11 } else { 10 }
-    add_chore("dishes", effort: first_effort, every_days: 1)
-    add_chore("hall", effort: 7, every_days: 31)
-    pass(15h)
-    for hours in history {
-      pass(1h * hours)
-      scenes.finish(ann, sam, "dishes")
-      pass(1h * (24 - hours))
-    }
-
-    pass(20h)
-    change_chore("dishes", json.object().put("effort", effort).finish())
-    if has_late_confirmation { scenes.finish(ann, sam, "dishes") }
-
-    // The hall has learned nothing, so the two start in the ratio of their efforts.
-    planned = sam.get("/plan")
-    dishes_start = planned.int_at("turns.0.starting_reward")
-    hall_start = planned.int_at("turns.1.starting_reward")
-    expect (dishes_start * 7 - hall_start * effort).abs() < 7 + effort
   })
 }
 

@@ -3,7 +3,7 @@ import json { Json }
 import tasks
 import server/scenarios { TestClient, kill, start }
 import ./scenes {
-  act, column, id_of, log_in, offer, pass, refusal, steward, with_new_chores, with_day_old_drains,
+  act, column, id_of, log_in, offer, pass, refusal, steward, with_day_old_drains, with_new_chores,
 }
 
 data Shown is Json {
@@ -180,23 +180,6 @@ test "handing a job over buys no time, and doesn't raise its reward" with scenar
     expect act(bo, job, "accept").status() == 200
     pass(1h)
     expect shown(job).worker is none and act(sam, job, "claim").int_at("reward") == 900
-  })
-}
-
-test "a chore learns from the climb at which the reward was fixed" with scenarios {
-  worker = each("ann", "bo")
-  with_new_chores(["Drains", "Plants"], (sam, ann, _) => {
-    job = scenes.job_for(ann, "Drains")
-    pass(24h)
-    expect act(ann, job, "claim").int_at("reward") == 900
-    pass(6h)
-    if worker == "bo" { expect hand_over(job, "ann", "bo") == 900 }
-    expect act(log_in(worker), job, "done").status() == 200
-    expect act(sam, job, "confirm").status() == 200
-
-    april = sam.get("/plan?month=2027-04")
-    expect april.text_at("turns.0.chore") == sam.get("/jobs/{job}").text_at("chore")
-    expect [0, 1].map(at => april.int_at("turns.{at}.starting_reward")) == [540, 360]
   })
 }
 

@@ -90,7 +90,7 @@ test "starting values settle at what the house asks, despite assignments and ski
   })
 }
 
-test "they settle again after weeks in which nobody claims anything" with scenarios {
+test "starting values settle again after weeks in which nobody claims anything" with scenarios {
   set_time_limit(5m)
   with_server(() => {
     set_up_house(8000)

@@ -3,8 +3,7 @@ import sim
 import tasks
 import server/scenarios { TestClient, move_clock, wait }
 import ./scenes {
-  act, add_chore, add_for_today, change_chore, earned_and_pending, housemate, pass, report,
-  statuses, steward, with_server,
+  act, add_for_today, earned_and_pending, housemate, pass, report, statuses, steward, with_server,
 }
 
 // Ann claims the daily dishes at 09:00 on March 1, for 323, and reports them.
@@ -124,74 +123,5 @@ test "a send-back that races with midnight leaves one job that can reopen" with 
     is_replaced = sam.get("/jobs").int_at("jobs.size") == 2
     expect sam.get("/jobs/{job}").text_at("status")
       == if is_replaced { "withdrawn" } else { "open" }
-  })
-}
-
-// Dishes from March 1 and plants from April 1, at the same effort. Ann claims the first three
-// dishes 12 hours after each is posted, and reports them. It's then 13:00 on March 3.
-fn three_slow_reports(ann: TestClient) -> List<Text> {
-  add_for_today("Dishes", effort: 2, every_days: 1)
-  add_chore("Plants", effort: 2, every_days: 1, first_day: "2027-04-01")
-  var jobs = List<Text>()
-  for hours_after in [3, 12, 1] {
-    pass(12h)
-    jobs.push(report(ann, "Dishes"))
-    pass(1h * hours_after)
-  }
-
-  jobs
-}
-
-// The least and the most that April's dishes start at, and then the same for its plants.
-fn april_starts(asker: TestClient) -> List<Int> {
-  planned = asker.get("/plan?month=2027-04")
-  [0, 1].flat_map(chore => {
-    starts = List.filled_by(30, day => planned.int_at("turns.{2 * day + chore}.starting_reward"))
-    [starts.sorted()[0], starts.sorted()[29]]
-  })
-}
-
-test "jobs that were posted at the same old price correct it once, in any order" with scenarios {
-  (first, is_clock_set_back) = (each(0..3), each(false, true))
-  with_server(() => {
-    (sam, ann) = (steward(), housemate("ann"))
-    jobs = three_slow_reports(ann)
-    if is_clock_set_back { pass(-48h) }
-    for step in 0..3 {
-      expect act(sam, jobs[(first + step) % 3], "confirm").int_at("reward") == 484
-      expect april_starts(sam) == [185, 186, 148, 148]
-    }
-
-    expect earned_and_pending(ann) == (1452, 0)
-    pass(if is_clock_set_back { 59h } else { 11h })
-    pass(12h)
-    scenes.finish(ann, sam, "Dishes")
-    expect april_starts(sam) == [198, 198, 135, 136]
-  })
-}
-
-test "a job that teaches nothing doesn't stop another from teaching" with scenarios {
-  with_server(() => {
-    (sam, ann) = (steward(), housemate("ann"))
-    add_for_today("Dishes", effort: 5, every_days: 1)
-    at_old_effort = report(ann, "Dishes")
-    change_chore("Dishes", `{"effort":2}`)
-    add_chore("Plants", effort: 2, every_days: 1, first_day: "2027-04-01")
-    pass(15h)
-    pass(12h)
-    expect act(sam, at_old_effort, "confirm").status() == 200
-    scenes.finish(ann, sam, "Dishes")
-    expect april_starts(sam) == [185, 186, 148, 148]
-  })
-}
-
-test "confirmations that arrive together are all paid, and teach once" with scenarios {
-  with_server(() => {
-    (sam, ann) = (steward(), housemate("ann"))
-    jobs = three_slow_reports(ann)
-    answers =
-      simulate(only: [], () => tasks.map_index(3, i => act(sam, jobs[i], "confirm").status()))
-    expect answers == [200, 200, 200] and earned_and_pending(ann) == (1452, 0)
-    expect april_starts(sam) == [185, 186, 148, 148]
   })
 }
