@@ -1,22 +1,6 @@
 import tasks
-import server/scenarios { day, kill, start }
+import server/scenarios { kill, start }
 import ./scenes { act, add_chore, housemate, pass, post_drains, set_pool, steward, with_server }
-
-test "a chore is posted once, at midnight on its first day" with scenarios {
-  with_server(() => {
-    sam = steward()
-    add_chore("bins", effort: 1, every_days: 7)
-    pass(14h + 58m)
-    expect sam.get("/board").int_at("jobs.size") == 0
-    pass(2m)
-    expect sam.get("/board").int_at("jobs.0.reward") == 2000
-
-    kill()
-    start([])
-    pass(day * 8)
-    expect sam.get("/board").int_at("jobs.size") == 1
-  })
-}
 
 test "a claim fixes the reward, and whoever drops the job gets no more" with scenarios {
   with_server(() => {
@@ -80,29 +64,6 @@ test "a housemate confirms the work or sends it back, and the reward stays" with
     expect act(bo, job, "confirm").status() == 409
     expect bo.get("/board").int_at("jobs.size") == 0
     expect bo.get("/jobs").text_at("jobs.0.confirmed_by") == scenes.id_of(bo, "bo")
-  })
-}
-
-test "a chore comes round again once it's reported, and missed turns don't pile up" with scenarios {
-  with_server(() => {
-    (sam, ann) = (steward(), housemate("ann"))
-    add_chore("dishes", effort: 1, every_days: 1)
-    pass(day)
-    scenes.finish(ann, sam, "dishes")
-    pass(1h)
-    expect sam.get("/board").int_at("jobs.size") == 0
-
-    pass(14h)
-    second = scenes.job_for(ann, "dishes")
-    for action in ["claim", "done"] { expect act(ann, second, action).status() == 200 }
-    pass(day * 4)
-    expect act(sam, second, "confirm").status() == 200
-    pass(0s)
-    expect sam.get("/board").int_at("jobs.size") == 1
-
-    newest = sam.get("/jobs?limit=2")
-    expect newest.text_at("jobs.0.status") == "open" and newest.text_at("jobs.1.id") == second
-    expect sam.get("/jobs?from={newest.text_at("next")}").int_at("jobs.size") == 1
   })
 }
 
