@@ -14,7 +14,7 @@ test "overlapping trips merge, and coming home early shortens one" with scenario
   })
 }
 
-test "only the steward changes past days, or someone else's" with scenarios {
+test "only the steward changes past days away, or someone else's" with scenarios {
   with_server(() => {
     (ann, sam) = (housemate("ann"), steward())
     move_clock(day * 9)
@@ -27,7 +27,7 @@ test "only the steward changes past days, or someone else's" with scenarios {
   })
 }
 
-test "days that are backward, far off or nobody's are refused" with scenarios {
+test "days away that are backward, far off or nobody's are refused" with scenarios {
   with_server(() => {
     sam = steward()
     expect set_days(sam, "sam", "away", "2027-03-05", "2027-03-04").status() == 400

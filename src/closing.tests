@@ -53,7 +53,7 @@ test "a month ends at the house's midnight" with scenarios {
   })
 }
 
-test "a malformed month or body is refused before anything else" with scenarios {
+test "a closing with a malformed month or body is refused before anything else" with scenarios {
   scenes.with_server(() => {
     for month in ["March", "2027-3", "2027-13", "2027-03-01"] {
       expect close(month).status() == 400
@@ -94,7 +94,8 @@ test "only someone in the month's balances can be cleared" with scenarios {
   })
 }
 
-test "if the others were all away, they take on equal parts" with scenarios {
+test "if those who stay were all away, they take equal parts of a cleared member's standing"
+    with scenarios {
   with_drains_done(() => {
     mark_away(["sam", "ann"], "2027-03-01", "2027-03-31")
     expect column("2027-03", "standing") == [0, 1800, -1800]

@@ -198,7 +198,7 @@ test "anyone who has had the job before gets it back at their first reward" with
   })
 }
 
-test "nor does dropping a job that was handed over earn more" with scenarios {
+test "dropping a job that was handed over earns neither of its holders more" with scenarios {
   with_anns_drains((job, sam, ann, bo) => {
     expect hand_over(job, "ann", "bo") == 1800 and act(bo, job, "drop").status() == 200
     pass(12h)

@@ -12,7 +12,8 @@ test "only the steward's code lets someone join" with scenarios {
   })
 }
 
-test "a code isn't saved, and stops working once it's withdrawn or a week old" with scenarios {
+test "an invitation isn't saved, and stops working once it's withdrawn or a week old"
+    with scenarios {
   with_server(() => {
     sam = steward()
     withdrawn = scenes.invite(sam)
@@ -65,7 +66,8 @@ test "codes and passwords reach neither the log nor the disk, even in a refusal"
   })
 }
 
-test "at most 500 codes are unused, and one that's used or expired makes room" with scenarios {
+test "at most 500 invitations are unused, and one that's used or expired makes room"
+    with scenarios {
   scenes.with_new_chores(["Drains"], (sam, _, _) => {
     codes = List.filled_by(500, _ => scenes.invite(sam))
     expect scenes.refusal(sam.post("/invitations", "")) == (409, "too_many")

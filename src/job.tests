@@ -60,7 +60,7 @@ type HoursLater = Int where -3 <= it <= 12
 data Step { member: Member, action: Action, hours_later: HoursLater }
 
 // This keeps its own account of what each member was told, and doesn't look at the job's.
-test "whatever happens, the pay is what its worker was last told, and no more than at any drop" (
+test "whatever happens to a job, it pays what its worker was last told, and no more than at any drop" (
   steps: List<Step>,
 ) {
   var job = drains(), now = hour(0), told = Map<Text, List<Int>>(), payments = 0

@@ -50,8 +50,8 @@ fn set_up_member(name: Str) -> Customer {
 test "each route admits only those that it's for" with scenarios {
   set_time_limit(5m)
 
-  // A handover would change who the staff are in the middle of this test, so residents.tests checks
-  // who may make one.
+  // A new steward would change who the staff are in the middle of this test, so residents.tests
+  // checks who may appoint one.
   access_test.run(with_server, set_up_member, [
     :shared("/*"),
     :untested("/members/:id/make-steward"),
@@ -77,7 +77,8 @@ fn set_up_and_close(name: Str) -> Customer {
 
 fn with_server_far_west(scene: fn()) { scenes.with_server_in(far_west, scene) }
 
-test "nor does any once a month is closed" (seed: request_search.Seed) with scenarios {
+test "no sequence of requests breaks a rule once a month is closed" (seed: request_search.Seed)
+    with scenarios {
   set_time_limit(5m)
   request_search.run(with_server_far_west, seed, set_up_and_close)
 }

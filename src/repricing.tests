@@ -62,7 +62,7 @@ test "a job that anyone has taken keeps its start" with scenarios {
   })
 }
 
-test "they follow a changed or removed chore too, but keep their other terms" with scenarios {
+test "today's jobs follow a changed or removed chore, but keep their other terms" with scenarios {
   with_server(() => {
     sam = steward()
     add_for_today("Drains", effort: 5, every_days: 14)

@@ -97,7 +97,7 @@ test "a newcomer takes no part of a leaver's standing" with scenarios {
   })
 }
 
-test "nor of a cleared member's" with scenarios {
+test "a newcomer takes no part of a cleared member's standing" with scenarios {
   with_no_more_chores(() => {
     pass(day * 30)
     _ = housemate("cy")
@@ -108,7 +108,7 @@ test "nor of a cleared member's" with scenarios {
   })
 }
 
-test "if everyone moved in that month, they all take a part" with scenarios {
+test "if everyone moved in that month, they all take a part of a leaver's standing" with scenarios {
   with_no_more_chores(() => {
     pass(day * 15)
     move_out("bo")

@@ -22,7 +22,8 @@ test "a job that an earlier version posted is its chore's newest" with scenarios
   })
 }
 
-test "nor is its turn posted again if the time zone moves west at the upgrade" with scenarios {
+test "an old job's turn isn't posted again if the time zone moves west at the upgrade"
+    with scenarios {
   // It's still February 28 there.
   with_old_house(held, 0s, zone: "Pacific/Honolulu", () => {
     (sam, ann) = (steward(), log_in("ann"))
@@ -55,7 +56,8 @@ test "a chore that an earlier version left waiting on a report comes round again
   })
 }
 
-test "but not before the day after that report" with scenarios {
+test "a chore that an earlier version left waiting isn't posted before the day after its report"
+    with scenarios {
   with_old_house(reported, 14h, () => {
     expect statuses(steward()) == "reported"
     pass(1h)
@@ -63,7 +65,7 @@ test "but not before the day after that report" with scenarios {
   })
 }
 
-test "and no turn is skipped if the time zone moves east at the upgrade" with scenarios {
+test "no turn is skipped if the time zone moves east at the upgrade" with scenarios {
   // The job was posted on March 1 in the old zone, at what's March 2 in the new one.
   with_old_house(reported_at_noon, 4h, zone: "Pacific/Kiritimati", () => {
     expect statuses(steward()) == "reported open"
