@@ -1,6 +1,6 @@
 // A cooperative house's job board. One server serves one house.
 //
-// What must never happen, and what stops it:
+// What must never happen, and what stops it. The rules of `State.rules` are written out in rules/.
 // - A reward changes after it's claimed, even if the job is dropped and then claimed again or
 //   handed back. The claims on `Job` and `State.rules` rule that out.
 // - Work is paid twice, or on its own worker's word. The same two rule that out.
