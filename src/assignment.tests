@@ -191,8 +191,8 @@ test "an urgent job's holder can't keep it by dropping it and claiming it straig
 
 test "a claim that races with the assignment either stands or is refused" with scenarios {
   with_server(() => {
-    ((ann, bo, sam), job) = (uneven_house(), post_drains())
-    claimers = [bo, sam]
+    // Everyone is level, so Sam is first in line. A longer set-up would leave fewer runs.
+    (sam, claimers, job) = (steward(), [housemate("ann"), housemate("bo")], post_drains())
     replies = simulate(only: [], () => {
       move_clock(20h - 3s)
       wait(500ms * Sim.below(8))  // The job falls due during this, and the server notices later.
@@ -201,8 +201,8 @@ test "a claim that races with the assignment either stands or is refused" with s
 
     pass(0s)
     match replies.filter(reply => reply.status() == 200) {
-      [] => expect is_assigned(ann, job, "ann")
-      [won] => expect ann.get("/jobs/{job}").body == won.body
+      [] => expect is_assigned(sam, job, "sam")
+      [won] => expect sam.get("/jobs/{job}").body == won.body
       else => panic("two members got one job")
     }
   })

@@ -87,8 +87,11 @@ pub fn pass(time: Duration) {
   wait(3s)
 }
 
-pub fn set_pool(points: Int) {
-  expect steward().put("/pool", json.object().put("points", points).finish()).status() == 204
+// This and the next two log Sam in, unless `by` is given. A simulation gets more runs if its set-up
+// has fewer logins.
+pub fn set_pool(points: Int, by: TestClient? = none) {
+  sam = by else steward()
+  expect sam.put("/pool", json.object().put("points", points).finish()).status() == 204
 }
 
 data NewChore is Json {
@@ -108,9 +111,11 @@ pub fn add_chore(
   first_day: Str? = none,
   hours_until_urgent: Int? = none,
   hours_to_finish: Int? = none,
+  by: TestClient? = none,
 ) {
   new = NewChore { name, effort, every_days, first_day, hours_until_urgent, hours_to_finish }
-  expect steward().post("/chores", json.encode(new)).status() == 201
+  sam = by else steward()
+  expect sam.post("/chores", json.encode(new)).status() == 201
 }
 
 // Adds a chore whose first day is March 1, and waits for its job.
@@ -120,8 +125,9 @@ pub fn add_for_today(
   every_days: Int,
   hours_until_urgent: Int? = none,
   hours_to_finish: Int? = none,
+  by: TestClient? = none,
 ) {
-  add_chore(name, effort, every_days, "2027-03-01", hours_until_urgent, hours_to_finish)
+  add_chore(name, effort, every_days, "2027-03-01", hours_until_urgent, hours_to_finish, by)
   pass(0s)
 }
 
@@ -144,9 +150,10 @@ pub fn remove_chore(name: Str) {
 // Posts the month's only job, and returns its id. It starts at 100 points, and climbs by 10 an
 // hour.
 pub fn post_drains() -> Text {
-  set_pool(100)
-  add_for_today("drains", effort: 5, every_days: 31, hours_until_urgent: 20)
-  job_for(steward(), "drains")
+  sam = steward()
+  set_pool(100, by: sam)
+  add_for_today("drains", effort: 5, every_days: 31, hours_until_urgent: 20, by: sam)
+  job_for(sam, "drains")
 }
 
 pub data Listed is Json {
@@ -201,7 +208,7 @@ pub fn finish(worker: TestClient, judge: TestClient, name: Str) {
 pub fn with_new_chores(names: [Str], scene: fn(TestClient, TestClient, TestClient)) {
   with_server(() => {
     (sam, ann, bo) = (steward(), housemate("ann"), housemate("bo"))
-    set_pool(900)
+    set_pool(900, by: sam)
     for name in names { add_for_today(name, effort: 5, every_days: 31) }
     scene(sam, ann, bo)
   })
